@@ -1,0 +1,58 @@
+// How a name is printed and sorted.
+import text_search
+import unicode
+
+pub data Name {
+  given: Text = "",  // empty for someone who has just one name
+  family: Text,
+  printed_as: Text? = none,
+  sorted_as: Text? = none,
+  native: Text? = none,  // the name in its own script
+}
+
+// The name as it appears on the paper.
+pub fn Name.printed(self) -> Text { @printed_as else "{initials(@given)} {@family}".trim() }
+
+pub fn Name.full(self) -> Text { "{@given} {@family}".trim() }
+
+// Initials come before given names, since they're what a reader sees.
+pub fn Name.sort_key(self) -> (Text, Text, Text) {
+  (alphabetized(@sorted_as else @family), alphabetized(initials(@given)), alphabetized(@given))
+}
+
+// Drops case, accents, spaces and punctuation, so that names sort letter by letter.
+pub fn alphabetized(text: Str) -> Text {
+  var letters = ""
+
+  // Folding leaves thorn alone, which would put Icelandic names after Z.
+  for char in text_search.fold(text).replace("þ", "th").chars {
+    if unicode.is_letter(char) or unicode.is_digit(char) { letters.push_char(char) }
+  }
+
+  letters
+}
+
+// "Jean-Pierre Marie" becomes "J.-P.M.", and so does "J.-P.M." itself.
+fn initials(given: Str) -> Text {
+  var letters = "", is_word_start = true, is_hyphenated = false
+  for grapheme in unicode.graphemes(given) {
+    char = grapheme.char_list()[0]
+    if char.is_space() or char == '.' {
+      is_word_start = true
+    } else if unicode.category(char) is :dash_punctuation {
+      is_word_start = true
+      is_hyphenated = not letters.is_empty()
+    } else if is_word_start and can_be_initial(char) {
+      letters.add(if is_hyphenated { "-{grapheme}." } else { "{grapheme}." })
+      is_word_start = false
+      is_hyphenated = false
+    }
+  }
+
+  letters
+}
+
+// Unicode counts the mark that begins ʿAlī as a letter, but it's no initial.
+fn can_be_initial(char: Char) -> Bool {
+  unicode.is_letter(char) and unicode.category(char) is not :modifier_letter
+}

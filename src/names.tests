@@ -1,0 +1,36 @@
+fn printed(given: Str, family: Str) -> Text { Name { given, family }.printed() }
+
+test "given names become initials" {
+  expect printed("Maria Elena", "de la Cruz") == "M.E. de la Cruz"
+  expect printed("Jean-Pierre Marie", "Roux") == "J.-P.M. Roux"
+  expect printed("J.-P.M.", "Roux") == "J.-P.M. Roux"
+  expect printed("E\u{301}mile", "Roux") == "E\u{301}. Roux"
+  expect printed("ʿAlī", "Hassan") == "A. Hassan"
+  expect printed("", "Suharyo") == "Suharyo"
+}
+
+test "a preferred form is printed as it's written" {
+  expect Name { given: "Yi", family: "Wang", printed_as: "Wang Yi" }.printed() == "Wang Yi"
+}
+
+test "family names sort letter by letter, whatever their accents, case and punctuation" {
+  families: List<Text> = [
+    "Åberg", "Adams", "Dean", "de Boer", "Łukasz", "Lund", "Olsen", "O’Neil", "Ørsted", "Tanaka",
+    "Þórsson", "Zhang",
+  ]
+  expect families.reversed().sorted_by(family => Name { family }.sort_key()) == families
+}
+
+test "namesakes sort by their initials, and then by their given names" {
+  givens: List<Text> = ["", "Aaron", "Alice", "Adam Bob", "Bea"]
+  expect givens.reversed().sorted_by(given => Name { given, family: "Smith" }.sort_key()) == givens
+}
+
+test "someone can choose where they're sorted" {
+  expect Name { family: "van Berg", sorted_as: "Berg" }.sort_key()
+    < Name { family: "Cole" }.sort_key()
+}
+
+test "initials stay as they are" (given: Text) {
+  expect initials(initials(given)) == initials(given)
+}
