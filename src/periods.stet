@@ -83,3 +83,44 @@ proof fn count_over_run(first: Int, day: Int, end: Int, included: [Period], excl
 
   if day < end { count_over_run(first, day, end - 1, included, excluded) }
 }
+
+// Returns the latest day in any of the periods that isn't after `day`.
+pub fn last_covered(periods: [Period], day: Day) -> Day? {
+  claim is_last_covered(result, periods, day)
+
+  periods.filter(period => period.first <= day).map(period => min(period.last, day)).max()
+}
+
+pub spec fn is_last_covered(found: Day?, periods: [Period], day: Day) -> Bool {
+  last = found else return every period in periods { period.first > day }
+  last <= day
+    and is_covered(periods, last)
+    and every later in last + 1..day + 1 { not is_covered(periods, later) }
+}
+
+// Goes back from `day` until a gap of more than `max_gap` days, and returns the day after that gap.
+pub fn stretch_start(periods: [Period], day: Day, max_gap: Int) -> Day {
+  require max_gap >= 0
+  claim is_stretch_start(result, periods, day, max_gap)
+
+  var start = day
+  loop {
+    invariant start == day or (start < day and is_covered(periods, start))
+    invariant every later in start..day { is_bridged(periods, later, max_gap) }
+
+    earlier = periods.first_where(
+      period => period.first < start and start - period.last - 1 <= max_gap
+    ) else return start
+    start = earlier.first
+  }
+}
+
+pub spec fn is_stretch_start(start: Day, periods: [Period], day: Day, max_gap: Int) -> Bool {
+  (start == day or (start < day and is_covered(periods, start)))
+    and (every later in start..day { is_bridged(periods, later, max_gap) })
+    and every earlier in start - max_gap - 1..start { not is_covered(periods, earlier) }
+}
+
+spec fn is_bridged(periods: [Period], day: Int, max_gap: Int) -> Bool {
+  any period in periods { period.first <= day <= period.last + max_gap }
+}

@@ -23,3 +23,19 @@ test "the open ends are those of the calendar" {
   expect "{time.Date.from_day_number(earliest_day)}" == "0000-01-01"
   expect "{time.Date.from_day_number(latest_day)}" == "9999-12-31"
 }
+
+test "the last covered day is never in the future" {
+  periods = [days(30, 39), days(10, 19)]
+  expect last_covered(periods, 9) is none
+  expect last_covered(periods, 10) == 10
+  expect last_covered(periods, 29) == 19
+  expect last_covered(periods, latest_day) == 39
+}
+
+test "a stretch bridges a gap of exactly the limit, and no more" {
+  periods = [days(30, 39), days(0, 9), days(10, 19)]
+  expect stretch_start(periods, 35, 10) == 0
+  expect stretch_start(periods, 35, 9) == 30
+  expect stretch_start(periods, 19, 0) == 0
+  expect stretch_start(periods, 35, Int.max_value()) == 0
+}
