@@ -1,0 +1,17 @@
+// Small records for tests. Ten days qualify, and authorship lasts five days after leaving.
+import ./names { Name }
+import ./people { Membership, Person }
+import ./periods { Day, Period, latest_day }
+import ./rules { Rules }
+
+pub fn short_rules() -> Rules {
+  Rules { collaboration: "Test", qualifying_days: 10, grace_days: 5 }
+}
+
+pub fn at(institute: Str, first: Day, last: Day = latest_day) -> Membership {
+  Membership { institute, role: "physicist", effect: :author, period: Period { first, last } }
+}
+
+pub fn member(memberships: [Membership], family: Str = "Roe") -> Person {
+  Person { name: Name { given: "Ann", family }, memberships }
+}
