@@ -3,7 +3,22 @@ import ./names { Name }
 import ./periods { Period }
 import ./rules { LeaveEffect, RoleEffect }
 
-pub data Person { name: Name, memberships: List<Membership> = [], leaves: List<Leave> = [] }
+pub data Person {
+  name: Name,
+  memberships: List<Membership> = [],
+  leaves: List<Leave> = [],
+  exceptions: List<Exception> = [],
+}
 
 pub data Membership { institute: Text, role: Text, effect: RoleEffect, period: Period }
 pub data Leave { effect: LeaveEffect, period: Period }
+
+pub type Action = include | exclude | opt_out
+
+// Applies to the papers dated in `period`, or to just one of them.
+pub data Exception {
+  action: Action,
+  paper: Text? = none,
+  period: Period = Period {},
+  institute: Text? = none,  // the one that an included person signs for
+}

@@ -1,4 +1,6 @@
 // Small records for tests. Ten days qualify, and authorship lasts five days after leaving.
+import time
+import ./decisions { Paper }
 import ./names { Name }
 import ./people { Membership, Person }
 import ./periods { Day, Period, latest_day }
@@ -15,3 +17,5 @@ pub fn at(institute: Str, first: Day, last: Day = latest_day) -> Membership {
 pub fn member(memberships: [Membership], family: Str = "Roe") -> Person {
   Person { name: Name { given: "Ann", family }, memberships }
 }
+
+pub fn paper_on(day: Day) -> Paper { Paper { id: "P-1", date: time.Date.from_day_number(day) } }
