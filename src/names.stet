@@ -15,8 +15,10 @@ pub fn Name.printed(self) -> Text { @printed_as else "{initials(@given)} {@famil
 
 pub fn Name.full(self) -> Text { "{@given} {@family}".trim() }
 
+pub type SortKey = (Text, Text, Text)
+
 // Initials come before given names, since they're what a reader sees.
-pub fn Name.sort_key(self) -> (Text, Text, Text) {
+pub fn Name.sort_key(self) -> SortKey {
   (alphabetized(@sorted_as else @family), alphabetized(initials(@given)), alphabetized(@given))
 }
 

@@ -4,6 +4,7 @@ import ./periods { Period }
 import ./rules { LeaveEffect, RoleEffect }
 
 pub data Person {
+  id: Text,
   name: Name,
   memberships: List<Membership> = [],
   leaves: List<Leave> = [],

@@ -14,8 +14,8 @@ pub fn at(institute: Str, first: Day, last: Day = latest_day) -> Membership {
   Membership { institute, role: "physicist", effect: :author, period: Period { first, last } }
 }
 
-pub fn member(memberships: [Membership], family: Str = "Roe") -> Person {
-  Person { name: Name { given: "Ann", family }, memberships }
+pub fn member(memberships: [Membership], family: Str = "Roe", id: Str = "1") -> Person {
+  Person { id, name: Name { given: "Ann", family }, memberships }
 }
 
 pub fn paper_on(day: Day) -> Paper { Paper { id: "P-1", date: time.Date.from_day_number(day) } }

@@ -1,0 +1,90 @@
+// A paper's authors in order, and their numbered institutes. Every output is made from this.
+import ./decisions { Paper, affiliations, decide }
+import ./names { Name, SortKey }
+import ./people { Person }
+import ./rules { Rules }
+
+pub data Author { id: Text, name: Name, sort_key: SortKey, institutes: List<Text> }
+
+// An institute's number is its position in `institutes`, from 1, so there can be no gap.
+pub type AuthorList { pub readonly authors: List<Author>, pub readonly institutes: List<Text> }
+  claim every author in @authors {
+    every id in author.institutes { @institutes.has(id) }
+  }
+  claim every id in @institutes {
+    any author in @authors { author.institutes.has(id) }
+  }
+  claim @institutes.all_distinct(id => id)
+  claim is_in_order_of_appearance(@institutes, @authors.flat_map(author => author.institutes))
+
+spec fn is_in_order_of_appearance(ids: [Text], mentions: [Text]) -> Bool {
+  every at in 1..ids.size {
+    mentions.find(ids[at - 1]) is some(earlier)
+      and mentions.find(ids[at]) is some(later)
+      and earlier < later
+  }
+}
+
+pub fn AuthorList.new(everyone: [Person], rules: Rules, paper: Paper) -> AuthorList {
+  claim is_permutation(result.authors, signers(everyone, rules, paper))
+  claim every at in 1..result.authors.size {
+    result.authors[at - 1].sort_key <= result.authors[at].sort_key
+  }
+
+  // Whatever their name, a person is there once if they sign, and otherwise not at all.
+  claim if everyone.all_distinct(person => person.id) {
+    every person in everyone {
+      result.authors.count(author => author.id == person.id)
+        == Int(decide(person, rules, paper) == :signs)
+    }
+  }
+
+  authors = signers(everyone, rules, paper).sorted_by(author => (author.sort_key, author.id))
+  AuthorList {
+    authors,
+    institutes: first_appearances(authors.flat_map(author => author.institutes)),
+  }
+}
+
+// The numbers that follow an author's name.
+pub fn AuthorList.numbers_of(self, author: Author) -> List<Int> {
+  claim every number: Int {
+    result.has(number)
+      == (1 <= number <= @institutes.size and author.institutes.has(@institutes[number - 1]))
+  }
+
+  claim every at in 1..result.size { result[at - 1] < result[at] }
+
+  var numbers = List<Int>()
+  for at, id in @institutes {
+    if author.institutes.has(id) { numbers.push(at + 1) }
+  }
+
+  numbers
+}
+
+fn signers(everyone: [Person], rules: Rules, paper: Paper) -> List<Author> {
+  everyone.filter(person => decide(person, rules, paper) == :signs).map(person => Author {
+    id: person.id,
+    name: person.name,
+    sort_key: person.name.sort_key(),
+    institutes: affiliations(person, rules, paper),
+  })
+}
+
+fn first_appearances(mentions: [Text]) -> List<Text> {
+  claim every id: Text { result.has(id) == mentions.has(id) }
+  claim result.all_distinct(id => id)
+  claim is_in_order_of_appearance(result, mentions)
+
+  var ids = List<Text>()
+  for at, id in mentions {
+    invariant every other: Text { ids.has(other) == mentions[..at].has(other) }
+    invariant ids.all_distinct(other => other)
+    invariant is_in_order_of_appearance(ids, mentions)
+
+    if not ids.has(id) { ids.push(id) }
+  }
+
+  ids
+}
