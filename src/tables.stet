@@ -1,0 +1,70 @@
+// Reads the secretary's spreadsheets, and collects every mistake in them with its file and line.
+import csv
+import unicode
+
+pub type Words = Text
+  where not unicode.trim(it).is_empty(), "can't be blank",
+    is_one_line(it), "can't have line breaks or control characters"
+
+// The id of a paper or an institute, which has to be typed exactly and may name a file.
+pub type Code = Text
+  where is_code(it), "must be a letter or digit, followed by any of those or . _ -"
+
+fn is_one_line(text: Str) -> Bool {
+  text.char_list()
+    .all(char => not char.is_unsafe_to_print() and char is not '\u{fffe}' | '\u{ffff}')
+}
+
+fn is_code(text: Str) -> Bool {
+  first = text.get(0) else return false
+  (first.is_letter() or first.is_digit())
+    and text.bytes.all(byte => byte.is_letter() or byte.is_digit() or byte is '.' | '_' | '-')
+}
+
+// Why a row that could be read still makes no sense.
+pub data BadRow { reason: Text }
+
+// Each problem is one line for the secretary.
+pub data Invalid { problems: List<Text> }
+
+pub type Tables { files: Map<Text, Text>, problems: List<Text> = [] }
+
+// `files` has the text of each file by its name.
+pub fn Tables.new(take files: Map<Text, Text>) -> Tables { Tables { files } }
+
+// Passes each row and its line number to `accept`, and carries on after one that's wrong.
+pub fn Tables.each_row<T: csv.Csv + Owned>(edit self, file: Str, accept: fn(T, Int) fails BadRow) {
+  text = copy (@files.get(file) else return @problems.push("{file}: is missing"))
+  {
+    var reader = csv.named_reader(text, csv.guess_separator(text))
+    reader.rename_columns(name => name.trim().lower_ascii())
+    missing = csv.column_names<T>().filter(column => not reader.names.has(column))
+    if not missing.is_empty() {
+      return @refuse(file, 1, "the header lacks {missing.join(", ")}")
+    }
+
+    while reader.next() {
+      if reader.row.all(cell => cell.is_blank()) { continue }
+      accept(reader.decode<T>(csv.RecordOptions { trim_cells: true }), reader.line) catch e {
+        @refuse(file, reader.line, match e {
+          csv.RecordError(cell) => describe(cell)
+          BadRow(row) => row.reason
+        })
+      }
+    }
+  } catch e {
+    @refuse(file, e.line, "{e.kind.message()}")
+  }
+}
+
+fn describe(cell: csv.RecordError) -> Text {
+  "{cell.column}: {cell.message}" + if cell.hint.is_empty() { "" } else { " ({cell.hint})" }
+}
+
+pub fn Tables.refuse(edit self, file: Str, line: Int, reason: Str) {
+  @problems.push("{file}:{line}: {reason}")
+}
+
+pub fn Tables.stop_if_invalid(self) {
+  if not @problems.is_empty() { fail Invalid { problems: @problems } }
+}
