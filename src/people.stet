@@ -6,6 +6,7 @@ import ./rules { LeaveEffect, RoleEffect }
 pub data Person {
   id: Text,
   name: Name,
+  orcid: Text? = none,
   memberships: List<Membership> = [],
   leaves: List<Leave> = [],
   exceptions: List<Exception> = [],

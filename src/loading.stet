@@ -1,0 +1,147 @@
+// Turns the secretary's files into Records. A row that's in doubt is refused and never skipped,
+// since that could drop an author.
+import csv { Csv }
+import json
+import time { Date }
+import ./names { Name }
+import ./people { Action, Exception, Leave, Membership, Person }
+import ./periods { Period, earliest_day, latest_day }
+import ./records { Institute, Records }
+import ./rules { Rules }
+import ./tables { BadRow, Code, Invalid, Tables, Words }
+
+// All are required, so that a misnamed file can't pass for an empty one.
+pub const file_names: List<Text> = [
+  "rules.json", "institutes.csv", "people.csv", "memberships.csv", "leaves.csv", "exceptions.csv",
+]
+
+data InstituteRow is Csv { id: Code, name: Words, address: Words }
+data PersonRow is Csv { id: Words, given_name: Words?, family_name: Words, orcid: Orcid? }
+data MembershipRow is Csv { person: Words, institute: Words, role: Words, from: Date, to: Date? }
+data LeaveRow is Csv { person: Words, kind: Words, from: Date, to: Date? }
+
+data ExceptionRow is Csv {
+  person: Words,
+  action: Action,
+  paper: Code?,
+  from: Date?,
+  to: Date?,
+  institute: Words?,
+}
+
+type Orcid = Text where is_orcid(it), "must be a valid ORCID, such as 0000-0002-1825-0097"
+
+// The records that have been read so far.
+type Draft {
+  rules: Rules,
+  institutes: Map<Text, Institute> = Map(),
+  people: Map<Text, Person> = Map(),
+  orcid_owners: Map<Text, Text> = Map(),
+}
+
+// `files` has the text of each file by its name.
+pub fn load(take files: Map<Text, Text>) -> Records {
+  var draft = Draft { rules: read_rules(files) }, tables = Tables(files)
+  tables.each_row<InstituteRow>("institutes.csv", (row, _) => draft.add_institute(row))
+  tables.each_row<PersonRow>("people.csv", (row, _) => draft.add_person(row))
+  tables.stop_if_invalid()  // A mistake here would be reported again in each row that refers to it.
+
+  tables.each_row<MembershipRow>("memberships.csv", (row, _) => draft.add_membership(row))
+  tables.each_row<LeaveRow>("leaves.csv", (row, _) => draft.add_leave(row))
+  tables.each_row<ExceptionRow>("exceptions.csv", (row, _) => draft.add_exception(row))
+  tables.stop_if_invalid()
+
+  Records { rules: draft.rules, institutes: draft.institutes, people: draft.people.values() }
+}
+
+fn read_rules(files: Map<Text, Text>) -> Rules {
+  text = files.get("rules.json") else fail Invalid { problems: ["rules.json: is missing"] }
+  json.decode_strict<Rules>(text) catch e { fail Invalid { problems: ["rules.json: {e}"] } }
+}
+
+fn Draft.add_institute(edit self, row: InstituteRow) {
+  // Ids name the checking sheets, and some disks ignore case.
+  if @institutes.any((id, _) => id.equals_no_case_ascii(row.id)) {
+    fail BadRow { reason: "the id {row.id} is already in use" }
+  }
+
+  institute = Institute { name: row.name, address: row.address }
+  if @institutes.any((_, other) => other == institute) {
+    fail BadRow { reason: "another institute has this name and address" }
+  }
+
+  @institutes[row.id] = institute
+}
+
+fn Draft.add_person(edit self, row: PersonRow) {
+  if @people.has(row.id) { fail BadRow { reason: "the id {row.id} is already in use" } }
+  if row.orcid is some(orcid) {
+    owner = @orcid_owners.get_or_insert(orcid, row.id)
+    if owner != row.id { fail BadRow { reason: "person {owner} has the same ORCID" } }
+  }
+
+  name = Name { given: row.given_name else "", family: row.family_name }
+  @people[row.id] = Person { id: row.id, name, orcid: row.orcid }
+}
+
+fn Draft.add_membership(edit self, row: MembershipRow) {
+  @check_institute(row.institute)
+  effect = @rules.roles.get(row.role) else fail unknown("role", row.role, "rules.json")
+  period = period_of(row.from, row.to)
+  membership = Membership { institute: row.institute, role: row.role, effect, period }
+  @person(row.person).memberships.push(membership)
+}
+
+fn Draft.add_leave(edit self, row: LeaveRow) {
+  effect = @rules.leaves.get(row.kind) else fail unknown("leave", row.kind, "rules.json")
+  @person(row.person).leaves.push(Leave { effect, period: period_of(row.from, row.to) })
+}
+
+fn Draft.add_exception(edit self, row: ExceptionRow) {
+  if row.institute is some(id) {
+    if row.action != :include {
+      fail BadRow { reason: "only an inclusion can name an institute" }
+    }
+
+    @check_institute(id)
+  }
+
+  period = period_of(row.from, row.to)
+  exception = Exception { action: row.action, paper: row.paper, period, institute: row.institute }
+  @person(row.person).exceptions.push(exception)
+}
+
+fn Draft.person(self, id: Str) -> edit Person fails BadRow {
+  @people.get(id) else fail unknown("person", id, "people.csv")
+}
+
+fn Draft.check_institute(self, id: Str) {
+  if not @institutes.has(id) { fail unknown("institute", id, "institutes.csv") }
+}
+
+fn unknown(noun: Str, id: Str, file: Str) -> BadRow {
+  BadRow { reason: "{noun} \"{id}\" isn't in {file}" }
+}
+
+fn period_of(from: Date?, to: Date?) -> Period {
+  first = from?.day_number() else earliest_day
+  last = to?.day_number() else latest_day
+  if first > last { fail BadRow { reason: "it ends before it begins" } }
+  Period { first, last }
+}
+
+// The last character is an ISO 7064 check digit, which catches most typing mistakes.
+fn is_orcid(text: Str) -> Bool {
+  if text.size != 19 { return false }
+  var total = 0
+  for at, byte in text.bytes[..18] {
+    if at % 5 == 4 {
+      if byte != '-' { return false }
+    } else {
+      digit = byte.to_digit(10) else return false
+      total = (total + digit) * 2 % 11
+    }
+  }
+
+  text[18] == "0123456789X"[(12 - total) % 11]
+}

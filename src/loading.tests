@@ -1,0 +1,94 @@
+fn valid_files() -> Map<Text, Text> {
+  var files = Map<Text, Text>()
+  files["rules.json"] = `{"collaboration": "Test", "qualifying_days": 10, "grace_days": 5, `
+    + `"roles": {"physicist": "author"}, "leaves": {"unpaid": "suspends"}}`
+  files["institutes.csv"] = "id,name,address\nA,Alpha,Here\nB,Beta,There\n"
+  files["people.csv"] = "id,given_name,family_name,orcid\n1,Ann,Roe,0000-0002-1825-0097\n"
+  files["memberships.csv"] = "person,institute,role,from,to\n1,A,physicist,1970-01-02,\n"
+  files["leaves.csv"] = "person,kind,from,to\n1,unpaid,1970-01-03,1970-01-04\n"
+  files["exceptions.csv"] = "person,action,paper,from,to,institute\n1,include,P-1,,,B\n"
+  files
+}
+
+fn load_with(file: Str, rows: Str) -> Records {
+  var files = valid_files()
+  files.get_or_insert(file, "").add(rows)
+  load(files)
+}
+
+fn problems_with(file: Str, rows: Str) -> Text {
+  _ = load_with(file, rows) catch e { return e.problems.join("\n").replace("{file}:", "") }
+  ""
+}
+
+fn problems_with_rules(written: Str, replacement: Str) -> Text {
+  var files = valid_files()
+  edit text = files.get_or_insert("rules.json", "")
+  text = text.replace(written, replacement)
+  _ = load(files) catch e { return e.problems.join("\n") }
+  ""
+}
+
+test "each row goes to its person" {
+  person = load(valid_files()).people[0]
+  expect person.name == Name { given: "Ann", family: "Roe" }
+  expect person.memberships == [
+    Membership { institute: "A", role: "physicist", effect: :author, period: Period { first: 1 } },
+  ]
+  expect person.leaves == [Leave { effect: :suspends, period: Period { first: 2, last: 3 } }]
+  expect person.exceptions == [Exception { action: :include, paper: "P-1", institute: "B" }]
+}
+
+test "nobody and no institute can be entered twice, but a namesake can" {
+  expect problems_with("people.csv", "2,Ann,Roe,") == ""
+  expect problems_with("people.csv", "1,Bo,Li,") == "3: the id 1 is already in use"
+  expect problems_with("people.csv", "2,Bo,Li,0000-0002-1825-0097")
+    == "3: person 1 has the same ORCID"
+  expect problems_with("institutes.csv", "a,Other,Here") == "4: the id a is already in use"
+  expect problems_with("institutes.csv", "C,Alpha,Here")
+    == "4: another institute has this name and address"
+}
+
+test "a row can't refer to what isn't there" {
+  expect problems_with("memberships.csv", "9,A,physicist,2020-01-01,")
+    == `3: person "9" isn't in people.csv`
+  expect problems_with("memberships.csv", "1,Z,physicist,2020-01-01,")
+    == `3: institute "Z" isn't in institutes.csv`
+  expect problems_with("memberships.csv", "1,A,physisist,2020-01-01,")
+    == `3: role "physisist" isn't in rules.json`
+  expect problems_with("leaves.csv", "1,garden,2020-01-01,")
+    == `3: leave "garden" isn't in rules.json`
+  expect problems_with("exceptions.csv", "1,include,,,,Z")
+    == `3: institute "Z" isn't in institutes.csv`
+}
+
+test "a row can't contradict itself" {
+  expect problems_with("leaves.csv", "1,unpaid,2020-01-02,2020-01-01")
+    == "3: it ends before it begins"
+  expect problems_with("exceptions.csv", "1,opt_out,,,,A")
+    == "3: only an inclusion can name an institute"
+}
+
+test "an ORCID has to have the right check digit" {
+  expect is_orcid(each("0000-0002-1825-0097", "0000-0002-1694-233X"))
+  expect not is_orcid(each("0000-0002-1825-0079", "0000 0002 1825 0097", "0000000218250097", ""))
+}
+
+test "misspelled or impossible rules are refused" {
+  expect problems_with_rules("5,", `5, "restart_after_days": 5,`) == ""
+  expect problems_with_rules("5,", `5, "restart_after_days": 4,`)
+    .contains("can't be less than grace_days")
+  expect problems_with_rules("5,", `5, "restart_days": 9,`)
+    == "rules.json: line 1: the name at column 67 isn't allowed here"
+  expect problems_with_rules("10", "-1").contains("qualifying_days")
+}
+
+test "a damaged file is read or refused, without a panic" (which: u8, position: u8, byte: Ascii?) {
+  var files = valid_files()
+  edit text = files.get_or_insert(file_names[Int(which) % file_names.size], "")
+  var damaged = copy text.bytes
+  at = Int(position) % damaged.size
+  if byte is some(new) { damaged[at] = new } else { damaged.truncate(at) }
+  text = damaged.utf8_lossy()
+  _ = load(files) catch e { expect not e.problems.is_empty() }
+}
