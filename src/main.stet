@@ -1,44 +1,45 @@
-// program [FILE]
-//
-// Copies the named file, or standard input if there's none, to standard output.
 import cli
 import io
-import system
+import time
+import ./decisions { Paper }
+import ./loading
+import ./output { NotSaved }
+import ./publication
+import ./tables { Code, Invalid }
 
-// Reads a file, and writes the result.
-data Options { file: cli.File? }
-
-Options is cli.Cli { file as "FILE" }
-
-// The ways that a run can fail. Each one holds the message for the user.
-type Failure = read_failed(Text) | write_failed(Text)
-
-// This keeps the whole input in memory. If it may be large, use the reader's `each_line` instead.
-fn read_input(file: cli.File?) -> List<u8> {
-  reader = if file is some(named) { io.reader(named.path()) } else { io.stdin() }
-  reader.read_all()
+// Writes a paper's author list from the collaboration's records, which are in the folder RECORDS.
+data Options {
+  records: cli.File,
+  paper: Code,      // the paper's id, as exceptions.csv has it
+  date: time.Date,  // the day on which authorship is decided
+  out: cli.File,    // the folder to create
 }
 
-// If you add commands that change saved data, have them all save through one function, and check
-// your rules about that data there (`stet doc PROVE-MORE.change`).
+Options is cli.Cli {
+  records as "RECORDS", paper as "--paper ID", date as "--date YYYY-MM-DD", out as "--out FOLDER"
+}
+
 fn run(options: Options) {
-  input = read_input(options.file) catch e { fail Failure.read_failed("{e}") }
-  io.with_stdout(printer => printer(input)) catch e {
-    fail Failure.write_failed("the output is incomplete: {e.text()}")
-  }
+  folder = options.records.path()
+  files = Map.of(loading.file_names, name => (name, io.read_text("{folder}/{name}")))
+  prepared =
+    publication.prepare(loading.load(files), Paper { id: options.paper, date: options.date })
+  output.save(options.out.path(), prepared.files)
+  Console.print(prepared.summary)
 }
 
-// Prints the message on standard error, with any control characters escaped, and returns the code.
-fn report_error(exit_code: u8, message: Str) -> u8 {
-  io.report(exit_code, "program: {system.unquoted_line(message)}")
+fn report(exit_code: u8, messages: [Text]) -> u8 {
+  for message in messages { io.print_error("authorlist: {message}") }
+  exit_code
 }
 
 fn main() -> u8 {
-  options = cli.read<Options>("program") catch e { return cli.report(e) }
-  run(options) catch failure {
-    return match failure {
-      :read_failed(message) => report_error(2, message)
-      :write_failed(message) => report_error(3, message)
+  options = cli.read<Options>("authorlist") catch e { return cli.report(e) }
+  run(options) catch e {
+    return match e {
+      Invalid(invalid) => report(1, invalid.problems)
+      io.Error(unread) => report(2, ["{unread}"])
+      NotSaved(unsaved) => report(3, [unsaved.reason])
     }
   }
 

@@ -1,68 +1,98 @@
-// These tests run the real main on a simulated machine. Add your spec's examples here.
-import server/scenarios { CommandResult, check_concurrent, run_command, start_command }
-
-// Runs a test's commands on a machine that starts with these files.
-fn with_tool(scene: fn()) {
-  scenarios.run(main, autostart: false, files: [("in", "a\nb\n")], scene)
+// These tests run the real main on a simulated machine, with the records in example/.
+import server/scenarios {
+  CommandResult, check_all_or_nothing, check_concurrent, read_file, run_command, write_file,
 }
 
-// Commands that may run at the same time on the same files. List every command that writes, and one
-// that reads. The test pauses one command at each of its file operations in turn, and runs the
-// other meanwhile. If two runs never share a file, delete this table and its test.
-table Concurrent | arguments: Str {
-  read           | "in"
-}
+const example = embed "../example/"
+const first_paper = "example --paper HLX-2026-01 --date 2026-06-01 --out paper"
+const second_paper = "example --paper HLX-2027-01 --date 2027-06-01 --out paper"
 
-test "two commands at once act as if one ran after the other" (
-  first: Concurrent,
-  second: Concurrent,
-) with scenarios {
-  // `busy` lists the messages with which a command refuses to run beside another on purpose.
-  with_tool(() => check_concurrent(first.arguments, second.arguments, busy: ["it's busy"]))
-}
-
-// A test like this one suits a command that writes files. It tries a kill, a power loss and a
-// failing disk at each of the command's file operations, and then runs the command again. `reads`
-// are commands that print the state. Without them, it compares the files.
-//
-//   test "whatever fails, the state is the old one or the new one" with scenarios {
-//     with_tool(() => check_all_or_nothing("append in c", reads: ["show c"]))
-//   }
-
-// The generated input uses only a few words, so that the same word often appears more than once.
-table Word | text: Str {
-  a        | "a"
-  b        | "b"
-  blank    | ""
-}
-
-// Replace this with a model of your spec: work out the answer in a slow and obvious way, and
-// compare the whole output.
-test "matches a simple model" (words: List<Word>, ends_with_newline: Bool) with scenarios {
-  var input = words.map(word => word.text).join("\n")
-  if ends_with_newline { input += "\n" }
-  expected = input  // Compute this from `words`, as the spec describes.
-  with_tool(() => {
-    expect run_command("", input: input) == CommandResult { stdout: expected }
+fn with_example(scene: fn()) {
+  scenarios.run(main, autostart: false, scene: () => {
+    for (name, contents) in example { write_file("example/{name}", contents) }
+    scene()
   })
 }
 
-// Write one line for each case. Keep long output in a file:
-// `const expected: [u8] = embed "../test/a.out"`.
-test "the spec's examples, and each exit code" with scenarios {
-  with_tool(() => {
-    expect run_command("in") == CommandResult { stdout: "a\nb\n" }
-    expect run_command("x")
-      == CommandResult { exit_code: 2, stderr: "program: \"x\": no such file or folder\n" }
-    expect run_command("--help").stdout.contains("usage")
+fn contents(path: Str) -> Text { read_file(path) else panic("the file is missing") }
+
+fn add_rows(file: Str, rows: Str) {
+  write_file("example/{file}", contents("example/{file}") + rows)
+}
+
+test "the example's typeset list" with scenarios {
+  with_example(() => {
+    expect run_command(first_paper)
+      == CommandResult { stdout: "HLX-2026-01 as of 2026-06-01: 7 authors from 4 institutes\n" }
+    expect contents("paper/authors.tex").lines() == [
+      `% Generated by authorlist for HLX-2026-01, as of 2026-06-01.`,
+      `\begin{flushleft}`,
+      `{\large\bfseries HELIX Collaboration\par}`,
+      `\bigskip`,
+      `J.-P.~Aubert\textsuperscript{1},`,
+      `H.~Miller\textsuperscript{2},`,
+      `P.~Nair\textsuperscript{2},`,
+      `I.~Ødegård\textsuperscript{1,3},`,
+      `M.~van~den~Berg\textsuperscript{1},`,
+      `Y.~Wang\textsuperscript{4},`,
+      `Y.~Wang\textsuperscript{4}\par`,
+      `\bigskip`,
+      `\small\itshape`,
+      `\textsuperscript{1}Alpine Particle Laboratory, Meyrin, Switzerland\par`,
+      `\textsuperscript{2}Great Lakes A\&M University, Duluth, MN, USA\par`,
+      `\textsuperscript{3}Department of Physics, Fjord University, Tromsø, Norway\par`,
+      `\textsuperscript{4}Yangtze Institute of High Energy Physics, Wuhan, China\par`,
+      `\end{flushleft}`,
+    ]
   })
 }
 
-// To choose another code, print with `io.write_stdout`.
-test "a reader that goes away ends the tool with 141" with scenarios {
-  with_tool(() => {
-    process = start_command("in")
-    process.close_output()
-    expect process.wait_for_exit(1m) == 141
+test "bad records are all reported, and nothing is written" with scenarios {
+  with_example(() => {
+    add_rows("memberships.csv", "999,alpine,student,2020-01-01,\n")
+    add_rows("leaves.csv", "101,parental,2020-01-02,2020-01-01\n")
+    expect run_command(first_paper) == CommandResult {
+      exit_code: 1,
+      stderr: "authorlist: memberships.csv:16: person \"999\" isn't in people.csv\n"
+        + "authorlist: leaves.csv:4: it ends before it begins\n",
+    }
+
+    expect read_file("paper/authors.tex") is none
   })
+}
+
+test "a guest author needs an institute" with scenarios {
+  with_example(() => {
+    add_rows("people.csv", "200,Gus,Guest,\n")
+    add_rows("exceptions.csv", "200,include,,,,,\n")
+    refused = run_command(first_paper)
+    expect refused.exit_code == 1 and refused.stderr.contains("name an institute for person 200")
+
+    add_rows("exceptions.csv", "200,include,,,,pampa,\n")
+    expect run_command(first_paper).stdout.contains("8 authors from 5 institutes")
+  })
+}
+
+test "each other failure has its exit code" with scenarios {
+  with_example(() => {
+    expect run_command(second_paper.replace("2027-06", "1926-06"))
+      == CommandResult { exit_code: 1, stderr: "authorlist: nobody is an author on 1926-06-01\n" }
+    expect run_command(first_paper.replace("06-01", "06-31")).exit_code == 2
+    expect run_command(first_paper.replace("example", "x")) == CommandResult {
+      exit_code: 2,
+      stderr: "authorlist: \"x/rules.json\": no such file or folder\n",
+    }
+
+    write_file("paper/draft.tex", "mine")
+    expect run_command(first_paper).exit_code == 3
+    expect contents("paper/draft.tex") == "mine"
+  })
+}
+
+test "whatever fails, the folder is whole or isn't there" with scenarios {
+  with_example(() => check_all_or_nothing(first_paper))
+}
+
+test "two runs at once never mix their files" with scenarios {
+  with_example(() => check_concurrent(first_paper, second_paper, busy: ["busy"]))
 }
