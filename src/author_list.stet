@@ -64,12 +64,18 @@ pub fn AuthorList.numbers_of(self, author: Author) -> List<Int> {
 }
 
 fn signers(everyone: [Person], rules: Rules, paper: Paper) -> List<Author> {
-  everyone.filter(person => decide(person, rules, paper) == :signs).map(person => Author {
-    id: person.id,
-    name: person.name,
-    sort_key: person.name.sort_key(),
-    institutes: affiliations(person, rules, paper),
-  })
+  everyone
+    .filter(person => decide(person, rules, paper) == :signs)
+    .map(person => as_author(person, rules, paper))
+}
+
+// How someone appears on the paper, if they sign it.
+pub fn as_author(person: Person, rules: Rules, paper: Paper) -> Author {
+  claim result.id == person.id
+
+  name = person.name_on(paper.day())
+  institutes = affiliations(person, rules, paper)
+  Author { id: person.id, name, sort_key: name.sort_key(), institutes }
 }
 
 fn first_appearances(mentions: [Text]) -> List<Text> {

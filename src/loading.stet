@@ -3,7 +3,7 @@
 import csv { Csv }
 import json
 import time { Date }
-import ./names { Name }
+import ./names { Name, Preference }
 import ./people { Action, Exception, Leave, Membership, Person }
 import ./periods { Period, earliest_day, latest_day }
 import ./records { Institute, Records }
@@ -13,12 +13,23 @@ import ./tables { BadRow, Code, Invalid, Tables, Words }
 // All are required, so that a misnamed file can't pass for an empty one.
 pub const file_names: List<Text> = [
   "rules.json", "institutes.csv", "people.csv", "memberships.csv", "leaves.csv", "exceptions.csv",
+  "names.csv",
 ]
 
 data InstituteRow is Csv { id: Code, name: Words, address: Words }
 data PersonRow is Csv { id: Words, given_name: Words?, family_name: Words, orcid: Orcid? }
 data MembershipRow is Csv { person: Words, institute: Words, role: Words, from: Date, to: Date? }
 data LeaveRow is Csv { person: Words, kind: Words, from: Date, to: Date? }
+
+data NameRow is Csv {
+  person: Words,
+  from: Date?,
+  given_name: Words?,
+  family_name: Words?,
+  printed_as: Words?,
+  sorted_as: Words?,
+  native_name: Words?,
+}
 
 data ExceptionRow is Csv {
   person: Words,
@@ -48,6 +59,7 @@ pub fn load(take files: Map<Text, Text>) -> Records {
 
   tables.each_row<MembershipRow>("memberships.csv", (row, _) => draft.add_membership(row))
   tables.each_row<LeaveRow>("leaves.csv", (row, _) => draft.add_leave(row))
+  tables.each_row<NameRow>("names.csv", (row, _) => draft.add_preference(row))
   tables.each_row<ExceptionRow>("exceptions.csv", (row, _) => draft.add_exception(row))
   tables.stop_if_invalid()
 
@@ -95,6 +107,23 @@ fn Draft.add_membership(edit self, row: MembershipRow) {
 fn Draft.add_leave(edit self, row: LeaveRow) {
   effect = @rules.leaves.get(row.kind) else fail unknown("leave", row.kind, "rules.json")
   @person(row.person).leaves.push(Leave { effect, period: period_of(row.from, row.to) })
+}
+
+fn Draft.add_preference(edit self, row: NameRow) {
+  edit person = @person(row.person)
+  from = row.from?.day_number() else earliest_day
+  if person.preferences.any(other => other.from == from) {
+    fail BadRow { reason: "person {row.person} already has a preference from that date" }
+  }
+
+  person.preferences.push(Preference {
+    from,
+    given: row.given_name,
+    family: row.family_name,
+    printed_as: row.printed_as,
+    sorted_as: row.sorted_as,
+    native: row.native_name,
+  })
 }
 
 fn Draft.add_exception(edit self, row: ExceptionRow) {

@@ -6,6 +6,7 @@ fn valid_files() -> Map<Text, Text> {
   files["people.csv"] = "id,given_name,family_name,orcid\n1,Ann,Roe,0000-0002-1825-0097\n"
   files["memberships.csv"] = "person,institute,role,from,to\n1,A,physicist,1970-01-02,\n"
   files["leaves.csv"] = "person,kind,from,to\n1,unpaid,1970-01-03,1970-01-04\n"
+  files["names.csv"] = "person,from,given_name,family_name,printed_as,sorted_as,native_name\n"
   files["exceptions.csv"] = "person,action,paper,from,to,institute\n1,include,P-1,,,B\n"
   files
 }
@@ -67,6 +68,13 @@ test "a row can't contradict itself" {
     == "3: it ends before it begins"
   expect problems_with("exceptions.csv", "1,opt_out,,,,A")
     == "3: only an inclusion can name an institute"
+}
+
+test "a person has one name preference for each date" {
+  expect load_with("names.csv", "1,,G,F,P,S,N").people[0].name_on(earliest_day)
+    == Name { given: "G", family: "F", printed_as: "P", sorted_as: "S", native: "N" }
+  expect problems_with("names.csv", "1,,,Li,,,\n1,,,Lee,,,")
+    == "3: person 1 already has a preference from that date"
 }
 
 test "an ORCID has to have the right check digit" {

@@ -30,10 +30,10 @@ test "the example's typeset list" with scenarios {
       `{\large\bfseries HELIX Collaboration\par}`,
       `\bigskip`,
       `J.-P.~Aubert\textsuperscript{1},`,
+      `M.~van~den~Berg\textsuperscript{1},`,
       `H.~Miller\textsuperscript{2},`,
       `P.~Nair\textsuperscript{2},`,
       `I.~Ødegård\textsuperscript{1,3},`,
-      `M.~van~den~Berg\textsuperscript{1},`,
       `Y.~Wang\textsuperscript{4},`,
       `Y.~Wang\textsuperscript{4}\par`,
       `\bigskip`,

@@ -1,6 +1,7 @@
 // How a name is printed and sorted.
 import text_search
 import unicode
+import ./periods { Day }
 
 pub data Name {
   given: Text = "",  // empty for someone who has just one name
@@ -8,6 +9,38 @@ pub data Name {
   printed_as: Text? = none,
   sorted_as: Text? = none,
   native: Text? = none,  // the name in its own script
+}
+
+// A request for the papers dated `from` or later. It changes only the parts that it gives.
+pub data Preference {
+  from: Day,
+  given: Text? = none,
+  family: Text? = none,
+  printed_as: Text? = none,
+  sorted_as: Text? = none,
+  native: Text? = none,
+}
+
+pub fn Name.preferred_on(self, preferences: [Preference], day: Day) -> Name {
+  var name = self
+  for preference in preferences.sorted_by(preference => preference.from) {
+    if preference.from <= day { name = name.changed_by(preference) }
+  }
+
+  name
+}
+
+fn Name.changed_by(self, preference: Preference) -> Name {
+  renamed = Name { given: preference.given else @given, family: preference.family else @family }
+
+  // The other forms of an old name would keep it in print, so a new name drops them.
+  base = if renamed.given == @given and renamed.family == @family { self } else { renamed }
+  Name {
+    ..base,
+    printed_as: preference.printed_as else base.printed_as,
+    sorted_as: preference.sorted_as else base.sorted_as,
+    native: preference.native else base.native,
+  }
 }
 
 // The name as it appears on the paper.

@@ -34,3 +34,17 @@ test "someone can choose where they're sorted" {
 test "initials stay as they are" (given: Text) {
   expect initials(initials(given)) == initials(given)
 }
+
+test "preferences add up in the order of their dates, and a new name drops the old one's forms" {
+  name = Name { given: "Ann", family: "van Berg" }
+  preferences = [
+    Preference { from: 30, family: "Cole" },
+    Preference { from: 10, sorted_as: "Berg" },
+    Preference { from: 20, printed_as: "Ann van Berg" },
+  ]
+  expect name.preferred_on(preferences, 9) == name
+  expect name.preferred_on(preferences, 10) == Name { ..name, sorted_as: "Berg" }
+  expect name.preferred_on(preferences, 29)
+    == Name { ..name, sorted_as: "Berg", printed_as: "Ann van Berg" }
+  expect name.preferred_on(preferences, 30) == Name { given: "Ann", family: "Cole" }
+}

@@ -1,16 +1,19 @@
 // All that the secretary has recorded about one person.
-import ./names { Name }
-import ./periods { Period }
+import ./names { Name, Preference }
+import ./periods { Day, Period }
 import ./rules { LeaveEffect, RoleEffect }
 
 pub data Person {
   id: Text,
   name: Name,
   orcid: Text? = none,
+  preferences: List<Preference> = [],
   memberships: List<Membership> = [],
   leaves: List<Leave> = [],
   exceptions: List<Exception> = [],
 }
+
+pub fn Person.name_on(self, day: Day) -> Name { @name.preferred_on(@preferences, day) }
 
 pub data Membership { institute: Text, role: Text, effect: RoleEffect, period: Period }
 pub data Leave { effect: LeaveEffect, period: Period }
