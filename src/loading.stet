@@ -3,6 +3,7 @@
 import csv { Csv }
 import json
 import time { Date }
+import ./moves { Move }
 import ./names { Name, Preference }
 import ./people { Action, Exception, Leave, Membership, Person }
 import ./periods { Period, earliest_day, latest_day }
@@ -13,12 +14,13 @@ import ./tables { BadRow, Code, Invalid, Tables, Words }
 // All are required, so that a misnamed file can't pass for an empty one.
 pub const file_names: List<Text> = [
   "rules.json", "institutes.csv", "people.csv", "memberships.csv", "leaves.csv", "exceptions.csv",
-  "names.csv",
+  "names.csv", "moves.csv",
 ]
 
 data InstituteRow is Csv { id: Code, name: Words, address: Words }
 data PersonRow is Csv { id: Words, given_name: Words?, family_name: Words, orcid: Orcid? }
 data MembershipRow is Csv { person: Words, institute: Words, role: Words, from: Date, to: Date? }
+data MoveRow is Csv { person: Words, date: Date, old_institute: Words, new_institute: Words }
 data LeaveRow is Csv { person: Words, kind: Words, from: Date, to: Date? }
 
 data NameRow is Csv {
@@ -47,6 +49,7 @@ type Draft {
   rules: Rules,
   institutes: Map<Text, Institute> = Map(),
   people: Map<Text, Person> = Map(),
+  moves_by_person: Map<Text, List<Move>> = Map(),
   orcid_owners: Map<Text, Text> = Map(),
 }
 
@@ -58,11 +61,21 @@ pub fn load(take files: Map<Text, Text>) -> Records {
   tables.stop_if_invalid()  // A mistake here would be reported again in each row that refers to it.
 
   tables.each_row<MembershipRow>("memberships.csv", (row, _) => draft.add_membership(row))
+  tables.each_row<MoveRow>("moves.csv", (row, line) => draft.add_move(row, line))
   tables.each_row<LeaveRow>("leaves.csv", (row, _) => draft.add_leave(row))
   tables.each_row<NameRow>("names.csv", (row, _) => draft.add_preference(row))
   tables.each_row<ExceptionRow>("exceptions.csv", (row, _) => draft.add_exception(row))
   tables.stop_if_invalid()
 
+  for move in draft.apply_moves() {
+    tables.refuse(
+      "moves.csv",
+      move.line,
+      "the person has no membership at {move.from} on that date",
+    )
+  }
+
+  tables.stop_if_invalid()
   Records { rules: draft.rules, institutes: draft.institutes, people: draft.people.values() }
 }
 
@@ -104,6 +117,31 @@ fn Draft.add_membership(edit self, row: MembershipRow) {
   @person(row.person).memberships.push(membership)
 }
 
+fn Draft.add_move(edit self, row: MoveRow, line: Int) {
+  @check_person(row.person)
+  @check_institute(row.old_institute)
+  @check_institute(row.new_institute)
+  if row.old_institute == row.new_institute {
+    fail BadRow { reason: "both institutes are the same" }
+  }
+
+  move = Move { day: row.date.day_number(), from: row.old_institute, to: row.new_institute, line }
+  @moves_by_person.get_or_insert(row.person, []).push(move)
+}
+
+// Returns the moves that match no membership.
+fn Draft.apply_moves(edit self) -> List<Move> {
+  var unmatched = List<Move>()
+  for id, own_moves in @moves_by_person {
+    edit person = @people.get(id) else panic("add_move checks the person")
+    moved = moves.apply(person.memberships, own_moves)
+    person.memberships = moved.memberships
+    unmatched += moved.unmatched
+  }
+
+  unmatched
+}
+
 fn Draft.add_leave(edit self, row: LeaveRow) {
   effect = @rules.leaves.get(row.kind) else fail unknown("leave", row.kind, "rules.json")
   @person(row.person).leaves.push(Leave { effect, period: period_of(row.from, row.to) })
@@ -143,6 +181,8 @@ fn Draft.add_exception(edit self, row: ExceptionRow) {
 fn Draft.person(self, id: Str) -> edit Person fails BadRow {
   @people.get(id) else fail unknown("person", id, "people.csv")
 }
+
+fn Draft.check_person(self, id: Str) { _ = @person(id) }
 
 fn Draft.check_institute(self, id: Str) {
   if not @institutes.has(id) { fail unknown("institute", id, "institutes.csv") }

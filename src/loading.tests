@@ -5,6 +5,7 @@ fn valid_files() -> Map<Text, Text> {
   files["institutes.csv"] = "id,name,address\nA,Alpha,Here\nB,Beta,There\n"
   files["people.csv"] = "id,given_name,family_name,orcid\n1,Ann,Roe,0000-0002-1825-0097\n"
   files["memberships.csv"] = "person,institute,role,from,to\n1,A,physicist,1970-01-02,\n"
+  files["moves.csv"] = "person,date,old_institute,new_institute\n"
   files["leaves.csv"] = "person,kind,from,to\n1,unpaid,1970-01-03,1970-01-04\n"
   files["names.csv"] = "person,from,given_name,family_name,printed_as,sorted_as,native_name\n"
   files["exceptions.csv"] = "person,action,paper,from,to,institute\n1,include,P-1,,,B\n"
@@ -75,6 +76,16 @@ test "a person has one name preference for each date" {
     == Name { given: "G", family: "F", printed_as: "P", sorted_as: "S", native: "N" }
   expect problems_with("names.csv", "1,,,Li,,,\n1,,,Lee,,,")
     == "3: person 1 already has a preference from that date"
+}
+
+test "a move has to start where the person is, and end somewhere else" {
+  expect load_with("moves.csv", "1,1980-01-01,A,B").people[0].memberships.size == 2
+  expect problems_with("moves.csv", "1,1980-01-01,B,A")
+    == "2: the person has no membership at B on that date"
+  expect problems_with("moves.csv", "1,1980-01-01,A,A") == "2: both institutes are the same"
+  expect problems_with("moves.csv", "1,1980-01-01,A,Z")
+    == `2: institute "Z" isn't in institutes.csv`
+  expect problems_with("moves.csv", "9,1980-01-01,A,B") == `2: person "9" isn't in people.csv`
 }
 
 test "an ORCID has to have the right check digit" {

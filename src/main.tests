@@ -30,17 +30,17 @@ test "the example's typeset list" with scenarios {
       `{\large\bfseries HELIX Collaboration\par}`,
       `\bigskip`,
       `J.-P.~Aubert\textsuperscript{1},`,
-      `M.~van~den~Berg\textsuperscript{1},`,
-      `H.~Miller\textsuperscript{2},`,
-      `P.~Nair\textsuperscript{2},`,
-      `I.~Ødegård\textsuperscript{1,3},`,
+      `M.~van~den~Berg\textsuperscript{2},`,
+      `H.~Miller\textsuperscript{3},`,
+      `P.~Nair\textsuperscript{3},`,
+      `I.~Ødegård\textsuperscript{1,2},`,
       `Y.~Wang\textsuperscript{4},`,
       `Y.~Wang\textsuperscript{4}\par`,
       `\bigskip`,
       `\small\itshape`,
       `\textsuperscript{1}Alpine Particle Laboratory, Meyrin, Switzerland\par`,
-      `\textsuperscript{2}Great Lakes A\&M University, Duluth, MN, USA\par`,
-      `\textsuperscript{3}Department of Physics, Fjord University, Tromsø, Norway\par`,
+      `\textsuperscript{2}Department of Physics, Fjord University, Tromsø, Norway\par`,
+      `\textsuperscript{3}Great Lakes A\&M University, Duluth, MN, USA\par`,
       `\textsuperscript{4}Yangtze Institute of High Energy Physics, Wuhan, China\par`,
       `\end{flushleft}`,
     ]
