@@ -4,7 +4,7 @@ import ./names { Name, SortKey }
 import ./people { Person }
 import ./rules { Rules }
 
-pub data Author { id: Text, name: Name, sort_key: SortKey, institutes: List<Text> }
+pub data Author { id: Text, name: Name, orcid: Text?, sort_key: SortKey, institutes: List<Text> }
 
 // An institute's number is its position in `institutes`, from 1, so there can be no gap.
 pub type AuthorList { pub readonly authors: List<Author>, pub readonly institutes: List<Text> }
@@ -75,7 +75,7 @@ pub fn as_author(person: Person, rules: Rules, paper: Paper) -> Author {
 
   name = person.name_on(paper.day())
   institutes = affiliations(person, rules, paper)
-  Author { id: person.id, name, sort_key: name.sort_key(), institutes }
+  Author { id: person.id, name, orcid: person.orcid, sort_key: name.sort_key(), institutes }
 }
 
 fn first_appearances(mentions: [Text]) -> List<Text> {

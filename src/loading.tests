@@ -99,6 +99,7 @@ test "misspelled or impossible rules are refused" {
     .contains("can't be less than grace_days")
   expect problems_with_rules("5,", `5, "restart_days": 9,`)
     == "rules.json: line 1: the name at column 67 isn't allowed here"
+  expect problems_with_rules("Test", each(" ", `a\u0001`)).contains("collaboration")
   expect problems_with_rules("10", "-1").contains("qualifying_days")
 }
 

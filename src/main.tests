@@ -47,6 +47,30 @@ test "the example's typeset list" with scenarios {
   })
 }
 
+test "the journal's file has the same authors and numbers" with scenarios {
+  with_example(() => {
+    expect run_command(first_paper).exit_code == 0
+    xml = contents("paper/authors.xml").lines().map(line => line.trim()).join("")
+    expect xml.count("<foaf:Person>") == 7 and xml.count("<foaf:Organization ") == 4
+    expect xml.contains(`<foaf:Organization id="a3"><foaf:name>Great Lakes A&amp;M University<`)
+    expect xml.contains("<foaf:name>Yi Wang</foaf:name><cal:authorNameNative>王怡<")
+    expect xml.contains(
+      [
+        `<cal:authors><foaf:Person>`,
+        `<foaf:name>Jean-Pierre Aubert</foaf:name>`,
+        `<foaf:givenName>Jean-Pierre</foaf:givenName>`,
+        `<foaf:familyName>Aubert</foaf:familyName>`,
+        `<cal:authorNamePaper>J.-P. Aubert</cal:authorNamePaper>`,
+        `<cal:authorCollaboration collaborationid="c1"/>`,
+        `<cal:authorAffiliations><cal:authorAffiliation organizationid="a1"/></cal:authorAffiliations>`,
+        `<cal:authorids><cal:authorid source="INTERNAL">102</cal:authorid>`,
+        `<cal:authorid source="ORCID">0000-0002-1825-0097</cal:authorid></cal:authorids>`,
+        `</foaf:Person>`,
+      ].join("")
+    )
+  })
+}
+
 test "bad records are all reported, and nothing is written" with scenarios {
   with_example(() => {
     add_rows("memberships.csv", "999,alpine,student,2020-01-01,\n")

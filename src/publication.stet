@@ -1,6 +1,7 @@
 // Makes all of one paper's files from the records, without touching the disk.
 import ./author_list { AuthorList }
 import ./decisions { Paper }
+import ./journal
 import ./latex
 import ./records { Records }
 import ./tables { Invalid }
@@ -17,6 +18,8 @@ pub fn prepare(records: Records, paper: Paper) -> Publication {
 
   var files = Map<Text, Text>()
   files["authors.tex"] = "% {stamp}\n{latex.author_page(list, records)}"
+  files["authors.xml"] = `<?xml version="1.0" encoding="UTF-8"?>`
+    + "\n<!-- {mark} -->\n{journal.author_xml(list, records, paper)}"
 
   authors = list.authors.size.with_noun("author", "authors")
   institutes = list.institutes.size.with_noun("institute", "institutes")

@@ -1,19 +1,20 @@
 // The collaboration's rules for earning and keeping authorship, as rules.json gives them.
 import json { Json }
+import ./tables { Words }
 
 pub type Days = Int where it >= 0
 
+// If service could restart within the grace period, an author could lose their place by coming
+// back.
 pub data Rules {
-  collaboration: Text,
+  collaboration: Words,
   qualifying_days: Days,
   grace_days: Days,
   restart_after_days: Days? = none,
   roles: Map<Text, RoleEffect> = Map(),
   leaves: Map<Text, LeaveEffect> = Map(),
 }
-  where not collaboration.is_blank(), "collaboration can't be blank",
-    // Otherwise an author who had left could lose their place by coming back.
-    (restart_after_days else grace_days) >= grace_days,
+  where (restart_after_days else grace_days) >= grace_days,
     "restart_after_days can't be less than grace_days"
 
 pub Rules is Json
