@@ -1,5 +1,6 @@
-// The typeset author list, which needs no LaTeX package.
+// The typeset author list and acknowledgments, which need no LaTeX package.
 import ./author_list { AuthorList }
+import ./funding { Thanks }
 import ./records { Records }
 
 pub fn author_page(list: AuthorList, records: Records) -> Text {
@@ -26,6 +27,32 @@ pub fn author_page(list: AuthorList, records: Records) -> Text {
     """
 }
 
+// One sentence, with a clause for each country.
+pub fn acknowledgments(thanks: [Thanks]) -> Text {
+  if thanks.is_empty() { return "" }
+  clauses = thanks.chunks_by(entry => entry.funder.country).map(entries => {
+    agencies = joined_with_and(entries.map(entry => agency_with_grants(entry)))
+    escape(
+      if entries[0].funder.country is some(country) { "{agencies}, {country}" } else { agencies }
+    )
+  })
+
+  "We acknowledge the support of\n{clauses.join(";\n")}.\n"
+}
+
+fn agency_with_grants(entry: Thanks) -> Text {
+  match entry.numbers {
+    [] => entry.funder.agency
+    [number] => "{entry.funder.agency} (grant {number})"
+    else => "{entry.funder.agency} (grants {joined_with_and(entry.numbers)})"
+  }
+}
+
+fn joined_with_and(items: [Text]) -> Text {
+  if items.size < 2 { return items.join("") }
+  "{items[..items.size - 1].join(", ")} and {items[items.size - 1]}"
+}
+
 fn superscript(text: Str) -> Text { "\\textsuperscript\{{text}}" }
 
 // Makes LaTeX print the text as it is, so that no name can break the paper or run a command.
@@ -47,6 +74,8 @@ fn escape(text: Str) -> Text {
   escaped
 }
 
+expect acknowledgments([]) == ""
+expect joined_with_and(["a", "b", "c"]) == "a, b and c"
 expect escape("A&M 100% $#_ Tromsø") == `A\&M 100\% \$\#\_ Tromsø`
 expect escape(`\input{x}`) == `\textbackslash{}input\{x\}`
 expect escape("~^<>|") == `\textasciitilde{}\textasciicircum{}\textless{}\textgreater{}\textbar{}`

@@ -3,6 +3,8 @@
 import csv { Csv }
 import json
 import time { Date }
+import unicode
+import ./funding { Funder, Grant }
 import ./moves { Move }
 import ./names { Name, Preference }
 import ./people { Action, Exception, Leave, Membership, Person }
@@ -14,7 +16,7 @@ import ./tables { BadRow, Code, Invalid, Tables, Words }
 // All are required, so that a misnamed file can't pass for an empty one.
 pub const file_names: List<Text> = [
   "rules.json", "institutes.csv", "people.csv", "memberships.csv", "leaves.csv", "exceptions.csv",
-  "names.csv", "moves.csv",
+  "names.csv", "moves.csv", "funding.csv",
 ]
 
 data InstituteRow is Csv { id: Code, name: Words, address: Words }
@@ -42,6 +44,16 @@ data ExceptionRow is Csv {
   institute: Words?,
 }
 
+data FundingRow is Csv {
+  agency: Words,
+  country: Words?,
+  grant: Words?,
+  institute: Words?,
+  person: Words?,
+  from: Date?,
+  to: Date?,
+}
+
 type Orcid = Text where is_orcid(it), "must be a valid ORCID, such as 0000-0002-1825-0097"
 
 // The records that have been read so far.
@@ -49,8 +61,10 @@ type Draft {
   rules: Rules,
   institutes: Map<Text, Institute> = Map(),
   people: Map<Text, Person> = Map(),
+  grants: List<Grant> = [],
   moves_by_person: Map<Text, List<Move>> = Map(),
   orcid_owners: Map<Text, Text> = Map(),
+  funders_by_key: Map<(Text, Text), Funder> = Map(),
 }
 
 // `files` has the text of each file by its name.
@@ -65,6 +79,7 @@ pub fn load(take files: Map<Text, Text>) -> Records {
   tables.each_row<LeaveRow>("leaves.csv", (row, _) => draft.add_leave(row))
   tables.each_row<NameRow>("names.csv", (row, _) => draft.add_preference(row))
   tables.each_row<ExceptionRow>("exceptions.csv", (row, _) => draft.add_exception(row))
+  tables.each_row<FundingRow>("funding.csv", (row, _) => draft.add_grant(row))
   tables.stop_if_invalid()
 
   for move in draft.apply_moves() {
@@ -76,7 +91,12 @@ pub fn load(take files: Map<Text, Text>) -> Records {
   }
 
   tables.stop_if_invalid()
-  Records { rules: draft.rules, institutes: draft.institutes, people: draft.people.values() }
+  Records {
+    rules: draft.rules,
+    institutes: draft.institutes,
+    people: draft.people.values(),
+    grants: draft.grants,
+  }
 }
 
 fn read_rules(files: Map<Text, Text>) -> Rules {
@@ -176,6 +196,27 @@ fn Draft.add_exception(edit self, row: ExceptionRow) {
   period = period_of(row.from, row.to)
   exception = Exception { action: row.action, paper: row.paper, period, institute: row.institute }
   @person(row.person).exceptions.push(exception)
+}
+
+fn Draft.add_grant(edit self, row: FundingRow) {
+  if row.institute is some(id) { @check_institute(id) }
+  if row.person is some(id) { @check_person(id) }
+
+  // A funder that's spelled in two ways would be thanked twice.
+  funder = Funder { agency: row.agency, country: row.country }
+  key = (unicode.name_key(row.agency), unicode.name_key(row.country else ""))
+  if @funders_by_key.get_or_insert(key, funder) != funder {
+    fail BadRow { reason: "an earlier row has this funder with other capitals or spaces" }
+  }
+
+  period = period_of(row.from, row.to)
+  @grants.push(Grant {
+    funder,
+    number: row.grant,
+    institute: row.institute,
+    person: row.person,
+    period,
+  })
 }
 
 fn Draft.person(self, id: Str) -> edit Person fails BadRow {

@@ -9,6 +9,7 @@ fn valid_files() -> Map<Text, Text> {
   files["leaves.csv"] = "person,kind,from,to\n1,unpaid,1970-01-03,1970-01-04\n"
   files["names.csv"] = "person,from,given_name,family_name,printed_as,sorted_as,native_name\n"
   files["exceptions.csv"] = "person,action,paper,from,to,institute\n1,include,P-1,,,B\n"
+  files["funding.csv"] = "agency,country,grant,institute,person,from,to\nFund,Peru,7,A,1,,\n"
   files
 }
 
@@ -86,6 +87,14 @@ test "a move has to start where the person is, and end somewhere else" {
   expect problems_with("moves.csv", "1,1980-01-01,A,Z")
     == `2: institute "Z" isn't in institutes.csv`
   expect problems_with("moves.csv", "9,1980-01-01,A,B") == `2: person "9" isn't in people.csv`
+}
+
+test "a grant needs a known holder, and a funder that's spelled one way" {
+  expect problems_with("funding.csv", "Fund,Peru,,Z,,,")
+    == `3: institute "Z" isn't in institutes.csv`
+  expect problems_with("funding.csv", "Fund,Peru,,,9,,") == `3: person "9" isn't in people.csv`
+  expect problems_with("funding.csv", "FUND,Peru,,,,,")
+    == "3: an earlier row has this funder with other capitals or spaces"
 }
 
 test "an ORCID has to have the right check digit" {

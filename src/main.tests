@@ -71,6 +71,19 @@ test "the journal's file has the same authors and numbers" with scenarios {
   })
 }
 
+test "only the funders of this paper's authors are thanked" with scenarios {
+  with_example(() => {
+    expect run_command(first_paper).exit_code == 0
+    expect contents("paper/acknowledgments.tex").lines()[1..] == [
+      `We acknowledge the support of`,
+      `the Alpine Laboratory Council;`,
+      `the River Science Foundation, China;`,
+      `the Nordic Science Fund (grants F-88 and NSF\_204), Norway;`,
+      `the Office of Basic Research (grant OBR-5521), USA.`,
+    ]
+  })
+}
+
 test "bad records are all reported, and nothing is written" with scenarios {
   with_example(() => {
     add_rows("memberships.csv", "999,alpine,student,2020-01-01,\n")

@@ -1,6 +1,7 @@
 // Makes all of one paper's files from the records, without touching the disk.
 import ./author_list { AuthorList }
 import ./decisions { Paper }
+import ./funding
 import ./journal
 import ./latex
 import ./records { Records }
@@ -20,6 +21,9 @@ pub fn prepare(records: Records, paper: Paper) -> Publication {
   files["authors.tex"] = "% {stamp}\n{latex.author_page(list, records)}"
   files["authors.xml"] = `<?xml version="1.0" encoding="UTF-8"?>`
     + "\n<!-- {mark} -->\n{journal.author_xml(list, records, paper)}"
+
+  thanks = funding.thanks(records.grants, list.authors, paper.day())
+  files["acknowledgments.tex"] = "% {stamp}\n{latex.acknowledgments(thanks)}"
 
   authors = list.authors.size.with_noun("author", "authors")
   institutes = list.institutes.size.with_noun("institute", "institutes")
