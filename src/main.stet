@@ -25,6 +25,7 @@ fn run(options: Options) {
   prepared =
     publication.prepare(loading.load(files), Paper { id: options.paper, date: options.date })
   output.save(options.out.path(), prepared.files)
+  for warning in prepared.warnings { io.print_error("authorlist: warning: {warning}") }
   Console.print(prepared.summary)
 }
 

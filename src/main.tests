@@ -22,8 +22,10 @@ fn add_rows(file: Str, rows: Str) {
 
 test "the example's typeset list" with scenarios {
   with_example(() => {
-    expect run_command(first_paper)
-      == CommandResult { stdout: "HLX-2026-01 as of 2026-06-01: 7 authors from 4 institutes\n" }
+    expect run_command(first_paper) == CommandResult {
+      stdout: "HLX-2026-01 as of 2026-06-01: 7 authors from 4 institutes; 2 exceptions name this paper\n",
+    }
+
     expect contents("paper/authors.tex").lines() == [
       `% Generated by authorlist for HLX-2026-01, as of 2026-06-01.`,
       `\begin{flushleft}`,
@@ -81,6 +83,17 @@ test "only the funders of this paper's authors are thanked" with scenarios {
       `the Nordic Science Fund (grants F-88 and NSF\_204), Norway;`,
       `the Office of Basic Research (grant OBR-5521), USA.`,
     ]
+  })
+}
+
+test "an institute with no author gets a sheet, and a person with no institute a warning"
+    with scenarios {
+  with_example(() => {
+    add_rows("people.csv", "200,Nora,Noble,\n")
+    outcome = run_command(first_paper)
+    expect outcome.exit_code == 0
+    expect outcome.stderr == "authorlist: warning: person 200 (Nora Noble) has no membership\n"
+    expect contents("paper/sheets/pampa.txt").contains("has served 244 days, and needs 365")
   })
 }
 

@@ -1,14 +1,15 @@
 // Makes all of one paper's files from the records, without touching the disk.
 import ./author_list { AuthorList }
-import ./decisions { Paper }
+import ./decisions { Paper, names_paper }
 import ./funding
 import ./journal
 import ./latex
 import ./records { Records }
+import ./sheets
 import ./tables { Invalid }
 
 // `files` has the text of each file by its path in the output folder.
-pub data Publication { files: Map<Text, Text>, summary: Text }
+pub data Publication { files: Map<Text, Text>, summary: Text, warnings: List<Text> }
 
 // Every file says this near its top.
 pub const mark = "Generated by authorlist"
@@ -25,9 +26,29 @@ pub fn prepare(records: Records, paper: Paper) -> Publication {
   thanks = funding.thanks(records.grants, list.authors, paper.day())
   files["acknowledgments.tex"] = "% {stamp}\n{latex.acknowledgments(thanks)}"
 
+  for id, sheet in sheets.by_institute(list, records, paper) {
+    files["sheets/{id}.txt"] = "{stamp}\n\n{sheet}"
+  }
+
+  Publication { files, summary: summary(list, records, paper), warnings: warnings(list, records) }
+}
+
+// The count of exceptions shows up a mistyped paper id, which would match none of them.
+fn summary(list: AuthorList, records: Records, paper: Paper) -> Text {
   authors = list.authors.size.with_noun("author", "authors")
   institutes = list.institutes.size.with_noun("institute", "institutes")
-  Publication { files, summary: "{paper.id} as of {paper.date}: {authors} from {institutes}" }
+  exceptions = records.people
+    .sum(person => person.exceptions.count(exception => names_paper(exception, paper)))
+    .with_noun("exception names", "exceptions name")
+  "{paper.id} as of {paper.date}: {authors} from {institutes}; {exceptions} this paper"
+}
+
+// No institute would notice that these people are missing.
+fn warnings(list: AuthorList, records: Records) -> List<Text> {
+  records.people
+    .filter(person => person.memberships.is_empty())
+    .filter(person => not list.authors.any(author => author.id == person.id))
+    .map(person => "person {person.id} ({person.name.full()}) has no membership")
 }
 
 fn publishable_list(records: Records, paper: Paper) -> AuthorList {

@@ -4,7 +4,8 @@ set -eu
 example=$(dirname "$0")/../example
 
 "$PROGRAM" "$example" --paper HLX-2026-01 --date 2026-06-01 --out paper > printed
-echo 'HLX-2026-01 as of 2026-06-01: 7 authors from 4 institutes' | diff - printed
+echo 'HLX-2026-01 as of 2026-06-01: 7 authors from 4 institutes; 2 exceptions name this paper' |
+  diff - printed
 test "$(grep -c 'Y.~Wang' paper/authors.tex)" = 2
 
 "$PROGRAM" --help > printed

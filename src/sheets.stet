@@ -1,0 +1,131 @@
+// The checking sheets. Each names everyone who has ever belonged to an institute, and says why they
+// are or aren't on the paper, so that an omission is noticed before it's printed.
+import time
+import ./author_list { Author, AuthorList, as_author }
+import ./decisions { Decision, Paper, applies, decide }
+import ./people { Person }
+import ./periods { Day, Period, latest_day }
+import ./records { Records }
+import ./rules { Rules }
+import ./service { service_on, standing_on }
+
+table Section     | title: Str {
+  signs_here      | "On the paper for this institute"
+  omitted         | "Not on the paper"
+  signs_elsewhere | "On the paper for other institutes only"
+}
+
+type Entry { person: Person, author: Author, decision: Decision, remarks: List<Text> }
+
+// Returns a sheet for every institute by its id, even for one that has no author.
+pub fn by_institute(list: AuthorList, records: Records, paper: Paper) -> Map<Text, Text> {
+  var printed_counts = Map<Text, Int>()
+  for author in list.authors { printed_counts.increment(author.name.printed()) }
+
+  entries = records.people
+    .map(person => entry_for(person, records.rules, paper, printed_counts))
+    .sorted_by(entry => (entry.author.sort_key, entry.author.id))
+  Map.of(records.institutes.keys(), id => (id, heading(id, list, records) + sections(id, entries)))
+}
+
+fn heading(id: Str, list: AuthorList, records: Records) -> Text {
+  institute = records.institute(id)
+  place = match list.institutes.find(id) {
+    some(at) => "This is institute {at + 1} on the paper."
+    none => "This institute isn't on the paper, since it has no author."
+  }
+
+  "{institute.name}, {institute.address}\n{place}\n"
+    + "Please check every name and date, and send any corrections to the secretary.\n"
+}
+
+fn sections(institute: Str, entries: [Entry]) -> Text {
+  own = entries.filter(entry => entry.concerns(institute))
+  var text = ""
+  for section in Section.all {
+    shown = own.filter(entry => entry.section(institute) == section)
+    title = "{section.title} ({shown.size})"
+    text.add("\n{title}\n{"=".repeat(title.size)}\n")
+    text.add(shown.map(entry => entry.describe(institute)).join("\n"))
+  }
+
+  text
+}
+
+fn Entry.concerns(self, institute: Str) -> Bool {
+  @author.institutes.has(institute) or @person.memberships.any(held => held.institute == institute)
+}
+
+fn Entry.section(self, institute: Str) -> Section {
+  if @decision != :signs { return :omitted }
+  if @author.institutes.has(institute) { :signs_here } else { :signs_elsewhere }
+}
+
+// Only a person's present institutes see their whole history, and none sees what a leave was for.
+fn Entry.describe(self, institute: Str) -> Text {
+  is_present = @author.institutes.has(institute)
+  orcid = @author.orcid.map(orcid => "ORCID {orcid}") else "no ORCID"
+  var lines = ["{@author.name.full()} (id {@author.id}, {orcid})"] + @remarks
+  for held in @person.memberships.sorted_by(held => held.period.first) {
+    if is_present or held.institute == institute {
+      lines.push("{span(held.period)}: {held.role} at {held.institute}")
+    }
+  }
+
+  for leave in @person.leaves.sorted_by(leave => leave.period.first) {
+    if is_present and not leave.effect.earns_days {
+      lines.push("{span(leave.period)}: leave that doesn't count as service")
+    }
+  }
+
+  lines.join("\n  ") + "\n"
+}
+
+fn entry_for(person: Person, rules: Rules, paper: Paper, printed_counts: Map<Text, Int>) -> Entry {
+  author = as_author(person, rules, paper)
+  decision = decide(person, rules, paper)
+  var remarks = List<Text>()
+  if decision == :signs {
+    printed = author.name.printed()
+    namesake = if printed_counts[printed] > 1 { ", and so is someone else" } else { "" }
+    remarks.push("Printed as \"{printed}\"{namesake}.")
+    if author.name.native is some(native) { remarks.push("The journal also gets \"{native}\".") }
+  }
+
+  actions = person.exceptions
+    .filter(exception => applies(exception, paper))
+    .map(exception => exception.action)
+  if actions.has(:opt_out) { remarks.push("Opted out.") }
+  if actions.has(:exclude) { remarks.push("Excluded by an exception.") }
+  if actions.has(:include) {
+    remarks.push(
+      if decision == :signs { "Included by an exception." } else { "That overrides an inclusion." }
+    )
+  }
+
+  remarks.push("By the rules: {explain_standing(person, rules, paper.day())}.")
+  Entry { person, author, decision, remarks }
+}
+
+fn explain_standing(person: Person, rules: Rules, day: Day) -> Text {
+  service =
+    service_on(person, rules, day) else return "hasn't yet held a role that earns authorship"
+  served = "has served {service.days.with_noun("day", "days")}"
+  left = "service ended on {date_of(service.window.last)}"
+  grace = "the {rules.grace_days}-day grace period"
+  match standing_on(person, rules, day) {
+    :member => "{served}, and qualifies"
+    :unqualified => "{served}, and needs {rules.qualifying_days.with_commas()} to qualify"
+    :suspended => "{served}, but is on a leave that suspends authorship"
+    :in_grace => "{left}, and {grace} isn't over"
+    :lapsed => "{left}, and {grace} is over"
+    :no_service => panic("this person has service")
+  }
+}
+
+fn span(period: Period) -> Text {
+  end = if period.last == latest_day { "onward" } else { "to {date_of(period.last)}" }
+  "{date_of(period.first)} {end}"
+}
+
+fn date_of(day: Day) -> time.Date { time.Date.from_day_number(day) }

@@ -1,0 +1,65 @@
+import ./people { Exception, Leave }
+import ./records { Institute }
+import ./samples { at, member, paper_on, short_rules }
+
+fn sheets_for(everyone: [Person]) -> Map<Text, Text> {
+  var institutes = Map<Text, Institute>()
+  for id in ["A", "B"] { institutes[id] = Institute { name: id, address: "Here" } }
+  records = Records { rules: short_rules(), institutes, people: everyone, grants: [] }
+  by_institute(AuthorList(everyone, records.rules, paper_on(50)), records, paper_on(50))
+}
+
+test "someone who has moved is on both sheets, and only the new one has their history" {
+  leave = Leave { effect: :pauses, period: Period { first: 20, last: 24 } }
+  sheets = sheets_for([Person { ..member([at("A", 1, 9), at("B", 10)]), leaves: [leave] }])
+  expect sheets["B"] == """
+    B, Here
+    This is institute 1 on the paper.
+    Please check every name and date, and send any corrections to the secretary.
+
+    On the paper for this institute (1)
+    ===================================
+    Ann Roe (id 1, no ORCID)
+      Printed as "A. Roe".
+      By the rules: has served 45 days, and qualifies.
+      1970-01-02 to 1970-01-10: physicist at A
+      1970-01-11 onward: physicist at B
+      1970-01-21 to 1970-01-25: leave that doesn't count as service
+
+    Not on the paper (0)
+    ====================
+
+    On the paper for other institutes only (0)
+    ==========================================
+
+    """
+  expect sheets["A"].contains(each("since it has no author", "other institutes only (1)"))
+  expect not sheets["A"].contains(each("leave", "at B"))
+}
+
+test "each omission has its reason" {
+  senior = member([at("A", 1)])
+  suspension = Leave { effect: :suspends, period: Period { first: 40 } }
+  overridden = [Exception { action: :include }, Exception { action: :exclude }]
+  (person, reason) = each(
+    (member([at("A", 51)]), "hasn't yet held a role"),
+    (member([at("A", 42)]), "has served 9 days, and needs 10"),
+    (member([at("A", 1, 30)]), "ended on 1970-01-31, and the 5-day grace period is over"),
+    (Person { ..senior, leaves: [suspension] }, "suspends"),
+    (Person { ..senior, exceptions: [Exception { action: :opt_out }] }, "Opted out."),
+    (Person { ..senior, exceptions: overridden }, "Excluded by an exception.\n  That overrides"),
+  )
+  sheet = sheets_for([person])["A"]
+  expect sheet.contains("Not on the paper (1)") and sheet.contains(reason)
+}
+
+test "a guest is on their host's sheet, and namesakes are pointed out" {
+  guest = Person {
+    ..member([], id: "2"),
+    exceptions: [Exception { action: :include, institute: "B" }],
+  }
+
+  sheets = sheets_for([member([at("A", 1)]), guest])
+  expect sheets["B"].contains("Included by an exception.")
+  expect sheets[each("A", "B")].contains(`Printed as "A. Roe", and so is someone else.`)
+}
