@@ -13,6 +13,7 @@ data Options {
   paper: Code,      // the paper's id, as exceptions.csv has it
   date: time.Date,  // the day on which authorship is decided
   out: cli.File,    // the folder to create
+  replace: Bool,    // replace that folder, if it holds only what an earlier run wrote
 }
 
 Options is cli.Cli {
@@ -24,7 +25,7 @@ fn run(options: Options) {
   files = Map.of(loading.file_names, name => (name, io.read_text("{folder}/{name}")))
   prepared =
     publication.prepare(loading.load(files), Paper { id: options.paper, date: options.date })
-  output.save(options.out.path(), prepared.files)
+  output.save(options.out.path(), prepared.files, options.replace)
   for warning in prepared.warnings { io.print_error("authorlist: warning: {warning}") }
   Console.print(prepared.summary)
 }

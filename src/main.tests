@@ -139,10 +139,56 @@ test "each other failure has its exit code" with scenarios {
   })
 }
 
+test "a corrected list replaces the old one only on request, and leaves no stale sheet"
+    with scenarios {
+  with_example(() => {
+    institutes = contents("example/institutes.csv")
+    add_rows("institutes.csv", "extra,Extra College,Nowhere\n")
+    expect run_command("{first_paper} --replace").exit_code == 0
+    expect read_file("paper/sheets/extra.txt") is not none
+
+    write_file("example/institutes.csv", institutes)
+    expect run_command(first_paper) == CommandResult {
+      exit_code: 3,
+      stderr: "authorlist: paper: it already exists (see --replace)\n",
+    }
+
+    expect run_command("{first_paper} --replace").exit_code == 0
+    expect read_file("paper/sheets/extra.txt") is none
+  })
+}
+
+test "a folder that holds anything else is never replaced" with scenarios {
+  with_example(() => {
+    expect run_command(first_paper).exit_code == 0
+    mine = each("paper/draft.tex", "paper/authors.tex", "paper/sheets/notes.txt")
+    write_file(mine, "mine")
+    expect run_command("{first_paper} --replace").stderr.contains("won't replace")
+    expect contents(mine) == "mine"
+
+    expect run_command(first_paper.replace("--out paper", "--out example --replace")).exit_code == 3
+    expect read_file("example/people.csv") is not none
+  })
+}
+
 test "whatever fails, the folder is whole or isn't there" with scenarios {
   with_example(() => check_all_or_nothing(first_paper))
 }
 
 test "two runs at once never mix their files" with scenarios {
   with_example(() => check_concurrent(first_paper, second_paper, busy: ["busy"]))
+}
+
+test "whatever fails, a replaced folder is the old one or the new one" with scenarios {
+  with_example(() => {
+    expect run_command(first_paper).exit_code == 0
+    check_all_or_nothing("{second_paper} --replace")
+  })
+}
+
+test "two replacements at once never mix their files" with scenarios {
+  with_example(() => {
+    expect run_command(first_paper).exit_code == 0
+    check_concurrent("{first_paper} --replace", "{second_paper} --replace", busy: ["busy"])
+  })
 }

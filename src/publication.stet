@@ -11,8 +11,9 @@ import ./tables { Invalid }
 // `files` has the text of each file by its path in the output folder.
 pub data Publication { files: Map<Text, Text>, summary: Text, warnings: List<Text> }
 
-// Every file says this near its top.
+// Every file says this near its top, which is how --replace tells it from a file of the user's.
 pub const mark = "Generated by authorlist"
+pub const mark_within_bytes = 100
 
 pub fn prepare(records: Records, paper: Paper) -> Publication {
   list = publishable_list(records, paper)

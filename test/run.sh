@@ -8,5 +8,8 @@ echo 'HLX-2026-01 as of 2026-06-01: 7 authors from 4 institutes; 2 exceptions na
   diff - printed
 test "$(grep -c 'Y.~Wang' paper/authors.tex)" = 2
 
+"$PROGRAM" "$example" --paper HLX-2027-01 --date 2027-06-01 --out paper --replace > printed
+grep -q 'H.~Miller-Reyes' paper/authors.tex
+
 "$PROGRAM" --help > printed
 grep -q usage printed
