@@ -66,13 +66,16 @@ fn Entry.describe(self, institute: Str) -> Text {
   is_present = @author.institutes.has(institute)
   orcid = @author.orcid.map(orcid => "ORCID {orcid}") else "no ORCID"
   var lines = ["{@author.name.full()} (id {@author.id}, {orcid})"] + @remarks
-  for held in @person.memberships.sorted_by(held => held.period.first) {
+  history = @person.memberships.sorted_by(
+    held => (held.period.first, held.period.last, held.institute, held.role)
+  )
+  for held in history {
     if is_present or held.institute == institute {
       lines.push("{span(held.period)}: {held.role} at {held.institute}")
     }
   }
 
-  for leave in @person.leaves.sorted_by(leave => leave.period.first) {
+  for leave in @person.leaves.sorted_by(leave => (leave.period.first, leave.period.last)) {
     if is_present and not leave.effect.earns_days {
       lines.push("{span(leave.period)}: leave that doesn't count as service")
     }

@@ -63,3 +63,8 @@ test "a guest is on their host's sheet, and namesakes are pointed out" {
   expect sheets["B"].contains("Included by an exception.")
   expect sheets[each("A", "B")].contains(`Printed as "A. Roe", and so is someone else.`)
 }
+
+test "memberships that begin together are shown in one order, whatever that of their rows" {
+  memberships = [at("A", 1), at("B", 1), at("A", 1, 30)]
+  expect sheets_for([member(memberships)]) == sheets_for([member(memberships.reversed())])
+}

@@ -1,0 +1,108 @@
+#!/usr/bin/env python3
+"""Runs the built program on a collaboration larger than any real one, and reads what it wrote."""
+import csv
+import json
+import os
+import random
+import re
+import subprocess
+from datetime import date, timedelta
+from pathlib import Path
+from xml.etree import ElementTree
+
+PEOPLE, INSTITUTES = 20_000, 500
+PAPER_DATE = date(2026, 6, 1)
+FAMILIES = ["Wang", "Ødegård", "de la Cruz", "O'Neil", "R&D <x>", "Müller", "Kim", "Zhang"]
+HEADERS = {
+    "institutes": "id,name,address",
+    "people": "id,given_name,family_name,orcid",
+    "memberships": "person,institute,role,from,to",
+    "moves": "person,date,old_institute,new_institute",
+    "leaves": "person,kind,from,to",
+    "names": "person,from,given_name,family_name,printed_as,sorted_as,native_name",
+    "exceptions": "person,action,paper,from,to,institute",
+    "funding": "agency,country,grant,institute,person,from,to",
+}
+RULES = {"collaboration": "Large", "qualifying_days": 365, "grace_days": 365,
+         "roles": {"staff": "author"}, "leaves": {"unpaid": "pauses"}}
+rng = random.Random(1)
+
+
+def day(offset):
+    return PAPER_DATE + timedelta(offset)
+
+
+def invent():
+    """Returns the rows of each file, and the institutes of each person who should sign."""
+    rows, signers = {name: [] for name in HEADERS}, {}
+    sites = [f"site{n}" for n in range(INSTITUTES)]
+    for site in sites + ["deserted"]:
+        rows["institutes"].append([site, site, "Town"])
+        rows["funding"] += [[f"Fund of {site}", "Land", n, site, "", "", ""] for n in range(4)]
+    for person in map(str, range(PEOPLE)):
+        rows["people"].append([person, rng.choice(["Yi", "Ann"]), rng.choice(FAMILIES), ""])
+        stays = []
+        destination, *held = rng.sample(sites, 4)
+        for site in held:
+            first = rng.randrange(-2000, 100)
+            stays.append((site, range(first, first + rng.randrange(2, 1500))))
+            rows["memberships"].append([person, site, "staff", day(first), day(stays[-1][1][-1])])
+        origin, days = stays.pop()
+        half = len(days) // 2
+        stays += [(origin, days[:half]), (destination, days[half:])]
+        rows["moves"].append([person, day(days[half]), origin, destination])
+        leave = rng.randrange(-1000, 0)
+        rows["leaves"].append([person, "unpaid", day(leave), day(leave + 199)])
+
+        served = set().union(*(days for _, days in stays)).intersection(range(-2000, 1))
+        if rng.random() < 0.02:
+            rows["exceptions"].append([person, "opt_out", "P", "", "", ""])
+        elif len(served.difference(range(leave, leave + 200))) >= 365 and max(served) >= -365:
+            last = max(served)
+            signers[person] = {site for site, days in stays if last in days}
+    return rows, signers
+
+
+def run(rows, out):
+    """Writes the rows in a random order, and returns the text of each file that comes out."""
+    os.makedirs("records", exist_ok=True)
+    Path("records/rules.json").write_text(json.dumps(RULES))
+    for name, header in HEADERS.items():
+        rng.shuffle(rows[name])
+        with open(f"records/{name}.csv", "w", newline="", encoding="utf-8") as file:
+            csv.writer(file).writerows([header.split(",")] + rows[name])
+    arguments = ["records", "--paper", "P", "--date", str(PAPER_DATE), "--out", out]
+    subprocess.run([os.environ["PROGRAM"]] + arguments, check=True)
+    return {str(path.relative_to(out)): path.read_text("utf-8") for path in Path(out).rglob("*.*")}
+
+
+rows, signers = invent()
+files = run(rows, "paper")
+assert files == run(rows, "again"), "the order of the rows changed the output"
+
+root = ElementTree.fromstring(files["authors.xml"])
+organizations = root.findall(".//{*}Organization")
+sites = [organization.findtext("{*}name") for organization in organizations]
+all_numbers = list(range(1, len(sites) + 1))
+authors = [
+    (person.findtext(".//{*}authorid"),
+     [int(link.get("organizationid")[1:]) for link in person.findall(".//{*}authorAffiliation")])
+    for person in root.findall(".//{*}Person")
+]
+assert len(authors) == len(signers) > 10_000
+assert {person: {sites[n - 1] for n in numbers} for person, numbers in authors} == signers
+assert [organization.get("id") for organization in organizations] == [f"a{n}" for n in all_numbers]
+assert list(dict.fromkeys(n for _, numbers in authors for n in numbers)) == all_numbers
+
+superscripts = re.findall(r"superscript\{(.*?)\}", files["authors.tex"])
+assert superscripts[:len(authors)] == [",".join(map(str, numbers)) for _, numbers in authors]
+assert superscripts[len(authors):] == list(map(str, all_numbers))
+assert sorted(re.findall(r"Fund of (\w+)", files["acknowledgments.tex"])) == sorted(sites)
+
+on_sheets, signing_on_sheets = set(), {}
+for site, _, _ in rows["institutes"]:
+    sheet = files[f"sheets/{site}.txt"]
+    on_sheets.update(re.findall(r"\(id (\d+),", sheet))
+    for person in re.findall(r"\(id (\d+),", sheet.split("Not on the paper")[0]):
+        signing_on_sheets.setdefault(person, set()).add(site)
+assert len(on_sheets) == PEOPLE and signing_on_sheets == signers
