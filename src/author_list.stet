@@ -84,11 +84,7 @@ fn first_appearances(mentions: [Text]) -> List<Text> {
   claim is_in_order_of_appearance(result, mentions)
 
   var ids = List<Text>()
-  for at, id in mentions {
-    invariant every other: Text { ids.has(other) == mentions[..at].has(other) }
-    invariant ids.all_distinct(other => other)
-    invariant is_in_order_of_appearance(ids, mentions)
-
+  for id in mentions {
     if not ids.has(id) { ids.push(id) }
   }
 

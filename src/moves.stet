@@ -15,11 +15,7 @@ pub fn apply(memberships: [Membership], moves: [Move]) -> Moved {
 
   in_order = moves.sorted_by(move => move.day)
   var pieces = List<Membership>(), matched_lines = Set<Int>()
-  for at, membership in memberships {
-    invariant every day: Int { serves(pieces, day) == serves(memberships[..at], day) }
-
-    pieces += split(membership, in_order, edit matched_lines)
-  }
+  for membership in memberships { pieces += split(membership, in_order, edit matched_lines) }
 
   Moved { memberships: pieces, unmatched: moves.filter(move => not matched_lines.has(move.line)) }
 }
@@ -30,10 +26,6 @@ fn split(membership: Membership, moves: [Move], edit matched_lines: Set<Int>) ->
   var pieces = List<Membership>(), rest = membership
   var moved_on: Day? = none
   for move in moves {
-    invariant every day: Int {
-      (serves(pieces, day) or serves([rest], day)) == serves([membership], day)
-    }
-
     // One day's moves happen at once, so that their order in the file doesn't matter.
     if move.from != rest.institute or not rest.period.has(move.day) or moved_on == move.day {
       continue

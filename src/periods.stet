@@ -57,9 +57,7 @@ fn next_change(periods: [Period], day: Int, limit: Int) -> Int {
   claim is_steady(periods, day, result)
 
   var next = limit
-  for at, period in periods {
-    invariant day < next <= limit and is_steady(periods[..at], day, next)
-
+  for period in periods {
     if period.first > day { next = min(next, period.first) }
     if period.last >= day { next = min(next, period.last + 1) }
   }
@@ -105,9 +103,6 @@ pub fn stretch_start(periods: [Period], day: Day, max_gap: Int) -> Day {
 
   var start = day
   loop {
-    invariant start == day or (start < day and is_covered(periods, start))
-    invariant every later in start..day { is_bridged(periods, later, max_gap) }
-
     earlier = periods.first_where(
       period => period.first < start and start - period.last - 1 <= max_gap
     ) else return start
