@@ -13,3 +13,18 @@
 5. No institute is listed twice, or without an author.
 6. Everyone who funds the paper's authors on its date is thanked once, and nobody else is.
 7. A record that can't be understood is never skipped, and a run that fails never leaves a partial set of files.
+
+## Other rules that a user would notice
+- A person signs for every institute where they hold any role on the paper's date. In the grace period, it's those of their last day of service. An included former member signs for their last institutes, unless the inclusion names others.
+- If one author brings in several new institutes, the oldest current membership is numbered first, and ties go by institute id.
+- Days of grace don't count toward qualifying, and someone who leaves before qualifying gets none.
+- A leave isn't a gap in membership, so it never restarts service or starts the grace period. A suspension lasts just as long as its leave.
+- Names sort letter by letter, ignoring case, accents, spaces and punctuation: by family name, initials, given names, and then id. A particle is part of the family name.
+- Namesakes are printed alike, and their sheets say so. Native names go in the journal's file and the sheets, but not the LaTeX.
+- A change of given or family name drops the printed, sorted and native forms of the old one.
+- A move leaves alone any membership at the old institute that begins after it. A move from an institute where the person isn't a member that day is refused.
+- Also refused: two people with one ORCID, two institutes with one name and address, a funder spelled with different capitals or spaces, an author with no institute, and a paper with no author.
+- A person who has no membership and doesn't sign gets a warning, since no institute would miss them.
+- Funders are sorted by country and then agency, ignoring a leading "the". Those with no country come first.
+- Sheets never show the kind of a leave, or the reason for an exception.
+- The same records, paper and date give the same files, in any order of rows. So the XML's creation date is the paper's date.
