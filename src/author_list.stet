@@ -31,6 +31,10 @@ pub fn AuthorList.new(everyone: [Person], rules: Rules, paper: Paper) -> AuthorL
     result.authors[at - 1].sort_key <= result.authors[at].sort_key
   }
 
+  claim every author in result.authors {
+    any person in everyone { person.id == author.id }
+  }
+
   // Whatever their name, a person is there once if they sign, and otherwise not at all.
   claim if everyone.all_distinct(person => person.id) {
     every person in everyone {
