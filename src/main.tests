@@ -20,6 +20,19 @@ fn add_rows(file: Str, rows: Str) {
   write_file("example/{file}", contents("example/{file}") + rows)
 }
 
+fn replace_row(file: Str, row: Str, replacement: Str) {
+  rows = contents("example/{file}")
+  expect rows.contains("{row}\n")
+  write_file("example/{file}", rows.replace("{row}\n", "{replacement}\n"))
+}
+
+// Gives Tomasz Zieliński another leave, and ends his membership on 2025-12-31.
+fn end_tomasz_membership(leave: Str) {
+  membership = "109,fjord,physicist,2016-01-01,"
+  replace_row("memberships.csv", membership, "{membership}2025-12-31")
+  replace_row("leaves.csv", "109,industry,2026-01-01,2026-12-31", "109,{leave}")
+}
+
 test "the example's typeset list" with scenarios {
   with_example(() => {
     expect run_command(first_paper) == CommandResult {
@@ -94,6 +107,22 @@ test "an institute with no author gets a sheet, and a person with no institute a
     expect outcome.exit_code == 0
     expect outcome.stderr == "authorlist: warning: person 200 (Nora Noble) has no membership\n"
     expect contents("paper/sheets/pampa.txt").contains("has served 244 days, and needs 365")
+  })
+}
+
+test "a suspended member doesn't become an author by leaving" with scenarios {
+  with_example(() => {
+    end_tomasz_membership(leave: "industry,2021-01-01,2025-12-31")
+    expect run_command(first_paper) == CommandResult {
+      stdout: "HLX-2026-01 as of 2026-06-01: 7 authors from 4 institutes; 2 exceptions name this paper\n",
+    }
+
+    expect not contents("paper/authors.tex").contains("Zieliński")
+    expect not contents("paper/authors.xml").contains("Zieliński")
+    expect contents("paper/sheets/fjord.txt").contains(
+      "Tomasz Zieliński (id 109, no ORCID)\n  By the rules: was suspended when their author's role "
+        + "ended on 2025-12-31, so has no grace period.\n"
+    )
   })
 }
 
