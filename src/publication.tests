@@ -32,7 +32,7 @@ fn History.signs_for(self, policy: Policy, date: Date) -> List<Site>? {
   if rulings.any(ruling => ruling.action != :include) { return none }
   if not rulings.is_empty() { return [Site.z] }
 
-  var served = 0, away = 0, is_suspended = false, sites = List<Site>()
+  var served = 0, away = 0, is_suspended = false, was_author = false, sites = List<Site>()
   for day in 1..=date {
     stays = ([@first] + @more).filter(stay => 0 <= day - stay.from <= stay.length)
     kind: LeaveKind = if @absence is some(leave) and 0 <= day - leave.from <= leave.length {
@@ -50,12 +50,12 @@ fn History.signs_for(self, policy: Policy, date: Date) -> List<Site>? {
     if policy.restart_beyond_grace is some(extra) and away > policy.grace + extra { served = 0 }
     away = 0
     if kind == :counts { served += 1 }
+    was_author = served >= policy.qualifying and not is_suspended
     sites = stays.sorted_by(stay => (stay.from, stay.site.name)).map(stay => stay.site)
   }
 
-  if sites.is_empty() or served < policy.qualifying or away > policy.grace or is_suspended {
-    return none
-  }
+  // The grace period is only for someone who was an author on their last day in an author's role.
+  if not was_author or away > policy.grace or is_suspended { return none }
 
   sites
 }

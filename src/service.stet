@@ -73,6 +73,14 @@ pub fn standing_on(person: Person, rules: Rules, day: Day) -> Standing {
   if days_away > 0 { :in_grace } else { :member }
 }
 
+// Whoever wasn't admitted on their last day in an author's role, for any reason, isn't admitted
+// until they hold one again.
+pub proof fn leaving_makes_no_author(person: Person, rules: Rules, last: Day, day: Day) {
+  require periods.is_last_covered(last, author_periods(person), day)
+  require not standing_on(person, rules, last).is_eligible
+  claim not standing_on(person, rules, day).is_eligible
+}
+
 fn author_periods(person: Person) -> List<Period> {
   claim every day: Int {
     periods.is_covered(result, day) == any membership in person.memberships {
