@@ -13,12 +13,14 @@
 5. No institute is listed twice, or without an author.
 6. Everyone who funds the paper's authors on its date is thanked once, and nobody else is.
 7. A record that can't be understood is never skipped, and a run that fails never leaves a partial set of files.
+8. Leaving never makes me an author: if the rules didn't admit me on my last day in an author's role, they don't admit me until I hold one again.
 
 ## Other rules that a user would notice
-- A person signs for every institute where they hold any role on the paper's date. In the grace period, it's those of their last day of service. An included former member signs for their last institutes, unless the inclusion names others.
+- A person signs for every institute where they hold any role on the paper's date. In the grace period, it's those of their last day of service. An included former member signs for their last institutes, unless the inclusion names others. Someone who left while suspended has no grace period, so if they're included, they sign for where they hold a role now, or else last held one.
 - If one author brings in several new institutes, the oldest current membership is numbered first, and ties go by institute id.
 - Days of grace don't count toward qualifying, and someone who leaves before qualifying gets none.
-- A leave isn't a gap in membership, so it never restarts service or starts the grace period. A suspension lasts just as long as its leave.
+- A leave isn't a gap in membership, so it never restarts service or starts the grace period. A suspension lasts just as long as its leave, unless it covers the person's last day in an author's role.
+- A sheet says that someone has no grace period only on dates when they'd otherwise sign in one. If they're unqualified, still on the leave, or past the days of grace, it gives that reason.
 - Names sort letter by letter, ignoring case, accents, spaces and punctuation: by family name, initials, given names, and then id. A particle is part of the family name.
 - Namesakes are printed alike, and their sheets say so. Native names go in the journal's file and the sheets, but not the LaTeX.
 - A change of given or family name drops the printed, sorted and native forms of the old one.

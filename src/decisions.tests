@@ -1,4 +1,4 @@
-import ./people { Membership }
+import ./people { Leave, Membership }
 import ./periods { Period }
 import ./samples { at, member, paper_on, short_rules }
 
@@ -40,6 +40,19 @@ test "a former member signs for the institutes where they earned it" {
   expect signs_for(person, 25) == "B"
   expect signs_for(person, 26) == "C"
   expect signs_for(person, 0) == ""
+}
+
+test "someone who left while suspended can be included, and signs for where they are now" {
+  visit = Membership { ..at("B", 22), effect: :non_author }
+  person = Person {
+    ..member([at("A", 1, 20), visit]),
+    leaves: [Leave { effect: :suspends, period: Period { first: 15, last: 20 } }],
+    exceptions: [Exception { action: :include }],
+  }
+
+  expect decide(person, short_rules(), paper_on(each(21, 22))) == :signs
+  expect signs_for(person, 21) == "A"
+  expect signs_for(person, 22) == "B"
 }
 
 test "an inclusion can choose the institutes" {

@@ -126,6 +126,29 @@ test "a suspended member doesn't become an author by leaving" with scenarios {
   })
 }
 
+test "whether someone who left signs depends on their leave, and on what came after"
+    with scenarios {
+  with_example(() => {
+    (leave, later_membership, exception, date, signs) = each(
+      ("industry,2021-01-01,2025-12-31", "", "", "2026-01-01", false),
+      ("industry,2025-12-31,2026-03-31", "", "", "2026-04-01", false),
+      ("industry,2021-01-01,2025-12-31", "fjord,engineer,2026-01-01,", "", "2026-06-01", false),
+      ("industry,2021-01-01,2025-12-30", "", "", "2026-12-31", true),
+      ("sabbatical,2025-01-01,2025-12-31", "", "", "2026-12-31", true),
+      ("parental,2025-01-01,2025-12-31", "", "", "2026-12-31", true),
+      ("industry,2026-01-01,2026-03-31", "", "", "2026-04-01", true),
+      ("industry,2021-01-01,2025-12-31", "", "include,P-1,,,,", "2026-06-01", true),
+      ("industry,2021-01-01,2025-12-31", "alpine,physicist,2026-06-01,", "", "2026-06-01", true),
+    )
+    end_tomasz_membership(leave)
+    if not later_membership.is_empty() { add_rows("memberships.csv", "109,{later_membership}\n") }
+    if not exception.is_empty() { add_rows("exceptions.csv", "109,{exception}\n") }
+
+    expect run_command("example --paper P-1 --date {date} --out paper").exit_code == 0
+    expect contents("paper/authors.tex").count("Zieliński") == Int(signs)
+  })
+}
+
 test "bad records are all reported, and nothing is written" with scenarios {
   with_example(() => {
     add_rows("memberships.csv", "999,alpine,student,2020-01-01,\n")

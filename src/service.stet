@@ -11,6 +11,7 @@ pub table Standing | is_eligible: Bool {
   lapsed           | false
   unqualified      | false
   suspended        | false
+  left_suspended   | false
   in_grace         | true
   member           | true
 }
@@ -52,7 +53,10 @@ pub fn standing_on(person: Person, rules: Rules, day: Day) -> Standing {
     == (service_on(person, rules, day) is some(earned)
       and earned.days >= rules.qualifying_days
       and day <= earned.window.last + rules.grace_days
-      and every leave in person.leaves { leave.effect != :suspends or not leave.period.has(day) })
+      and every leave in person.leaves {
+        leave.effect != :suspends
+          or not (leave.period.has(day) or leave.period.has(earned.window.last))
+      })
 
   // Nobody signs a paper from before they joined, or from long after they left.
   claim if result.is_eligible {
@@ -66,9 +70,8 @@ pub fn standing_on(person: Person, rules: Rules, day: Day) -> Standing {
   days_away = day - service.window.last
   if days_away > rules.grace_days { return :lapsed }
   if service.days < rules.qualifying_days { return :unqualified }
-  if person.leaves.any(leave => leave.period.has(day) and not leave.effect.keeps_authorship) {
-    return :suspended
-  }
+  if is_suspended(person, day) { return :suspended }
+  if is_suspended(person, service.window.last) { return :left_suspended }
 
   if days_away > 0 { :in_grace } else { :member }
 }
@@ -79,6 +82,10 @@ pub proof fn leaving_makes_no_author(person: Person, rules: Rules, last: Day, da
   require periods.is_last_covered(last, author_periods(person), day)
   require not standing_on(person, rules, last).is_eligible
   claim not standing_on(person, rules, day).is_eligible
+}
+
+fn is_suspended(person: Person, day: Day) -> Bool {
+  person.leaves.any(leave => leave.period.has(day) and not leave.effect.keeps_authorship)
 }
 
 fn author_periods(person: Person) -> List<Period> {

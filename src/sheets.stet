@@ -114,14 +114,15 @@ fn explain_standing(person: Person, rules: Rules, day: Day) -> Text {
   service =
     service_on(person, rules, day) else return "hasn't yet held a role that earns authorship"
   served = "has served {service.days.with_noun("day", "days")}"
-  left = "service ended on {date_of(service.window.last)}"
+  ended = "ended on {date_of(service.window.last)}"
   grace = "the {rules.grace_days}-day grace period"
   match standing_on(person, rules, day) {
     :member => "{served}, and qualifies"
     :unqualified => "{served}, and needs {rules.qualifying_days.with_commas()} to qualify"
     :suspended => "{served}, but is on a leave that suspends authorship"
-    :in_grace => "{left}, and {grace} isn't over"
-    :lapsed => "{left}, and {grace} is over"
+    :left_suspended => "was suspended when their author's role {ended}, so has no grace period"
+    :in_grace => "service {ended}, and {grace} isn't over"
+    :lapsed => "service {ended}, and {grace} is over"
     :no_service => panic("this person has service")
   }
 }

@@ -53,6 +53,16 @@ test "each omission has its reason" {
   expect sheet.contains("Not on the paper (1)") and sheet.contains(reason)
 }
 
+test "a recent leaver's line says whether they have a grace period" {
+  (last, line) = each(
+    (46, "service ended on 1970-02-17, and the 5-day grace period isn't over"),
+    (48, "was suspended when their author's role ended on 1970-02-17, so has no grace period"),
+  )
+  leaves = [Leave { effect: :suspends, period: Period { first: 40, last } }]
+  sheet = sheets_for([Person { ..member([at("A", 1, 47)]), leaves }])["A"]
+  expect sheet.contains("\n  By the rules: {line}.\n")
+}
+
 test "a guest is on their host's sheet, and namesakes are pointed out" {
   guest = Person {
     ..member([], id: "2"),
