@@ -68,6 +68,12 @@ pub fn AuthorList.numbers_of(self, author: Author) -> List<Int> {
 }
 
 fn signers(everyone: [Person], rules: Rules, paper: Paper) -> List<Author> {
+  claim if everyone.all_distinct(person => person.id) {
+    every person in everyone {
+      result.count(author => author.id == person.id) == Int(decide(person, rules, paper) == :signs)
+    }
+  }
+
   everyone
     .filter(person => decide(person, rules, paper) == :signs)
     .map(person => as_author(person, rules, paper))
