@@ -1,7 +1,7 @@
 // Whether one person signs a paper once exceptions are applied, and for which institutes.
 import time
 import ./people { Action, Exception, Person }
-import ./periods { Day }
+import ./periods { Day, Period }
 import ./rules { Rules }
 import ./service
 
@@ -12,19 +12,36 @@ pub fn Paper.day(self) -> Day { @date.day_number() }
 pub type Decision = signs | opted_out | excluded | not_eligible
 
 pub fn decide(person: Person, rules: Rules, paper: Paper) -> Decision {
-  claim (result == :signs)
-    == ((service.standing_on(person, rules, paper.day()).is_eligible
-        or has_exception(person, paper, :include))
-      and not has_exception(person, paper, :exclude)
-      and not has_exception(person, paper, :opt_out))
+  claim (result == :signs) == should_sign(person, rules, paper)
+
+  // If exceptions disagree, the strongest is given as the reason.
+  claim (result == :opted_out) == is_subject_to(person, paper, :opt_out)
+  claim (result == :excluded)
+    == (is_subject_to(person, paper, :exclude) and not is_subject_to(person, paper, :opt_out))
 
   // Nothing puts someone on a paper from a time when they refused to sign any.
   claim every exception in person.exceptions {
     if exception.action == :opt_out
         and exception.paper is none
-        and exception.period.has(paper.day()) {
+        and exception.period.first <= paper.date.day_number() <= exception.period.last {
       result != :signs
     }
+  }
+
+  // Nothing puts someone on a paper that they refused by name, whatever its date.
+  claim every exception in person.exceptions {
+    if exception.action == :opt_out
+        and exception.paper == paper.id
+        and exception.period == Period {} {
+      result != :signs
+    }
+  }
+
+  // Exceptions for other papers neither cost someone their place nor give them one.
+  claim if (every exception in person.exceptions {
+    exception.paper is some(id) and id.lower_ascii() != paper.id.lower_ascii()
+  }) {
+    (result == :signs) == service.standing_on(person, rules, paper.date.day_number()).is_eligible
   }
 
   if has_exception(person, paper, :opt_out) { return :opted_out }
@@ -33,7 +50,26 @@ pub fn decide(person: Person, rules: Rules, paper: Paper) -> Decision {
   if service.standing_on(person, rules, paper.day()).is_eligible { :signs } else { :not_eligible }
 }
 
+pub spec fn should_sign(person: Person, rules: Rules, paper: Paper) -> Bool {
+  (service.standing_on(person, rules, paper.date.day_number()).is_eligible
+      or is_subject_to(person, paper, :include))
+    and not is_subject_to(person, paper, :exclude)
+    and not is_subject_to(person, paper, :opt_out)
+}
+
+pub spec fn is_subject_to(person: Person, paper: Paper, action: Action) -> Bool {
+  any exception in person.exceptions { exception.action == action and covers(exception, paper) }
+}
+
+// This shares no helper with `applies`, so that one slip can't change both.
+pub spec fn covers(exception: Exception, paper: Paper) -> Bool {
+  exception.period.first <= paper.date.day_number() <= exception.period.last
+    and if exception.paper is some(id) { id.lower_ascii() == paper.id.lower_ascii() } else { true }
+}
+
 pub fn applies(exception: Exception, paper: Paper) -> Bool {
+  claim result == covers(exception, paper)
+
   exception.period.has(paper.day()) and (exception.paper is none or names_paper(exception, paper))
 }
 
