@@ -1,5 +1,5 @@
 // A paper's authors in order, and their numbered institutes. Every output is made from this.
-import ./decisions { Paper, affiliations, decide }
+import ./decisions { Paper, affiliations, decide, should_sign, should_sign_for }
 import ./names { Name, SortKey }
 import ./people { Person }
 import ./rules { Rules }
@@ -32,14 +32,16 @@ pub fn AuthorList.new(everyone: [Person], rules: Rules, paper: Paper) -> AuthorL
   }
 
   claim every author in result.authors {
-    any person in everyone { person.id == author.id }
+    any person in everyone {
+      person.id == author.id and stands_for(author, person, rules, paper)
+    }
   }
 
   // Whatever their name, a person is there once if they sign, and otherwise not at all.
   claim if everyone.all_distinct(person => person.id) {
     every person in everyone {
       result.authors.count(author => author.id == person.id)
-        == Int(decide(person, rules, paper) == :signs)
+        == Int(should_sign(person, rules, paper))
     }
   }
 
@@ -48,6 +50,17 @@ pub fn AuthorList.new(everyone: [Person], rules: Rules, paper: Paper) -> AuthorL
     authors,
     institutes: first_appearances(authors.flat_map(author => author.institutes)),
   }
+}
+
+// The author is this person, with their name on the paper's date and exactly their institutes.
+pub spec fn stands_for(author: Author, person: Person, rules: Rules, paper: Paper) -> Bool {
+  opaque
+  author.id == person.id
+    and author.orcid == person.orcid
+    and author.name == person.name.preferred_on(person.preferences, paper.date.day_number())
+    and every id: Text {
+      author.institutes.has(id) == should_sign_for(person, rules, paper, id)
+    }
 }
 
 // The numbers that follow an author's name.
@@ -70,7 +83,7 @@ pub fn AuthorList.numbers_of(self, author: Author) -> List<Int> {
 fn signers(everyone: [Person], rules: Rules, paper: Paper) -> List<Author> {
   claim if everyone.all_distinct(person => person.id) {
     every person in everyone {
-      result.count(author => author.id == person.id) == Int(decide(person, rules, paper) == :signs)
+      result.count(author => author.id == person.id) == Int(should_sign(person, rules, paper))
     }
   }
 
@@ -82,6 +95,7 @@ fn signers(everyone: [Person], rules: Rules, paper: Paper) -> List<Author> {
 // How someone appears on the paper, if they sign it.
 pub fn as_author(person: Person, rules: Rules, paper: Paper) -> Author {
   claim result.id == person.id
+  claim stands_for(result, person, rules, paper)
 
   name = person.name_on(paper.day())
   institutes = affiliations(person, rules, paper)

@@ -1,6 +1,6 @@
 // Whether one person signs a paper once exceptions are applied, and for which institutes.
 import time
-import ./people { Action, Exception, Person }
+import ./people { Action, Exception, Person, belongs_to }
 import ./periods { Day, Period }
 import ./rules { Rules }
 import ./service
@@ -51,6 +51,7 @@ pub fn decide(person: Person, rules: Rules, paper: Paper) -> Decision {
 }
 
 pub spec fn should_sign(person: Person, rules: Rules, paper: Paper) -> Bool {
+  opaque
   (service.standing_on(person, rules, paper.date.day_number()).is_eligible
       or is_subject_to(person, paper, :include))
     and not is_subject_to(person, paper, :exclude)
@@ -84,21 +85,87 @@ fn has_exception(person: Person, paper: Paper, action: Action) -> Bool {
 // The ids of the institutes that someone signs for, or would if they were an author. The order
 // doesn't depend on that of the secretary's rows, since it decides how institutes are numbered.
 pub fn affiliations(person: Person, rules: Rules, paper: Paper) -> List<Text> {
+  claim every id: Text { result.has(id) == should_sign_for(person, rules, paper, id) }
+  claim result.all_distinct(id => id)
+
+  // No institute gets the credit for someone who hadn't joined it, unless an inclusion says so.
+  claim every id in result {
+    (any held in person.memberships {
+      held.institute == id and held.period.first <= paper.date.day_number()
+    })
+      or any exception in person.exceptions {
+        exception.action == :include and exception.institute == id
+      }
+  }
+
+  // Whoever the rules admit has an institute to sign for.
+  claim if service.standing_on(person, rules, paper.date.day_number()).is_eligible {
+    not result.is_empty()
+  }
+
   named = person.exceptions
     .filter(exception => exception.action == :include and applies(exception, paper))
     .filter_map(exception => exception.institute)
   if not named.is_empty() { return Set.of(named.sorted()).keys() }
 
   day = affiliation_day(person, rules, paper) else return []
+  institutes_on(person, day)
+}
+
+// The oldest membership comes first.
+fn institutes_on(person: Person, day: Day) -> List<Text> {
+  claim every id: Text { result.has(id) == belongs_to(person.memberships, id, day) }
+  claim result.all_distinct(id => id)
+
   held = person.memberships
     .filter(membership => membership.period.has(day))
     .sorted_by(membership => (membership.period.first, membership.institute))
   Set.of(held.map(membership => membership.institute)).keys()
 }
 
+pub spec fn should_sign_for(person: Person, rules: Rules, paper: Paper, id: Text) -> Bool {
+  opaque
+  if (any exception in person.exceptions { chooses_institute(exception, paper) }) {
+    return any exception in person.exceptions {
+      chooses_institute(exception, paper) and exception.institute == id
+    }
+  }
+
+  any day: Day {
+    is_affiliation_day(day, person, rules, paper) and any held in person.memberships {
+      held.institute == id and held.period.first <= day <= held.period.last
+    }
+  }
+}
+
+spec fn chooses_institute(exception: Exception, paper: Paper) -> Bool {
+  exception.action == :include and exception.institute is not none and covers(exception, paper)
+}
+
+// It's someone's latest day up to the paper's date: in an author's role if the rules admit them,
+// and otherwise in any role.
+spec fn is_affiliation_day(day: Day, person: Person, rules: Rules, paper: Paper) -> Bool {
+  opaque
+  today = paper.date.day_number()
+  is_admitted = service.standing_on(person, rules, today).is_eligible
+  day <= today
+    and (any held in person.memberships {
+      (held.effect == :author or not is_admitted) and held.period.first <= day <= held.period.last
+    })
+    and every held in person.memberships {
+      if (held.effect == :author or not is_admitted) and held.period.first <= today {
+        min(held.period.last, today) <= day
+      }
+    }
+}
+
 // Someone in their grace period signs for the institutes where they earned it, even if they have
 // another role elsewhere by now.
 fn affiliation_day(person: Person, rules: Rules, paper: Paper) -> Day? {
+  claim every day: Day {
+    (result == day) == is_affiliation_day(day, person, rules, paper)
+  }
+
   if service.standing_on(person, rules, paper.day()) == :in_grace {
     return service.service_on(person, rules, paper.day())?.window.last
   }

@@ -18,6 +18,12 @@ pub fn Person.name_on(self, day: Day) -> Name { @name.preferred_on(@preferences,
 pub data Membership { institute: Text, role: Text, effect: RoleEffect, period: Period }
 pub data Leave { effect: LeaveEffect, period: Period }
 
+pub spec fn belongs_to(memberships: [Membership], institute: Text, day: Int) -> Bool {
+  any held in memberships {
+    held.institute == institute and held.period.first <= day <= held.period.last
+  }
+}
+
 pub type Action = include | exclude | opt_out
 
 // Applies to the papers dated in `period`, or to just one of them.
