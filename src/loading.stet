@@ -9,7 +9,7 @@ import ./moves { Move }
 import ./names { Name, Preference }
 import ./people { Action, Exception, Leave, Membership, Person }
 import ./periods { Period, earliest_day, latest_day }
-import ./records { Institute, Records }
+import ./records { Institute, Records, is_placed_in }
 import ./rules { Rules }
 import ./tables { BadRow, Code, Invalid, Tables, Words }
 
@@ -66,6 +66,10 @@ type Draft {
   orcid_owners: Map<Text, Text> = Map(),
   funders_by_key: Map<(Text, Text), Funder> = Map(),
 }
+  claim every id, person in @people { person.id == id and is_placed_in(person, @institutes) }
+  claim every _, own_moves in @moves_by_person {
+    every move in own_moves { @institutes.has(move.to) }
+  }
 
 // `files` has the text of each file by its name.
 pub fn load(take files: Map<Text, Text>) -> Records {
@@ -91,12 +95,7 @@ pub fn load(take files: Map<Text, Text>) -> Records {
   }
 
   tables.stop_if_invalid()
-  Records {
-    rules: draft.rules,
-    institutes: draft.institutes,
-    people: draft.people.values(),
-    grants: draft.grants,
-  }
+  Records(draft.rules, draft.institutes, draft.people, draft.grants)
 }
 
 fn read_rules(files: Map<Text, Text>) -> Rules {

@@ -20,6 +20,8 @@ pub fn apply(memberships: [Membership], moves: [Move]) -> Moved {
     }
   }
 
+  claim every piece in result.memberships { is_mentioned(piece.institute, memberships, moves) }
+
   // No move is dropped in silence: it's refused, or the person is at its new institute that day.
   claim if moves.all_distinct(move => move.line) {
     every move in moves {
@@ -37,6 +39,7 @@ pub fn apply(memberships: [Membership], moves: [Move]) -> Moved {
       }
     }
 
+    invariant every piece in pieces { is_mentioned(piece.institute, memberships, moves) }
     invariant every line in matched_lines {
       any move in in_order { move.line == line and belongs_to(pieces, move.to, move.day) }
     }
@@ -59,6 +62,10 @@ fn split(membership: Membership, moves: [Move], edit matched_lines: Set<Int>) ->
         == (membership.period.first <= day <= membership.period.last
           and institute_on(membership, moves, day) == id)
     }
+  }
+
+  claim every piece in result {
+    piece.institute == membership.institute or any move in moves { move.to == piece.institute }
   }
 
   claim every line in matched_lines {
@@ -123,6 +130,10 @@ fn split(membership: Membership, moves: [Move], edit matched_lines: Set<Int>) ->
 
   proof stays_until(membership, moves, moved_on else (rest.period.first - 1), rest.period.last)
   pieces + [rest]
+}
+
+pub spec fn is_mentioned(id: Text, memberships: [Membership], moves: [Move]) -> Bool {
+  (any held in memberships { held.institute == id }) or any move in moves { move.to == id }
 }
 
 spec fn is_moved_to(memberships: [Membership], moves: [Move], id: Text, day: Int) -> Bool {

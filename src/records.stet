@@ -5,11 +5,34 @@ import ./rules { Rules }
 
 pub data Institute { name: Text, address: Text }
 
-pub data Records {
-  rules: Rules,
-  institutes: Map<Text, Institute>,
-  people: List<Person>,
-  grants: List<Grant>,
+pub type Records {
+  pub readonly rules: Rules,
+  pub readonly institutes: Map<Text, Institute>,
+  pub readonly people: List<Person>,
+  pub readonly grants: List<Grant>,
+}
+  claim @people.all_distinct(person => person.id)
+  claim every person in @people { is_placed_in(person, @institutes) }
+
+pub fn Records.new(
+  take rules: Rules,
+  take institutes: Map<Text, Institute>,
+  take people: Map<Text, Person>,
+  take grants: List<Grant>,
+) -> Records {
+  proved require every id, person in people { person.id == id and is_placed_in(person, institutes) }
+  claim identical(result.rules, rules) and identical(result.institutes, institutes)
+  claim result.people == people.values() and result.grants == grants
+
+  Records { rules, institutes, people: people.values(), grants }
+}
+
+// Every institute that this person could sign for has a name, an address and a sheet.
+pub spec fn is_placed_in(person: Person, institutes: Map<Text, Institute>) -> Bool {
+  (every held in person.memberships { institutes.has(held.institute) })
+    and every exception in person.exceptions {
+      if exception.institute is some(id) { institutes.has(id) }
+    }
 }
 
 pub fn Records.institute(self, id: Str) -> read Institute {

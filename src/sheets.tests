@@ -5,7 +5,7 @@ import ./samples { at, member, paper_on, short_rules }
 fn sheets_for(everyone: [Person]) -> Map<Text, Text> {
   var institutes = Map<Text, Institute>()
   for id in ["A", "B"] { institutes[id] = Institute { name: id, address: "Here" } }
-  records = Records { rules: short_rules(), institutes, people: everyone, grants: [] }
+  records = Records(short_rules(), institutes, Map.of(everyone, person => (person.id, person)), [])
   by_institute(AuthorList(everyone, records.rules, paper_on(50)), records, paper_on(50))
 }
 
