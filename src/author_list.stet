@@ -65,6 +65,7 @@ pub spec fn stands_for(author: Author, person: Person, rules: Rules, paper: Pape
 
 // The numbers that follow an author's name.
 pub fn AuthorList.numbers_of(self, author: Author) -> List<Int> {
+  claim result == @numbers_due(author)
   claim every number: Int {
     result.has(number)
       == (1 <= number <= @institutes.size and author.institutes.has(@institutes[number - 1]))
@@ -78,6 +79,11 @@ pub fn AuthorList.numbers_of(self, author: Author) -> List<Int> {
   }
 
   numbers
+}
+
+pub spec fn AuthorList.numbers_due(self, author: Author) -> [Int] {
+  range_list(1, @institutes.size + 1)
+    .filter(number => author.institutes.has(@institutes[number - 1]))
 }
 
 fn signers(everyone: [Person], rules: Rules, paper: Paper) -> List<Author> {

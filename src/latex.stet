@@ -1,19 +1,21 @@
 // The typeset author list and acknowledgments, which need no LaTeX package.
-import ./author_list { AuthorList }
+import ./author_list { Author, AuthorList }
 import ./funding { Thanks }
-import ./records { Records }
+import ./records { Institute, Records }
 
 pub fn author_page(list: AuthorList, records: Records) -> Text {
-  names = list.authors.map(author => {
-    numbers = list.numbers_of(author).map(number => "{number}").join(",")
-    escape(author.name.printed()).replace(" ", "~") + superscript(numbers)
-  })
+  // The page has a line for each author and each institute, in order, and no others.
+  claim result
+    == "\\begin\{flushleft}\n\{\\large\\bfseries "
+      + escape(records.rules.collaboration)
+      + " Collaboration\\par}\n\\bigskip\n"
+      + list.authors.map(author => author_line(author, list)).join(",\n")
+      + "\\par\n\\bigskip\n\\small\\itshape\n"
+      + range_list(0, list.institutes.size).map(at => institute_line(at, list, records)).join("\n")
+      + "\n\\end\{flushleft}\n"
 
-  institutes = List.filled_by(list.institutes.size, at => {
-    institute = records.institute(list.institutes[at])
-    superscript("{at + 1}") + escape("{institute.name}, {institute.address}") + `\par`
-  })
-
+  names = list.authors.map(author => author_line(author, list))
+  institutes = List.filled_by(list.institutes.size, at => institute_line(at, list, records))
   """
     \\begin\{flushleft}
     \{\\large\\bfseries {escape(records.rules.collaboration)} Collaboration\\par}
@@ -26,6 +28,29 @@ pub fn author_page(list: AuthorList, records: Records) -> Text {
 
     """
 }
+
+pub fn author_line(author: Author, list: AuthorList) -> Text {
+  claim result == unbroken(author.name.printed()) + raised(list.numbers_due(author))
+
+  numbers = list.numbers_of(author).map(number => "{number}").join(",")
+  unbroken(author.name.printed()) + superscript(numbers)
+}
+
+pub fn institute_line(at: Int, list: AuthorList, records: Records) -> Text {
+  require 0 <= at < list.institutes.size
+  claim records.institutes.get(list.institutes[at]) is some(institute)
+    and result == raised([at + 1]) + described(institute) + `\par`
+
+  superscript("{at + 1}") + described(records.institute(list.institutes[at])) + `\par`
+}
+
+spec fn raised(numbers: [Int]) -> [u8] {
+  `\textsuperscript{` + numbers.map(number => signed_decimal(number)).join(",") + "}"
+}
+
+fn unbroken(name: Str) -> Text { escape(name).replace(" ", "~") }
+
+fn described(institute: Institute) -> Text { escape("{institute.name}, {institute.address}") }
 
 // One sentence, with a clause for each country.
 pub fn acknowledgments(thanks: [Thanks]) -> Text {
