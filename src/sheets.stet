@@ -1,8 +1,8 @@
 // The checking sheets. Each names everyone who has ever belonged to an institute, and says why they
 // are or aren't on the paper, so that an omission is noticed before it's printed.
 import time
-import ./author_list { Author, AuthorList, as_author }
-import ./decisions { Decision, Paper, applies, decide }
+import ./author_list { Author, AuthorList, as_author, stands_for }
+import ./decisions { Decision, Paper, applies, decide, should_sign }
 import ./people { Person }
 import ./periods { Day, Period, latest_day }
 import ./records { Records }
@@ -19,37 +19,105 @@ type Entry { person: Person, author: Author, decision: Decision, remarks: List<T
 
 // Returns a sheet for every institute by its id, even for one that has no author.
 pub fn by_institute(list: AuthorList, records: Records, paper: Paper) -> Map<Text, Text> {
-  var printed_counts = Map<Text, Int>()
-  for author in list.authors { printed_counts.increment(author.name.printed()) }
+  claim every id: Text { result.has(id) == records.institutes.has(id) }
+  claim every id, sheet in result {
+    sheet == heading(id, list, records) + sections(id, entries_for(list, records, paper))
+  }
 
-  entries = records.people
-    .map(person => entry_for(person, records.rules, paper, printed_counts))
-    .sorted_by(entry => (entry.author.sort_key, entry.author.id))
+  entries = entries_for(list, records, paper)
   Map.of(records.institutes.keys(), id => (id, heading(id, list, records) + sections(id, entries)))
 }
 
-fn heading(id: Str, list: AuthorList, records: Records) -> Text {
-  institute = records.institute(id)
-  place = match list.institutes.find(id) {
-    some(at) => "This is institute {at + 1} on the paper."
-    none => "This institute isn't on the paper, since it has no author."
-  }
+// In the order of the author list.
+fn entries_for(list: AuthorList, records: Records, paper: Paper) -> List<Entry> {
+  claim is_permutation(result.map(entry => entry.person), records.people)
+  claim every entry in result { entry.is_right(records.rules, paper) }
 
-  "{institute.name}, {institute.address}\n{place}\n"
+  var printed_counts = Map<Text, Int>()
+  for author in list.authors { printed_counts.increment(author.name.printed()) }
+
+  records.people
+    .map(person => entry_for(person, records.rules, paper, printed_counts))
+    .sorted_by(entry => (entry.author.sort_key, entry.author.id))
+}
+
+spec fn Entry.is_right(self, rules: Rules, paper: Paper) -> Bool {
+  (@decision == :signs) == should_sign(@person, rules, paper)
+    and stands_for(@author, @person, rules, paper)
+}
+
+fn heading(id: Str, list: AuthorList, records: Records) -> Text {
+  claim result.contains(place(id, list))
+
+  institute = records.institute(id)
+  "{institute.name}, {institute.address}\n{place(id, list)}\n"
     + "Please check every name and date, and send any corrections to the secretary.\n"
 }
 
-fn sections(institute: Str, entries: [Entry]) -> Text {
-  own = entries.filter(entry => entry.concerns(institute))
-  var text = ""
-  for section in Section.all {
-    shown = own.filter(entry => entry.section(institute) == section)
-    title = "{section.title} ({shown.size})"
-    text.add("\n{title}\n{"=".repeat(title.size)}\n")
-    text.add(shown.map(entry => entry.describe(institute)).join("\n"))
+fn place(id: Str, list: AuthorList) -> Text {
+  claim every at, listed in list.institutes {
+    if listed == id {
+      result == "This is institute " + signed_decimal(at + 1) + " on the paper."
+    }
   }
 
-  text
+  claim list.institutes.has(id) or result.starts_with("This institute isn't on the paper")
+
+  match list.institutes.find(id) {
+    some(at) => "This is institute {at + 1} on the paper."
+    none => "This institute isn't on the paper, since it has no author."
+  }
+}
+
+fn sections(institute: Str, entries: [Entry]) -> Text {
+  // Its authors and all who have belonged to it are there once, under the right title.
+  claim result
+    == Section.all
+      .map(
+        section => listing(
+          section,
+          institute,
+          entries.filter(entry => entry.goes_in(section, institute)),
+        )
+      )
+      .join("")
+
+  own = entries.filter(entry => entry.concerns(institute))
+  prove every section: Section {
+    own.filter(entry => entry.section(institute) == section)
+      == entries.filter(entry => entry.goes_in(section, institute))
+  }
+
+  Section.all
+    .map(
+      section => listing(
+        section,
+        institute,
+        own.filter(entry => entry.section(institute) == section),
+      )
+    )
+    .join("")
+}
+
+spec fn Entry.goes_in(self, section: Section, institute: Str) -> Bool {
+  is_named = @author.institutes.has(institute)
+  match section {
+    :signs_here => @decision == :signs and is_named
+    :omitted => @decision != :signs and (is_named or has_belonged(@person, institute))
+    :signs_elsewhere => @decision == :signs and not is_named and has_belonged(@person, institute)
+  }
+}
+
+pub spec fn has_belonged(person: Person, institute: Str) -> Bool {
+  any held in person.memberships { held.institute == institute }
+}
+
+fn listing(section: Section, institute: Str, shown: [Entry]) -> Text {
+  claim result.starts_with("\n" + section.title + " (" + signed_decimal(shown.size) + ")\n")
+  claim result.ends_with(shown.map(entry => entry.describe(institute)).join("\n"))
+
+  title = "{section.title} ({shown.size})"
+  "\n{title}\n{"=".repeat(title.size)}\n" + shown.map(entry => entry.describe(institute)).join("\n")
 }
 
 fn Entry.concerns(self, institute: Str) -> Bool {
@@ -63,6 +131,8 @@ fn Entry.section(self, institute: Str) -> Section {
 
 // Only a person's present institutes see their whole history, and none sees what a leave was for.
 fn Entry.describe(self, institute: Str) -> Text {
+  claim result.contains(" (id " + @author.id + ", ")
+
   is_present = @author.institutes.has(institute)
   orcid = @author.orcid.map(orcid => "ORCID {orcid}") else "no ORCID"
   var lines = ["{@author.name.full()} (id {@author.id}, {orcid})"] + @remarks
@@ -85,6 +155,8 @@ fn Entry.describe(self, institute: Str) -> Text {
 }
 
 fn entry_for(person: Person, rules: Rules, paper: Paper, printed_counts: Map<Text, Int>) -> Entry {
+  claim result.person == person and result.is_right(rules, paper)
+
   author = as_author(person, rules, paper)
   decision = decide(person, rules, paper)
   var remarks = List<Text>()
