@@ -21,6 +21,15 @@ Options is cli.Cli {
 }
 
 fn run(options: Options) {
+  // What's saved is what was prepared, for the paper and the date that were asked for.
+  claim before output.save(_, saved, _) {
+    any publication.prepare(_, paper) returned made {
+      paper.id == options.paper and paper.date == options.date and identical(saved, made.files)
+    }
+  }
+
+  claim if succeeds { output.save returned _ }
+
   folder = options.records.path()
   files = Map.of(loading.file_names, name => (name, io.read_text("{folder}/{name}")))
   prepared =

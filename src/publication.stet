@@ -16,6 +16,29 @@ pub const mark = "Generated by authorlist"
 pub const mark_within_bytes = 100
 
 pub fn prepare(records: Records, paper: Paper) -> Publication {
+  spec due = AuthorList(records.people, records.rules, paper)
+
+  // A paper is refused only if it has no author, or an author has no institute.
+  claim fails
+    == (due.authors.is_empty() or any author in due.authors { author.institutes.is_empty() })
+
+  // Every file is made from that one list, and follows its stamp whole.
+  claim if succeeds {
+    has_file(result.files, "authors.tex", latex.author_page(due, records))
+      and has_file(result.files, "authors.xml", journal.author_xml(due, records, paper))
+      and has_file(
+        result.files,
+        "acknowledgments.tex",
+        latex.acknowledgments(funding.thanks(records.grants, due.authors, paper.date.day_number())),
+      )
+  }
+
+  claim if succeeds {
+    every id, sheet in sheets.by_institute(due, records, paper) {
+      has_file(result.files, "sheets/{id}.txt", sheet)
+    }
+  }
+
   list = publishable_list(records, paper)
   stamp = "{mark} for {paper.id}, as of {paper.date}."
 
@@ -27,11 +50,32 @@ pub fn prepare(records: Records, paper: Paper) -> Publication {
   thanks = funding.thanks(records.grants, list.authors, paper.day())
   files["acknowledgments.tex"] = "% {stamp}\n{latex.acknowledgments(thanks)}"
 
-  for id, sheet in sheets.by_institute(list, records, paper) {
-    files["sheets/{id}.txt"] = "{stamp}\n\n{sheet}"
-  }
+  prove identical(list, due)
+  prove has_file(files, "authors.tex", latex.author_page(list, records))
+  prove has_file(files, "authors.xml", journal.author_xml(list, records, paper))
+  prove has_file(files, "acknowledgments.tex", latex.acknowledgments(thanks))
+  add_sheets(edit files, sheets.by_institute(list, records, paper), stamp)
 
   Publication { files, summary: summary(list, records, paper), warnings: warnings(list, records) }
+}
+
+fn add_sheets(edit files: Map<Text, Text>, by_institute: Map<Text, Text>, stamp: Str) {
+  claim every id, sheet in by_institute { has_file(files, "sheets/{id}.txt", sheet) }
+  claim every name: Text {
+    name.starts_with("sheets/") or files.get(name) == (old files).get(name)
+  }
+
+  for id, sheet in by_institute {
+    invariant every done, text in by_institute {
+      _rest.has(done) or has_file(files, "sheets/{done}.txt", text)
+    }
+
+    files["sheets/{id}.txt"] = "{stamp}\n\n{sheet}"
+  }
+}
+
+spec fn has_file(files: Map<Text, Text>, path: Str, ending: [u8]) -> Bool {
+  files.get(path) is some(text) and text.ends_with(ending)
 }
 
 // The count of exceptions shows up a mistyped paper id, which would match none of them.
