@@ -4,6 +4,7 @@ import ./author_list { Author, AuthorList }
 import ./decisions { Paper }
 import ./names { Name }
 import ./records { Records }
+import ./texts
 
 const special = ascii_set("&<>")
 
@@ -21,8 +22,22 @@ pub fn author_xml(list: AuthorList, records: Records, paper: Paper) -> Text {
       preamble(records, paper) + organizations(list, records) + authors(list),
     ).join("\n") + "\n"
 
+  claim every author in list.authors { result.contains(id_line(author.id)) }
+
   parts = preamble(records, paper) + organizations(list, records) + authors(list)
-  element("collaborationauthorlist", parts, namespaces).join("\n") + "\n"
+  lines = element("collaborationauthorlist", parts, namespaces)
+  proof texts.join_keeps(lines, "\n")
+  prove every author in list.authors { lines.join("\n").contains(id_line(author.id)) } by {
+    prove mentions(parts, id_line(author.id))
+    prove mentions(lines, id_line(author.id))
+    prove every line in lines {
+      if line.contains(id_line(author.id)) { lines.join("\n").contains(id_line(author.id)) }
+    } by {
+      texts.contains_through(lines.join("\n"), line, id_line(author.id))
+    }
+  }
+
+  lines.join("\n") + "\n"
 }
 
 fn preamble(records: Records, paper: Paper) -> List<Text> {
@@ -65,8 +80,17 @@ fn organization(at: Int, list: AuthorList, records: Records) -> List<Text> {
 
 fn authors(list: AuthorList) -> List<Text> {
   claim result == nested("cal:authors", "", list.authors.flat_map(author => person(author, list)))
+  claim every author in list.authors { mentions(result, id_line(author.id)) }
 
-  element("cal:authors", list.authors.flat_map(author => person(author, list)))
+  var lines = List<Text>()
+  for at, author in list.authors {
+    invariant lines == list.authors[..at].flat_map(done => person(done, list))
+    invariant every done in list.authors[..at] { mentions(lines, id_line(done.id)) }
+
+    lines += person(author, list)
+  }
+
+  element("cal:authors", lines)
 }
 
 fn person(author: Author, list: AuthorList) -> List<Text> {
@@ -112,11 +136,17 @@ fn name_elements(name: Name) -> List<Text> {
 
 // The collaboration's own id tells namesakes apart, even if they have no ORCID.
 fn id_elements(author: Author) -> List<Text> {
-  claim result.has("  " + leaf("cal:authorid", author.id, ` source="INTERNAL"`)[0])
+  claim mentions(result, id_line(author.id))
 
-  var lines = leaf("cal:authorid", author.id, ` source="INTERNAL"`)
+  var lines: List<Text> = [id_line(author.id)]
   if author.orcid is some(orcid) { lines += leaf("cal:authorid", orcid, ` source="ORCID"`) }
   element("cal:authorids", lines)
+}
+
+pub fn id_line(id: Str) -> Text { leaf("cal:authorid", id, ` source="INTERNAL"`)[0] }
+
+spec fn mentions(lines: [Text], piece: Text) -> Bool {
+  any line in lines { line.contains(piece) }
 }
 
 // An organization and the authors who sign for it have to write its number alike.
@@ -130,6 +160,9 @@ spec fn nested(tag: [u8], attributes: [u8], children: [[u8]]) -> [[u8]] {
 // An element is a list of lines, so that its parent can indent it.
 fn element(tag: Str, children: [Text], attributes: Str = "") -> List<Text> {
   claim result == nested(tag, attributes, children)
+  claim every piece: Text {
+    if mentions(children, piece) { mentions(result, piece) }
+  }
 
   ["<{tag}{attributes}>"] + children.map(line => "  {line}") + ["</{tag}>"]
 }

@@ -2,6 +2,7 @@
 import ./author_list { Author, AuthorList }
 import ./funding { Thanks }
 import ./records { Institute, Records }
+import ./texts
 
 pub fn author_page(list: AuthorList, records: Records) -> Text {
   // The page has a line for each author and each institute, in order, and no others.
@@ -14,9 +15,11 @@ pub fn author_page(list: AuthorList, records: Records) -> Text {
       + range_list(0, list.institutes.size).map(at => institute_line(at, list, records)).join("\n")
       + "\n\\end\{flushleft}\n"
 
+  claim every author in list.authors { result.contains(author_line(author, list)) }
+
   names = list.authors.map(author => author_line(author, list))
   institutes = List.filled_by(list.institutes.size, at => institute_line(at, list, records))
-  """
+  page = """
     \\begin\{flushleft}
     \{\\large\\bfseries {escape(records.rules.collaboration)} Collaboration\\par}
     \\bigskip
@@ -27,6 +30,11 @@ pub fn author_page(list: AuthorList, records: Records) -> Text {
     \\end\{flushleft}
 
     """
+
+  proof texts.join_keeps(names, ",\n")
+  prove page.contains(names.join(",\n"))
+  proof texts.keeps_all(page, names.join(",\n"))
+  page
 }
 
 pub fn author_line(author: Author, list: AuthorList) -> Text {

@@ -1,12 +1,13 @@
 // Makes all of one paper's files from the records, without touching the disk.
-import ./author_list { AuthorList }
-import ./decisions { Paper, names_paper }
+import ./author_list { Author, AuthorList, stands_for }
+import ./decisions { Paper, names_paper, should_sign, should_sign_for }
 import ./funding
 import ./journal
 import ./latex
 import ./records { Records }
 import ./sheets
 import ./tables { Invalid }
+import ./texts
 
 // `files` has the text of each file by its path in the output folder.
 pub data Publication { files: Map<Text, Text>, summary: Text, warnings: List<Text> }
@@ -22,41 +23,82 @@ pub fn prepare(records: Records, paper: Paper) -> Publication {
   claim fails
     == (due.authors.is_empty() or any author in due.authors { author.institutes.is_empty() })
 
-  // Every file is made from that one list, and follows its stamp whole.
-  claim if succeeds {
-    has_file(result.files, "authors.tex", latex.author_page(due, records))
-      and has_file(result.files, "authors.xml", journal.author_xml(due, records, paper))
-      and has_file(
-        result.files,
-        "acknowledgments.tex",
-        latex.acknowledgments(funding.thanks(records.grants, due.authors, paper.date.day_number())),
-      )
+  // Whoever should sign is on the list once, and nobody else is.
+  claim every person in records.people {
+    due.authors.count(author => author.id == person.id)
+      == Int(should_sign(person, records.rules, paper))
   }
 
-  claim if succeeds {
-    every id, sheet in sheets.by_institute(due, records, paper) {
-      has_file(result.files, "sheets/{id}.txt", sheet)
+  claim if succeeds { identical(result.files, files_for(due, records, paper)) }
+
+  list = publishable_list(records, paper)
+  files = files_for(list, records, paper)
+  Publication { files, summary: summary(list, records, paper), warnings: warnings(list, records) }
+}
+
+fn files_for(list: AuthorList, records: Records, paper: Paper) -> Map<Text, Text> {
+  proved require every author in list.authors {
+    any person in records.people {
+      person.id == author.id and stands_for(author, person, records.rules, paper)
     }
   }
 
-  list = publishable_list(records, paper)
+  // Every file is made from the one list, and follows its stamp whole.
+  claim has_file(result, "authors.tex", latex.author_page(list, records))
+  claim has_file(result, "authors.xml", journal.author_xml(list, records, paper))
+  claim has_file(
+    result,
+    "acknowledgments.tex",
+    latex.acknowledgments(funding.thanks(records.grants, list.authors, paper.date.day_number())),
+  )
+  claim every id, sheet in sheets.by_institute(list, records, paper) {
+    has_file(result, "sheets/{id}.txt", sheet)
+  }
+
+  // No author is missing from the LaTeX, the XML or the sheet of any of their institutes.
+  claim every author in list.authors {
+    file_contains(result, "authors.tex", latex.author_line(author, list))
+  }
+
+  claim every author in list.authors {
+    file_contains(result, "authors.xml", journal.id_line(author.id))
+  }
+
+  claim every author in list.authors { is_on_own_sheets(result, author) }
+
   stamp = "{mark} for {paper.id}, as of {paper.date}."
+  page = latex.author_page(list, records)
+  xml = journal.author_xml(list, records, paper)
+  thanks = latex.acknowledgments(funding.thanks(records.grants, list.authors, paper.day()))
+  by_institute = sheets.by_institute(list, records, paper)
+
+  files = stamped(stamp, page, xml, thanks, by_institute)
+  proof ending_is_kept(files, "authors.tex", page)
+  proof ending_is_kept(files, "authors.xml", xml)
+  prove every author in list.authors { is_on_own_sheets(files, author) } by {
+    sheets_are_kept(files, by_institute, records, paper, author)
+  }
+
+  files
+}
+
+fn stamped(
+  stamp: Str,
+  page: Str,
+  xml: Str,
+  thanks: Str,
+  by_institute: Map<Text, Text>,
+) -> Map<Text, Text> {
+  claim has_file(result, "authors.tex", page) and has_file(result, "authors.xml", xml)
+  claim has_file(result, "acknowledgments.tex", thanks)
+  claim every id, sheet in by_institute { has_file(result, "sheets/{id}.txt", sheet) }
 
   var files = Map<Text, Text>()
-  files["authors.tex"] = "% {stamp}\n{latex.author_page(list, records)}"
-  files["authors.xml"] = `<?xml version="1.0" encoding="UTF-8"?>`
-    + "\n<!-- {mark} -->\n{journal.author_xml(list, records, paper)}"
-
-  thanks = funding.thanks(records.grants, list.authors, paper.day())
-  files["acknowledgments.tex"] = "% {stamp}\n{latex.acknowledgments(thanks)}"
-
-  prove identical(list, due)
-  prove has_file(files, "authors.tex", latex.author_page(list, records))
-  prove has_file(files, "authors.xml", journal.author_xml(list, records, paper))
-  prove has_file(files, "acknowledgments.tex", latex.acknowledgments(thanks))
-  add_sheets(edit files, sheets.by_institute(list, records, paper), stamp)
-
-  Publication { files, summary: summary(list, records, paper), warnings: warnings(list, records) }
+  files["authors.tex"] = "% {stamp}\n{page}"
+  files["authors.xml"] = `<?xml version="1.0" encoding="UTF-8"?>` + "\n<!-- {mark} -->\n{xml}"
+  files["acknowledgments.tex"] = "% {stamp}\n{thanks}"
+  add_sheets(edit files, by_institute, stamp)
+  files
 }
 
 fn add_sheets(edit files: Map<Text, Text>, by_institute: Map<Text, Text>, stamp: Str) {
@@ -75,7 +117,63 @@ fn add_sheets(edit files: Map<Text, Text>, by_institute: Map<Text, Text>, stamp:
 }
 
 spec fn has_file(files: Map<Text, Text>, path: Str, ending: [u8]) -> Bool {
+  opaque
   files.get(path) is some(text) and text.ends_with(ending)
+}
+
+spec fn file_contains(files: Map<Text, Text>, path: Str, piece: [u8]) -> Bool {
+  opaque
+  files.get(path) is some(text) and text.contains(piece)
+}
+
+spec fn is_on_own_sheets(files: Map<Text, Text>, author: Author) -> Bool {
+  opaque
+  every id in author.institutes {
+    files.get("sheets/{id}.txt") is some(text) and sheets.names(text, author.id)
+  }
+}
+
+proof fn ending_is_kept(files: Map<Text, Text>, path: Str, ending: [u8]) {
+  require has_file(files, path, ending)
+  claim every piece: Text {
+    if ending.contains(piece) { file_contains(files, path, piece) }
+  }
+
+  texts.keeps_all(files[path], ending)
+}
+
+proof fn sheets_are_kept(
+  files: Map<Text, Text>,
+  by_institute: Map<Text, Text>,
+  records: Records,
+  paper: Paper,
+  author: Author,
+) {
+  require any person in records.people {
+    person.id == author.id and stands_for(author, person, records.rules, paper)
+  }
+
+  require every id: Text { by_institute.has(id) == records.institutes.has(id) }
+  require every id, sheet in by_institute { has_file(files, "sheets/{id}.txt", sheet) }
+  require every id, sheet in by_institute {
+    every person in records.people {
+      if should_sign_for(person, records.rules, paper, id) { sheets.names(sheet, person.id) }
+    }
+  }
+
+  claim is_on_own_sheets(files, author)
+
+  prove every id in author.institutes {
+    files.get("sheets/{id}.txt") is some(text) and sheets.names(text, author.id)
+  } by {
+    institute_is_known(records, paper, id)
+    texts.contains_through(files["sheets/{id}.txt"], by_institute[id], " (id " + author.id + ", ")
+  }
+}
+
+proof fn institute_is_known(records: Records, paper: Paper, id: Text) {
+  require any person in records.people { should_sign_for(person, records.rules, paper, id) }
+  claim records.institutes.has(id)
 }
 
 // The count of exceptions shows up a mistyped paper id, which would match none of them.

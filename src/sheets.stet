@@ -2,12 +2,13 @@
 // are or aren't on the paper, so that an omission is noticed before it's printed.
 import time
 import ./author_list { Author, AuthorList, as_author, stands_for }
-import ./decisions { Decision, Paper, applies, decide, should_sign }
+import ./decisions { Decision, Paper, applies, decide, should_sign, should_sign_for }
 import ./people { Person }
 import ./periods { Day, Period, latest_day }
 import ./records { Records }
 import ./rules { Rules }
 import ./service { service_on, standing_on }
+import ./texts
 
 table Section     | title: Str {
   signs_here      | "On the paper for this institute"
@@ -24,9 +25,24 @@ pub fn by_institute(list: AuthorList, records: Records, paper: Paper) -> Map<Tex
     sheet == heading(id, list, records) + sections(id, entries_for(list, records, paper))
   }
 
+  // Nobody is missing from the sheet of an institute that they sign for or have belonged to.
+  claim every id, sheet in result {
+    every person in records.people {
+      if should_sign_for(person, records.rules, paper, id) or has_belonged(person, id) {
+        names(sheet, person.id)
+      }
+    }
+  }
+
   entries = entries_for(list, records, paper)
+  prove every person in records.people {
+    any entry in entries { entry.person == person }
+  }
+
   Map.of(records.institutes.keys(), id => (id, heading(id, list, records) + sections(id, entries)))
 }
+
+pub spec fn names(text: [u8], person: Text) -> Bool { text.contains(" (id " + person + ", ") }
 
 // In the order of the author list.
 fn entries_for(list: AuthorList, records: Records, paper: Paper) -> List<Entry> {
@@ -82,21 +98,32 @@ fn sections(institute: Str, entries: [Entry]) -> Text {
       )
       .join("")
 
+  claim every entry in entries {
+    if entry.author.institutes.has(institute) or has_belonged(entry.person, institute) {
+      names(result, entry.author.id)
+    }
+  }
+
   own = entries.filter(entry => entry.concerns(institute))
   prove every section: Section {
     own.filter(entry => entry.section(institute) == section)
       == entries.filter(entry => entry.goes_in(section, institute))
   }
 
-  Section.all
-    .map(
-      section => listing(
-        section,
-        institute,
-        own.filter(entry => entry.section(institute) == section),
-      )
+  listings = Section.all.map(
+    section => listing(section, institute, own.filter(entry => entry.section(institute) == section))
+  )
+  prove every entry in own { names(listings.join(""), entry.author.id) } by {
+    prove names(listings[Int(entry.section(institute))], entry.author.id)
+    texts.join_keeps_piece(
+      listings,
+      "",
+      Int(entry.section(institute)),
+      " (id " + entry.author.id + ", ",
     )
-    .join("")
+  }
+
+  listings.join("")
 }
 
 spec fn Entry.goes_in(self, section: Section, institute: Str) -> Bool {
@@ -116,8 +143,15 @@ fn listing(section: Section, institute: Str, shown: [Entry]) -> Text {
   claim result.starts_with("\n" + section.title + " (" + signed_decimal(shown.size) + ")\n")
   claim result.ends_with(shown.map(entry => entry.describe(institute)).join("\n"))
 
+  claim every entry in shown { names(result, entry.author.id) }
+
   title = "{section.title} ({shown.size})"
-  "\n{title}\n{"=".repeat(title.size)}\n" + shown.map(entry => entry.describe(institute)).join("\n")
+  paragraphs = shown.map(entry => entry.describe(institute))
+  prove every at, entry in shown { names(paragraphs.join("\n"), entry.author.id) } by {
+    texts.join_keeps_piece(paragraphs, "\n", at, " (id " + entry.author.id + ", ")
+  }
+
+  "\n{title}\n{"=".repeat(title.size)}\n" + paragraphs.join("\n")
 }
 
 fn Entry.concerns(self, institute: Str) -> Bool {
@@ -131,7 +165,7 @@ fn Entry.section(self, institute: Str) -> Section {
 
 // Only a person's present institutes see their whole history, and none sees what a leave was for.
 fn Entry.describe(self, institute: Str) -> Text {
-  claim result.contains(" (id " + @author.id + ", ")
+  claim names(result, @author.id)
 
   is_present = @author.institutes.has(institute)
   orcid = @author.orcid.map(orcid => "ORCID {orcid}") else "no ORCID"
