@@ -1,5 +1,5 @@
-// Compares the whole path from spreadsheets to LaTeX with a model that lives through one January a
-// day at a time. The model calls none of the program's code.
+// Compares the whole path from spreadsheets to each file with a model that lives through one
+// January a day at a time. The model calls none of the program's code.
 import time
 import ./loading
 
@@ -10,31 +10,106 @@ type Family = abel | wang | zhou
 type LeaveKind = counts | pauses | suspends
 type Action = include | exclude | opt_out
 
+table Scope   | cell: Str {
+  this_paper  | "P"
+  lower_case  | "p"
+  all_papers  | ""
+  other_paper | "Q"
+}
+
 data Stay { site: Site, is_guest: Bool, from: Date, length: Length }
 data Absence { kind: LeaveKind, from: Date, length: Length }
-data Ruling { action: Action, is_for_other_paper: Bool, from: Date, length: Length }
+data Ruling { action: Action, scope: Scope, site: Site?, from: Date, length: Length }
+
+// Leaves the site of someone's first stay, this many days into it.
+data Move { after: Length, to: Site }
+
+// `holder` is a position among the histories, which wraps around.
+data Grant {
+  agency: Family,
+  number: Site?,
+  site: Site?,
+  holder: Length?,
+  from: Date,
+  length: Length,
+}
+
+data Held { site: Site, is_guest: Bool, since: Int }
+data Signer { id: Text, family: Family, sites: List<Site> }
 
 data History {
   family: Family,
   first: Stay,
   more: List<Stay>,
+  move: Move?,
   absence: Absence?,
   rulings: List<Ruling>,
 }
 
 data Policy { qualifying: Length, grace: Length, restart_beyond_grace: Length? }
 
+// The day and destination of the move. One that goes nowhere isn't written down.
+fn History.moved(self) -> (Int, Site)? {
+  move = try @move
+  if move.to == @first.site { return none }
+  (@first.from + min(move.after, @first.length), move.to)
+}
+
+// The oldest comes first, and one that has been moved dates from the move.
+fn History.stays_on(self, day: Int) -> List<Held> {
+  var held = List<Held>()
+  for stay in [@first] + @more {
+    if not 0 <= day - stay.from <= stay.length { continue }
+    if @moved() is some((on, to)) and stay.site == @first.site and stay.from <= on <= day {
+      held.push(Held { site: to, is_guest: stay.is_guest, since: on })
+    } else {
+      held.push(Held { site: stay.site, is_guest: stay.is_guest, since: stay.from })
+    }
+  }
+
+  held.sorted_by(stay => (stay.since, stay.site.name))
+}
+
+fn History.was_ever_at(self, site: Site) -> Bool {
+  for day in 1..=31 {
+    if @stays_on(day).any(stay => stay.site == site) { return true }
+  }
+
+  false
+}
+
+fn History.rulings_on(self, date: Date) -> List<Ruling> {
+  @rulings.filter(
+    ruling => ruling.scope != :other_paper and 0 <= date - ruling.from <= ruling.length
+  )
+}
+
+fn History.is_invited_to(self, site: Site, date: Date) -> Bool {
+  @rulings_on(date).any(ruling => ruling.action == :include and ruling.site == site)
+}
+
 // The sites that someone signs for, in order, or none if they don't sign.
 fn History.signs_for(self, policy: Policy, date: Date) -> List<Site>? {
-  rulings = @rulings.filter(
-    ruling => not ruling.is_for_other_paper and 0 <= date - ruling.from <= ruling.length
-  )
+  rulings = @rulings_on(date)
   if rulings.any(ruling => ruling.action != :include) { return none }
-  if not rulings.is_empty() { return [Site.z] }
+  chosen = Site.all.filter(site => @is_invited_to(site, date))
+  if not chosen.is_empty() { return chosen }
+  if @earned_sites(policy, date) is some(sites) { return sites }
+  if rulings.is_empty() { return none }
 
+  var latest = List<Held>()
+  for day in 1..=date {
+    if not @stays_on(day).is_empty() { latest = @stays_on(day) }
+  }
+
+  latest.map(stay => stay.site)
+}
+
+// The same by the rules alone.
+fn History.earned_sites(self, policy: Policy, date: Date) -> List<Site>? {
   var served = 0, away = 0, is_suspended = false, was_author = false, sites = List<Site>()
   for day in 1..=date {
-    stays = ([@first] + @more).filter(stay => 0 <= day - stay.from <= stay.length)
+    stays = @stays_on(day)
     kind: LeaveKind = if @absence is some(leave) and 0 <= day - leave.from <= leave.length {
       leave.kind
     } else {
@@ -51,7 +126,7 @@ fn History.signs_for(self, policy: Policy, date: Date) -> List<Site>? {
     away = 0
     if kind == :counts { served += 1 }
     was_author = served >= policy.qualifying and not is_suspended
-    sites = stays.sorted_by(stay => (stay.from, stay.site.name)).map(stay => stay.site)
+    sites = stays.map(stay => stay.site)
   }
 
   // The grace period is only for someone who was an author on their last day in an author's role.
@@ -60,37 +135,136 @@ fn History.signs_for(self, policy: Policy, date: Date) -> List<Site>? {
   sites
 }
 
-fn expected_lines(histories: [History], policy: Policy, date: Date) -> List<Text> {
-  var lines = List<Text>(), numbered = List<Site>()
-  for family in Family.all {
-    for history in histories.filter(history => history.family == family) {
-      sites = history.signs_for(policy, date) else continue
-      for site in sites { numbered.push_unique(site) }
-      var numbers = List<Text>()
-      for at, site in numbered {
-        if sites.has(site) { numbers.push("{at + 1}") }
-      }
+fn id_of(at: Int) -> Text { at.zero_pad(5) }
 
-      lines.push("{family.name}\\textsuperscript\{{numbers.join(",")}}")
+// The histories' positions, in the order of the author list.
+fn in_order(histories: [History]) -> List<Int> {
+  List.filled_by(histories.size, at => at).sorted_by(at => Int(histories[at].family))
+}
+
+fn expected_signers(histories: [History], policy: Policy, date: Date) -> List<Signer> {
+  in_order(histories).filter_map(at => {
+    sites = try histories[at].signs_for(policy, date)
+    Signer { id: id_of(at), family: histories[at].family, sites }
+  })
+}
+
+fn numbered(signers: [Signer]) -> List<Site> {
+  var sites = List<Site>()
+  for site in signers.flat_map(signer => signer.sites) { sites.push_unique(site) }
+  sites
+}
+
+fn Signer.numbers(self, sites: [Site]) -> List<Text> {
+  var numbers = List<Text>()
+  for at, site in sites {
+    if @sites.has(site) { numbers.push("{at + 1}") }
+  }
+
+  numbers
+}
+
+fn expected_latex(signers: [Signer]) -> List<Text> {
+  sites = numbered(signers)
+  var lines = signers.map(
+    signer => "{signer.family.name}\\textsuperscript\{{signer.numbers(sites).join(",")}}"
+  )
+  for at, site in sites { lines.push("\\textsuperscript\{{at + 1}}{site.name}, town") }
+  lines
+}
+
+fn expected_xml(signers: [Signer]) -> List<Text> {
+  sites = numbered(signers)
+  var lines: List<Text> = ["<foaf:name>Test</foaf:name>"]
+  for at, site in sites {
+    lines += ["<foaf:Organization id=\"a{at + 1}\">", "<foaf:name>{site.name}</foaf:name>"]
+  }
+
+  for signer in signers {
+    lines.push("<foaf:name>{signer.family.name}</foaf:name>")
+    for number in signer.numbers(sites) {
+      lines.push("<cal:authorAffiliation organizationid=\"a{number}\"/>")
+    }
+
+    lines.push("<cal:authorid source=\"INTERNAL\">{signer.id}</cal:authorid>")
+  }
+
+  lines
+}
+
+fn expected_sheet(site: Site, histories: [History], signers: [Signer], date: Date) -> List<Text> {
+  var here = List<Text>(), omitted = List<Text>(), elsewhere = List<Text>()
+  for at in in_order(histories) {
+    line = "{histories[at].family.name} (id {id_of(at)}, no ORCID)"
+    signer = signers.first_where(signer => signer.id == id_of(at))
+    if signer is some(found) and found.sites.has(site) {
+      here.push(line)
+    } else if histories[at].was_ever_at(site) or histories[at].is_invited_to(site, date) {
+      if signer is none { omitted.push(line) } else { elsewhere.push(line) }
     }
   }
 
-  for at, site in numbered { lines.push("\\textsuperscript\{{at + 1}}{site.name}, town") }
+  place: Text = match numbered(signers).find(site) {
+    some(at) => "This is institute {at + 1} on the paper."
+    none => "This institute isn't on the paper, since it has no author."
+  }
+
+  [place, "On the paper for this institute ({here.size})"]
+    + here
+    + ["Not on the paper ({omitted.size})"]
+    + omitted
+    + ["On the paper for other institutes only ({elsewhere.size})"]
+    + elsewhere
+}
+
+// Each agency is in a country of its own, so it gets a line.
+fn expected_thanks(grants: [Grant], people: Int, signers: [Signer], date: Date) -> List<Text> {
+  var lines = List<Text>()
+  for agency in Family.all {
+    due = grants.filter(
+      grant => grant.agency == agency
+        and 0 <= date - grant.from <= grant.length
+        and signers.any(signer => grant.fits(signer, people))
+    )
+    if due.is_empty() { continue }
+    numbers = match Site.all.filter(number => due.any(grant => grant.number == number)) {
+      [] => ""
+      [only] => " (grant {only.name})"
+      [first, second] => " (grants {first.name} and {second.name})"
+      else => " (grants x, y and z)"
+    }
+
+    lines.push("{agency.name}{numbers}, {agency.name}land")
+  }
+
   lines
+}
+
+fn Grant.holder_id(self, people: Int) -> Text? {
+  if people == 0 { none } else { @holder.map(holder => id_of(holder % people)) }
+}
+
+fn Grant.fits(self, signer: Signer, people: Int) -> Bool {
+  (@holder_id(people) else signer.id) == signer.id
+    and signer.sites.any(site => (@site else site) == site)
 }
 
 fn cells(from: Date, length: Length) -> Text {
   "2026-01-{from.zero_pad(2)},2026-01-{(from + length).zero_pad(2)}"
 }
 
-fn spreadsheets(histories: [History], policy: Policy) -> Map<Text, Text> {
-  var people = "", memberships = "", leaves = "", exceptions = ""
+fn spreadsheets(histories: [History], grants: [Grant], policy: Policy) -> Map<Text, Text> {
+  var people = "", memberships = "", moves = "", leaves = "", exceptions = "", funds = ""
   for at, history in reverse histories {
-    id = at.zero_pad(5)
+    id = id_of(at)
     people.add("{id},,{history.family.name},\n")
     for stay in [history.first] + history.more {
       role = if stay.is_guest { "guest" } else { "staff" }
       memberships.add("{id},{stay.site.name},{role},{cells(stay.from, stay.length)}\n")
+    }
+
+    if history.moved() is some((on, to)) {
+      moves.add("{id},2026-01-{on.zero_pad(2)},{history.first.site.name},{to.name}\n")
     }
 
     if history.absence is some(leave) {
@@ -98,12 +272,18 @@ fn spreadsheets(histories: [History], policy: Policy) -> Map<Text, Text> {
     }
 
     for ruling in history.rulings {
-      paper = if ruling.is_for_other_paper { "Q" } else { "P" }
-      site = if ruling.action == :include { "z" } else { "" }
+      paper = ruling.scope.cell
+      site = if ruling.action == :include { ruling.site?.name else "" } else { "" }
       exceptions.add(
         "{id},{ruling.action.name},{paper},{cells(ruling.from, ruling.length)},{site}\n"
       )
     }
+  }
+
+  for grant in grants {
+    funds.add("{grant.agency.name},{grant.agency.name}land,{grant.number?.name else ""},")
+    funds.add("{grant.site?.name else ""},{grant.holder_id(histories.size) else ""},")
+    funds.add("{cells(grant.from, grant.length)}\n")
   }
 
   restart = policy.restart_beyond_grace.map(extra => "{policy.grace + extra}") else "null"
@@ -119,26 +299,55 @@ fn spreadsheets(histories: [History], policy: Policy) -> Map<Text, Text> {
   files["memberships.csv"] = "person,institute,role,from,to\n{memberships}"
   files["leaves.csv"] = "person,kind,from,to\n{leaves}"
   files["exceptions.csv"] = "person,action,paper,from,to,institute\n{exceptions}"
-  files["moves.csv"] = "person,date,old_institute,new_institute"
+  files["moves.csv"] = "person,date,old_institute,new_institute\n{moves}"
   files["names.csv"] = "person,from,given_name,family_name,printed_as,sorted_as,native_name"
-  files["funding.csv"] = "agency,country,grant,institute,person,from,to"
+  files["funding.csv"] = "agency,country,grant,institute,person,from,to\n{funds}"
   files
 }
 
-test "the typeset list matches the model on every date" (histories: List<History>, policy: Policy) {
-  records = loading.load(spreadsheets(histories, policy))
-  for day in 1..=16 {
-    paper = Paper { id: "P", date: time.Date { year: 2026, month: 1, day } }
-    expected = expected_lines(histories, policy, day)
-    if expected.is_empty() {
-      expect prepare(records, paper) fails Invalid { .. }
-      continue
-    }
+fn lines_with(text: Str, markers: [Str]) -> List<Text> {
+  text.lines()
+    .filter(line => markers.any(marker => line.contains(marker)))
+    .map(line => "{line.trim()}")
+}
 
-    printed = prepare(records, paper).files["authors.tex"]
-      .lines()
-      .filter(line => line.contains("superscript"))
+fn compare(histories: [History], grants: [Grant], policy: Policy, day: Date) {
+  records = loading.load(spreadsheets(histories, grants, policy))
+  paper = Paper { id: "P", date: time.Date { year: 2026, month: 1, day } }
+  signers = expected_signers(histories, policy, day)
+  if signers.is_empty() or signers.any(signer => signer.sites.is_empty()) {
+    expect prepare(records, paper) fails Invalid { .. }
+    return
+  }
+
+  files = prepare(records, paper).files
+  expect files.size == 3 + Site.all.size
+  expect lines_with(files["authors.tex"], ["superscript"])
       .map(line => "{line.trim_suffix(",").trim_suffix(`\par`)}")
-    expect printed == expected
+    == expected_latex(signers)
+  expect lines_with(files["authors.xml"], [
+    "<foaf:name>", "<foaf:Organization", "organizationid", "INTERNAL",
+  ]) == expected_xml(signers)
+  expect lines_with(files["acknowledgments.tex"], ["land"])
+      .map(line => "{line.trim_chars(ascii_set(";."))}")
+    == expected_thanks(grants, histories.size, signers, day)
+  for site in Site.all {
+    expect lines_with(files["sheets/{site.name}.txt"], ["n the paper", "(id "])
+      == expected_sheet(site, histories, signers, day)
+  }
+}
+
+test "every file matches the model on every date" (
+  histories: List<History>,
+  grants: List<Grant>,
+  policy: Policy,
+) {
+  for day in 1..=16 {
+    compare(histories, grants, policy, day)
+
+    // One author with no institute stops the paper, so try it without them too.
+    placed =
+      histories.filter(history => not (history.signs_for(policy, day)?.is_empty() else false))
+    if placed.size < histories.size { compare(placed, grants, policy, day) }
   }
 }
