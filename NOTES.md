@@ -26,7 +26,7 @@
 - Namesakes are printed alike, and their sheets say so. Native names go in the journal's file and the sheets, but not the LaTeX.
 - A change of given or family name drops the printed, sorted and native forms of the old one.
 - A move leaves alone any membership at the old institute that begins after it. A move from an institute where the person isn't a member that day is refused.
-- Also refused: two people with one ORCID, two institutes with one name and address, a funder spelled with different capitals or spaces, an author with no institute, and a paper with no author.
+- Also refused: two people with one ORCID, two institutes with one name and address (ignoring capitals and spaces), a funder spelled with different capitals or spaces, an author with no institute, and a paper with no author.
 - A person who has no membership and doesn't sign gets a warning, since no institute would miss them.
 - Funders are sorted by country and then agency, ignoring a leading "the". Those with no country come first.
 - Sheets never show the kind of a leave, or the reason for an exception.

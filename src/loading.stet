@@ -64,6 +64,7 @@ type Draft {
   grants: List<Grant> = [],
   moves_by_person: Map<Text, List<Move>> = Map(),
   orcid_owners: Map<Text, Text> = Map(),
+  institute_keys: Set<(Text, Text)> = Set(),
   funders_by_key: Map<(Text, Text), Funder> = Map(),
 }
   claim every id, person in @people { person.id == id and is_placed_in(person, @institutes) }
@@ -109,12 +110,11 @@ fn Draft.add_institute(edit self, row: InstituteRow) {
     fail BadRow { reason: "the id {row.id} is already in use" }
   }
 
-  institute = Institute { name: row.name, address: row.address }
-  if @institutes.any((_, other) => other == institute) {
+  if not @institute_keys.add((spelling_key(row.name), spelling_key(row.address))) {
     fail BadRow { reason: "another institute has this name and address" }
   }
 
-  @institutes[row.id] = institute
+  @institutes[row.id] = Institute { name: row.name, address: row.address }
 }
 
 fn Draft.add_person(edit self, row: PersonRow) {
@@ -203,7 +203,7 @@ fn Draft.add_grant(edit self, row: FundingRow) {
 
   // A funder that's spelled in two ways would be thanked twice.
   funder = Funder { agency: row.agency, country: row.country }
-  key = (unicode.name_key(row.agency), unicode.name_key(row.country else ""))
+  key = (spelling_key(row.agency), spelling_key(row.country else ""))
   if @funders_by_key.get_or_insert(key, funder) != funder {
     fail BadRow { reason: "an earlier row has this funder with other capitals or spaces" }
   }
@@ -226,6 +226,17 @@ fn Draft.check_person(self, id: Str) { _ = @person(id) }
 
 fn Draft.check_institute(self, id: Str) {
   if not @institutes.has(id) { fail unknown("institute", id, "institutes.csv") }
+}
+
+// Is the same for two spellings that differ only in capitals, in spaces, or in how an accent was
+// typed.
+fn spelling_key(text: Str) -> Text {
+  var key = ""
+  for char in unicode.name_key(text).chars {
+    if not char.is_space() { key.push_char(char) }
+  }
+
+  key
 }
 
 fn unknown(noun: Str, id: Str, file: Str) -> BadRow {

@@ -121,3 +121,28 @@ test "a damaged file is read or refused, without a panic" (which: u8, position: 
   text = damaged.utf8_lossy()
   _ = load(files) catch e { expect not e.problems.is_empty() }
 }
+
+test "a second spelling can't thank a funder twice" {
+  (first, second) = each(
+    ("Alpha Lab", "ALPHA LAB"),
+    ("Alpha Lab", "Alpha  Lab"),
+    ("Alpha Lab", "Alpha\u{a0}Lab"),
+    ("Alpha Lab", "AlphaLab"),
+    ("Genève", "Gene\u{300}ve"),
+  )
+  expect problems_with(
+    "funding.csv",
+    each("{first},Peru,,,,,\n{second},Peru,,,,,", "X,{first},,,,,\nX,{second},,,,,"),
+  ) == "4: an earlier row has this funder with other capitals or spaces"
+}
+
+test "a second spelling can't list an institute twice" {
+  second = each("ALPHA LAB,Genève", "Alpha  Lab,Genève", "Alpha Lab,Gene\u{300}ve")
+  expect problems_with("institutes.csv", "C,Alpha Lab,Genève\nD,{second}")
+    == "5: another institute has this name and address"
+}
+
+test "institutes may share a name or an address, and funders a name" {
+  expect problems_with("institutes.csv", "C,Alpha,There\nD,Alphå,Here") == ""
+  expect problems_with("funding.csv", "Fund,Chile,,,,,\nFund,,,,,,") == ""
+}
