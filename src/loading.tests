@@ -146,3 +146,62 @@ test "institutes may share a name or an address, and funders a name" {
   expect problems_with("institutes.csv", "C,Alpha,There\nD,Alphå,Here") == ""
   expect problems_with("funding.csv", "Fund,Chile,,,,,\nFund,,,,,,") == ""
 }
+
+// Each spreadsheet has at least one row.
+fn full_files() -> Map<Text, Text> {
+  var files = valid_files()
+  files.get_or_insert("moves.csv", "").add("1,1980-01-01,A,B\n")
+  files.get_or_insert("names.csv", "").add("1,1990-01-01,,Li,,,\n")
+  files
+}
+
+// The move in those files splits a membership in two, so it counts as one more.
+fn rows_in(records: Records) -> Int {
+  records.institutes.size + records.grants.size + records.people.sum(person => {
+    1
+      + person.memberships.size
+      + person.leaves.size
+      + person.preferences.size
+      + person.exceptions.size
+  })
+}
+
+test "whichever byte of a spreadsheet is mistyped, it's refused or every row is loaded" {
+  file = each(file_names[1..])
+  typed: u8 = each('\n', '\r', '"', ',', ';', '#', ' ', 'x', '2')
+  files = full_files()
+  expect rows_in(load(files)) == 9
+  for at in 0..files[file].size {
+    var bytes = copy files[file].bytes, damaged = files
+    bytes[at] = typed
+    damaged[file] = bytes.utf8_lossy()
+    records = load(damaged) catch _ { continue }
+
+    // Without the header's line break, a file's only row is more column names, which are ignored.
+    expect rows_in(records) == if files[file].find('\n') == at and typed != '\n' { 8 } else { 9 }
+  }
+}
+
+test "a row that can't be read is refused with its line, in every spreadsheet" {
+  file = each(file_names[1..])
+  line = valid_files()[file].lines().size + 1
+  row = each("1", "# a comment", "1,2,3,4,5,6,7,8", "\"1,2", "1\r2")
+  expect problems_with(file, "{row}\n").starts_with("{line}: ")
+}
+
+test "a missing file is never taken for an empty one" {
+  file = each(file_names)
+  var files = valid_files()
+  _ = files.swap_remove(file)
+  expect load(files) fails Invalid { problems: ["{file}: is missing"] }
+}
+
+test "a rule or a column that's given twice is refused" {
+  expect problems_with_rules("5,", `5, "grace_days": 0,`).contains("appears twice")
+  expect problems_with_rules(`"author"`, `"author", "physicist": "non_author"`)
+    .contains("appears twice")
+
+  var files = valid_files()
+  files["leaves.csv"] = "person,kind,from,to,To\n"
+  expect load(files) fails Invalid { problems: ["leaves.csv:1: two columns have the same name"] }
+}
