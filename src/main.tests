@@ -86,6 +86,17 @@ test "the journal's file has the same authors and numbers" with scenarios {
   })
 }
 
+test "every file that's prepared is saved whole" with scenarios {
+  with_example(() => {
+    expect run_command(first_paper).exit_code == 0
+    records = loading.load(Map.of(loading.file_names, name => (name, contents("example/{name}"))))
+    paper = Paper { id: "HLX-2026-01", date: time.Date { year: 2026, month: 6, day: 1 } }
+    files = publication.prepare(records, paper).files
+    expect files.size == 8
+    for name, text in files { expect contents("paper/{name}") == text }
+  })
+}
+
 test "only the funders of this paper's authors are thanked" with scenarios {
   with_example(() => {
     expect run_command(first_paper).exit_code == 0

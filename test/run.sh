@@ -11,5 +11,14 @@ test "$(grep -c 'Y.~Wang' paper/authors.tex)" = 2
 "$PROGRAM" "$example" --paper HLX-2027-01 --date 2027-06-01 --out paper --replace > printed
 grep -q 'H.~Miller-Reyes' paper/authors.tex
 
+# A link is the user's, even if it leads to a generated file.
+ln -s authors.tex paper/latest.tex
+code=0
+"$PROGRAM" "$example" --paper HLX-2026-01 --date 2026-06-01 --out paper --replace 2> printed ||
+  code=$?
+test "$code" = 3
+grep -q "won't replace a folder that holds latest.tex" printed
+grep -q 'H.~Miller-Reyes' paper/latest.tex
+
 "$PROGRAM" --help > printed
 grep -q usage printed
