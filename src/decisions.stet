@@ -108,7 +108,12 @@ pub fn affiliations(person: Person, rules: Rules, paper: Paper) -> List<Text> {
     .filter_map(exception => exception.institute)
   if not named.is_empty() { return Set.of(named.sorted()).keys() }
 
+  prove every exception in person.exceptions { not chooses_institute(exception, paper) }
   day = affiliation_day(person, rules, paper) else return []
+  prove every id: Text {
+    should_sign_for(person, rules, paper, id) == belongs_to(person.memberships, id, day)
+  }
+
   institutes_on(person, day)
 }
 
@@ -145,18 +150,21 @@ spec fn chooses_institute(exception: Exception, paper: Paper) -> Bool {
 // It's someone's latest day up to the paper's date: in an author's role if the rules admit them,
 // and otherwise in any role.
 spec fn is_affiliation_day(day: Day, person: Person, rules: Rules, paper: Paper) -> Bool {
-  opaque
   today = paper.date.day_number()
-  is_admitted = service.standing_on(person, rules, today).is_eligible
+  is_latest(day, person, today, service.standing_on(person, rules, today).is_eligible)
+}
+
+spec fn is_latest(day: Day, person: Person, today: Day, must_be_authors: Bool) -> Bool {
+  opaque
   day <= today
-    and (any held in person.memberships {
-      (held.effect == :author or not is_admitted) and held.period.first <= day <= held.period.last
-    })
-    and every held in person.memberships {
-      if (held.effect == :author or not is_admitted) and held.period.first <= today {
-        min(held.period.last, today) <= day
-      }
-    }
+    and holds_role(person, day, must_be_authors)
+    and every later in day + 1..today + 1 { not holds_role(person, later, must_be_authors) }
+}
+
+spec fn holds_role(person: Person, day: Int, must_be_authors: Bool) -> Bool {
+  any held in person.memberships {
+    (held.effect == :author or not must_be_authors) and held.period.first <= day <= held.period.last
+  }
 }
 
 // Someone in their grace period signs for the institutes where they earned it, even if they have
@@ -166,9 +174,51 @@ fn affiliation_day(person: Person, rules: Rules, paper: Paper) -> Day? {
     (result == day) == is_affiliation_day(day, person, rules, paper)
   }
 
-  if service.standing_on(person, rules, paper.day()) == :in_grace {
-    return service.service_on(person, rules, paper.day())?.window.last
+  claim if service.standing_on(person, rules, paper.date.day_number()).is_eligible {
+    result is not none
   }
 
-  periods.last_covered(person.memberships.map(membership => membership.period), paper.day())
+  if service.standing_on(person, rules, paper.day()) == :in_grace {
+    return last_day_served(person, rules, paper.day())
+  }
+
+  // For a serving member it's the paper's date, whichever roles are counted.
+  prove if service.standing_on(person, rules, paper.day()).is_eligible {
+    is_latest(paper.day(), person, paper.day(), true)
+      and is_latest(paper.day(), person, paper.day(), false)
+  }
+
+  proof latest_is_unique(person, paper.day(), true)
+  last_day_in_any_role(person, paper.day())
+}
+
+fn last_day_served(person: Person, rules: Rules, today: Day) -> Day? {
+  claim every day: Day { (result == day) == is_latest(day, person, today, true) }
+
+  last = service.service_on(person, rules, today)?.window.last
+  prove if last is some(day) { is_latest(day, person, today, true) }
+  proof latest_is_unique(person, today, true)
+  last
+}
+
+fn last_day_in_any_role(person: Person, today: Day) -> Day? {
+  claim every day: Day { (result == day) == is_latest(day, person, today, false) }
+
+  held = person.memberships.map(membership => membership.period)
+  prove every day: Int {
+    periods.is_covered(held, day) == holds_role(person, day, false)
+  }
+
+  periods.last_covered(held, today)
+}
+
+proof fn latest_is_unique(person: Person, today: Day, must_be_authors: Bool) {
+  claim every one: Day {
+    every other: Day {
+      if is_latest(one, person, today, must_be_authors)
+          and is_latest(other, person, today, must_be_authors) {
+        one == other
+      }
+    }
+  }
 }

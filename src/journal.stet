@@ -4,10 +4,8 @@ import ./author_list { Author, AuthorList }
 import ./decisions { Paper }
 import ./names { Name }
 import ./records { Records }
-import ./texts
 
 const special = ascii_set("&<>")
-
 const membership = `<cal:authorCollaboration collaborationid="c1"/>`
 
 const namespaces = ` xmlns:foaf="http://xmlns.com/foaf/0.1/"`
@@ -25,19 +23,7 @@ pub fn author_xml(list: AuthorList, records: Records, paper: Paper) -> Text {
   claim every author in list.authors { result.contains(id_line(author.id)) }
 
   parts = preamble(records, paper) + organizations(list, records) + authors(list)
-  lines = element("collaborationauthorlist", parts, namespaces)
-  proof texts.join_keeps(lines, "\n")
-  prove every author in list.authors { lines.join("\n").contains(id_line(author.id)) } by {
-    prove mentions(parts, id_line(author.id))
-    prove mentions(lines, id_line(author.id))
-    prove every line in lines {
-      if line.contains(id_line(author.id)) { lines.join("\n").contains(id_line(author.id)) }
-    } by {
-      texts.contains_through(lines.join("\n"), line, id_line(author.id))
-    }
-  }
-
-  lines.join("\n") + "\n"
+  element("collaborationauthorlist", parts, namespaces).join("\n") + "\n"
 }
 
 fn preamble(records: Records, paper: Paper) -> List<Text> {
@@ -99,6 +85,7 @@ fn person(author: Author, list: AuthorList) -> List<Text> {
     "",
     name_elements(author.name) + [membership] + affiliations(author, list) + id_elements(author),
   )
+  claim mentions(result, id_line(author.id))
 
   element(
     "foaf:Person",
@@ -116,7 +103,6 @@ fn affiliations(author: Author, list: AuthorList) -> List<Text> {
 
   links =
     list.numbers_of(author).map(number => "<cal:authorAffiliation organizationid=\"a{number}\"/>")
-  prove links.size == list.numbers_due(author).size
   prove every at, link in links {
     link
       == "<cal:authorAffiliation organizationid=" + reference(list.numbers_due(author)[at]) + "/>"

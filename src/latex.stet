@@ -2,7 +2,6 @@
 import ./author_list { Author, AuthorList }
 import ./funding { Thanks }
 import ./records { Institute, Records }
-import ./texts
 
 pub fn author_page(list: AuthorList, records: Records) -> Text {
   // The page has a line for each author and each institute, in order, and no others.
@@ -19,7 +18,7 @@ pub fn author_page(list: AuthorList, records: Records) -> Text {
 
   names = list.authors.map(author => author_line(author, list))
   institutes = List.filled_by(list.institutes.size, at => institute_line(at, list, records))
-  page = """
+  """
     \\begin\{flushleft}
     \{\\large\\bfseries {escape(records.rules.collaboration)} Collaboration\\par}
     \\bigskip
@@ -30,11 +29,6 @@ pub fn author_page(list: AuthorList, records: Records) -> Text {
     \\end\{flushleft}
 
     """
-
-  proof texts.join_keeps(names, ",\n")
-  prove page.contains(names.join(",\n"))
-  proof texts.keeps_all(page, names.join(",\n"))
-  page
 }
 
 pub fn author_line(author: Author, list: AuthorList) -> Text {

@@ -32,14 +32,7 @@ pub fn apply(memberships: [Membership], moves: [Move]) -> Moved {
   in_order = moves.sorted_by(move => move.day)
   proof sorting_changes_nothing(moves, in_order)
   var pieces = List<Membership>(), matched_lines = Set<Int>()
-  for at, membership in memberships {
-    invariant every id: Text {
-      every day: Int {
-        belongs_to(pieces, id, day) == is_moved_to(memberships[..at], moves, id, day)
-      }
-    }
-
-    invariant every piece in pieces { is_mentioned(piece.institute, memberships, moves) }
+  for membership in memberships {
     invariant every line in matched_lines {
       any move in in_order { move.line == line and belongs_to(pieces, move.to, move.day) }
     }
@@ -112,8 +105,6 @@ fn split(membership: Membership, moves: [Move], edit matched_lines: Set<Int>) ->
     }
 
     proof stays_until(membership, moves, moved_on else (rest.period.first - 1), move.day - 1)
-    prove moves.find_where(other => other.day == move.day and other.from == rest.institute) == at
-    prove institute_on(membership, moves, move.day) == move.to
     if move.day > rest.period.first {
       pieces.push(Membership { ..rest, period: Period { ..rest.period, last: move.day - 1 } })
     }

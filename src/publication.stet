@@ -7,7 +7,6 @@ import ./latex
 import ./records { Records }
 import ./sheets
 import ./tables { Invalid }
-import ./texts
 
 // `files` has the text of each file by its path in the output folder.
 pub data Publication { files: Map<Text, Text>, summary: Text, warnings: List<Text> }
@@ -73,7 +72,6 @@ fn files_for(list: AuthorList, records: Records, paper: Paper) -> Map<Text, Text
   by_institute = sheets.by_institute(list, records, paper)
 
   files = stamped(stamp, page, xml, thanks, by_institute)
-  proof ending_is_kept(files, "authors.tex", page)
   proof ending_is_kept(files, "authors.xml", xml)
   prove every author in list.authors { is_on_own_sheets(files, author) } by {
     sheets_are_kept(files, by_institute, records, paper, author)
@@ -138,8 +136,6 @@ proof fn ending_is_kept(files: Map<Text, Text>, path: Str, ending: [u8]) {
   claim every piece: Text {
     if ending.contains(piece) { file_contains(files, path, piece) }
   }
-
-  texts.keeps_all(files[path], ending)
 }
 
 proof fn sheets_are_kept(
@@ -167,7 +163,6 @@ proof fn sheets_are_kept(
     files.get("sheets/{id}.txt") is some(text) and sheets.names(text, author.id)
   } by {
     institute_is_known(records, paper, id)
-    texts.contains_through(files["sheets/{id}.txt"], by_institute[id], " (id " + author.id + ", ")
   }
 }
 

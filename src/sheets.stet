@@ -8,7 +8,6 @@ import ./periods { Day, Period, latest_day }
 import ./records { Records }
 import ./rules { Rules }
 import ./service { service_on, standing_on }
-import ./texts
 
 table Section     | title: Str {
   signs_here      | "On the paper for this institute"
@@ -108,6 +107,8 @@ fn sections(institute: Str, entries: [Entry]) -> Text {
   prove every section: Section {
     own.filter(entry => entry.section(institute) == section)
       == entries.filter(entry => entry.goes_in(section, institute))
+  } by {
+    picks_section(entries, section, institute)
   }
 
   listings = Section.all.map(
@@ -115,12 +116,6 @@ fn sections(institute: Str, entries: [Entry]) -> Text {
   )
   prove every entry in own { names(listings.join(""), entry.author.id) } by {
     prove names(listings[Int(entry.section(institute))], entry.author.id)
-    texts.join_keeps_piece(
-      listings,
-      "",
-      Int(entry.section(institute)),
-      " (id " + entry.author.id + ", ",
-    )
   }
 
   listings.join("")
@@ -135,22 +130,30 @@ spec fn Entry.goes_in(self, section: Section, institute: Str) -> Bool {
   }
 }
 
+proof fn picks_section(entries: [Entry], section: Section, institute: Str) {
+  claim entries
+      .filter(entry => entry.concerns(institute))
+      .filter(entry => entry.section(institute) == section)
+    == entries.filter(entry => entry.goes_in(section, institute))
+}
+
 pub spec fn has_belonged(person: Person, institute: Str) -> Bool {
   any held in person.memberships { held.institute == institute }
 }
 
 fn listing(section: Section, institute: Str, shown: [Entry]) -> Text {
-  claim result.starts_with("\n" + section.title + " (" + signed_decimal(shown.size) + ")\n")
-  claim result.ends_with(shown.map(entry => entry.describe(institute)).join("\n"))
-
+  spec counted = section.title + " (" + signed_decimal(shown.size) + ")"
+  claim result
+    == "\n"
+      + counted
+      + "\n"
+      + repeated_byte('=', counted.size)
+      + "\n"
+      + shown.map(entry => entry.describe(institute)).join("\n")
   claim every entry in shown { names(result, entry.author.id) }
 
   title = "{section.title} ({shown.size})"
   paragraphs = shown.map(entry => entry.describe(institute))
-  prove every at, entry in shown { names(paragraphs.join("\n"), entry.author.id) } by {
-    texts.join_keeps_piece(paragraphs, "\n", at, " (id " + entry.author.id + ", ")
-  }
-
   "\n{title}\n{"=".repeat(title.size)}\n" + paragraphs.join("\n")
 }
 
