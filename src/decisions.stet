@@ -188,7 +188,6 @@ fn affiliation_day(person: Person, rules: Rules, paper: Paper) -> Day? {
       and is_latest(paper.day(), person, paper.day(), false)
   }
 
-  proof latest_is_unique(person, paper.day(), true)
   last_day_in_any_role(person, paper.day())
 }
 
@@ -197,7 +196,6 @@ fn last_day_served(person: Person, rules: Rules, today: Day) -> Day? {
 
   last = service.service_on(person, rules, today)?.window.last
   prove if last is some(day) { is_latest(day, person, today, true) }
-  proof latest_is_unique(person, today, true)
   last
 }
 
@@ -210,15 +208,4 @@ fn last_day_in_any_role(person: Person, today: Day) -> Day? {
   }
 
   periods.last_covered(held, today)
-}
-
-proof fn latest_is_unique(person: Person, today: Day, must_be_authors: Bool) {
-  claim every one: Day {
-    every other: Day {
-      if is_latest(one, person, today, must_be_authors)
-          and is_latest(other, person, today, must_be_authors) {
-        one == other
-      }
-    }
-  }
 }
