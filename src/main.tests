@@ -234,6 +234,20 @@ test "a folder that holds anything else is never replaced" with scenarios {
   })
 }
 
+test "a folder of other papers is never replaced" with scenarios {
+  with_example(() => {
+    expect run_command(first_paper).exit_code == 0
+    write_file("papers/first/authors.tex", contents("paper/authors.tex"))
+    expect run_command(second_paper.replace("--out paper", "--out papers --replace"))
+      == CommandResult {
+        exit_code: 3,
+        stderr: "authorlist: won't replace a folder that holds first/authors.tex, which it didn't write\n",
+      }
+
+    expect contents("papers/first/authors.tex") == contents("paper/authors.tex")
+  })
+}
+
 test "whatever fails, the folder is whole or isn't there" with scenarios {
   with_example(() => check_all_or_nothing(first_paper))
 }
