@@ -248,6 +248,27 @@ test "a folder of other papers is never replaced" with scenarios {
   })
 }
 
+test "whichever file the user keeps under another path, it survives" with scenarios {
+  with_example(() => {
+    expect run_command(first_paper).exit_code == 0
+    (home, name) = each(
+      ("", "authors.tex"),
+      ("", "authors.xml"),
+      ("", "acknowledgments.tex"),
+      ("sheets/", "fjord.txt"),
+    )
+    original = "paper/{home}{name}"
+    folder = each("", "sheets/", "old/", "old/sheets/")
+    kept = "paper/{folder}" + each("{name}", "sent-{name}", "{name}.bak", "{name.cut('.').0}")
+    if kept == original { return }
+
+    text = contents(original) + each("", "My corrections\n")
+    write_file(kept, text)
+    expect run_command("{first_paper} --replace").exit_code == 3
+    expect contents(kept) == text
+  })
+}
+
 test "whatever fails, the folder is whole or isn't there" with scenarios {
   with_example(() => check_all_or_nothing(first_paper))
 }
