@@ -31,4 +31,5 @@
 - A person who has no membership and doesn't sign gets a warning, since no institute would miss them.
 - Funders are sorted by country and then agency, ignoring a leading "the". Those with no country come first.
 - Sheets never show the kind of a leave, or the reason for an exception.
+- A sheet gives its own path, and `--replace` removes the sheet of an institute that's no longer in the records only if that line is intact.
 - The same records, paper and date give the same files, in any order of rows. So the XML's creation date is the paper's date.

@@ -2,13 +2,13 @@
 import file_trees
 import io
 import system
-import ./publication { mark, mark_within_bytes }
+import ./publication { mark, mark_within_bytes, sheet_label }
 
 pub data NotSaved { reason: Text }
 
 pub fn save(folder: Path, files: Map<Text, Text>, replace: Bool) {
   if replace {
-    foreign = find_foreign_file(folder) catch e { fail NotSaved { reason: "{e}" } }
+    foreign = find_foreign_file(folder, files) catch e { fail NotSaved { reason: "{e}" } }
     if foreign is some(name) {
       fail NotSaved { reason: "won't replace a folder that holds {name}, which it didn't write" }
     }
@@ -29,7 +29,8 @@ pub fn save(folder: Path, files: Map<Text, Text>, replace: Bool) {
   }
 }
 
-fn find_foreign_file(folder: Path) -> Text? {
+// A copy has the mark too, so a file also has to be at the path that it was written to.
+fn find_foreign_file(folder: Path, new_files: Map<Text, Text>) -> Text? {
   entries = io.walk(folder, _ => true) catch io.Error { reason: :missing, .. } { return none }
   for entry in entries {
     if entry.stat.kind is :folder { continue }
@@ -39,7 +40,9 @@ fn find_foreign_file(folder: Path) -> Text? {
     file = io.open(entry.path) catch io.Error { reason: :missing, .. } { continue }
     var top = List<u8>()
     file.read_with(chunk => top.extend(chunk), max_bytes: mark_within_bytes)
-    if not top.contains(mark) { return entry.name }
+    is_generated = top.contains(mark)
+      and (new_files.has(entry.name) or file.read_all().contains(sheet_label(entry.name)))
+    if not is_generated { return entry.name }
   }
 
   none

@@ -11,9 +11,12 @@ import ./tables { Invalid }
 // `files` has the text of each file by its path in the output folder.
 pub data Publication { files: Map<Text, Text>, summary: Text, warnings: List<Text> }
 
-// Every file says this near its top, which is how --replace tells it from a file of the user's.
+// Every file says this near its top, and --replace discards none that doesn't.
 pub const mark = "Generated by authorlist"
 pub const mark_within_bytes = 100
+
+// This line lets --replace tell the sheet of an institute that's gone from a copy of another's.
+pub fn sheet_label(path: Str) -> Text { "This is {path}.\n" }
 
 pub fn prepare(records: Records, paper: Paper) -> Publication {
   spec due = AuthorList(records.people, records.rules, paper)
@@ -110,7 +113,8 @@ fn add_sheets(edit files: Map<Text, Text>, by_institute: Map<Text, Text>, stamp:
       _rest.has(done) or has_file(files, "sheets/{done}.txt", text)
     }
 
-    files["sheets/{id}.txt"] = "{stamp}\n\n{sheet}"
+    path = "sheets/{id}.txt"
+    files[path] = "{stamp}\n{sheet_label(path)}\n{sheet}"
   }
 }
 
