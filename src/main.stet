@@ -28,6 +28,7 @@ fn run(options: Options) {
     }
   }
 
+  claim before output.save(_, _, replace) { replace == options.replace }
   claim if succeeds { output.save returned _ }
 
   folder = options.records.path()

@@ -7,6 +7,18 @@ import ./publication { mark, mark_within_bytes, sheet_label }
 pub data NotSaved { reason: Text }
 
 pub fn save(folder: Path, files: Map<Text, Text>, replace: Bool) {
+  // A folder is replaced only on request, and only after nothing of the user's was found in it.
+  claim before file_trees.save_tree_with(target, how, _) {
+    if how.replace_target { replace and find_foreign_file(folder: target) returned none }
+  }
+
+  claim if succeeds { file_trees.save_tree_with returned _ }
+  claim never uses files except [
+    files.read,
+    file_trees.save_tree_with,
+    file_trees.TreeWriter.add_file,
+  ]
+
   if replace {
     foreign = find_foreign_file(folder, files) catch e { fail NotSaved { reason: "{e}" } }
     if foreign is some(name) {
