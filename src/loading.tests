@@ -205,3 +205,24 @@ test "a rule or a column that's given twice is refused" {
   files["leaves.csv"] = "person,kind,from,to,To\n"
   expect load(files) fails Invalid { problems: ["leaves.csv:1: two columns have the same name"] }
 }
+
+test "an opt-out isn't lost between two ditto marks" {
+  var files = valid_files()
+  files["exceptions.csv"] = """
+    person,action,paper,from,to,institute,reason
+    1,opt_out,P-1,,,,Asked by e-mail
+    1,opt_out,P-2,,,,"
+    1,opt_out,P-3,,,,"
+    """
+  expect load(files) fails Invalid {
+    problems: ["exceptions.csv:3: a cell in quotes seems to run on into the next row"],
+  }
+}
+
+test "an opt-out isn't lost in the header" {
+  var files = valid_files()
+  files["exceptions.csv"] = "person,action,paper,from,to,institute,reason1,opt_out,P-1,,,,\n"
+  expect load(files) fails Invalid {
+    problems: ["exceptions.csv:1: a row seems to have run into the header"],
+  }
+}
