@@ -168,17 +168,15 @@ fn rows_in(records: Records) -> Int {
 
 test "whichever byte of a spreadsheet is mistyped, it's refused or every row is loaded" {
   file = each(file_names[1..])
-  typed: u8 = each('\n', '\r', '"', ',', ';', '#', ' ', 'x', '2')
-  files = full_files()
+  typed = each("\n", "\r", "\"", ",", ";", "#", " ", "x", "2", "")
+  var files = full_files()
+  files[file] = files[file].replace("\n", each("\n", ",note\n", ",\n"))
   expect rows_in(load(files)) == 9
   for at in 0..files[file].size {
-    var bytes = copy files[file].bytes, damaged = files
-    bytes[at] = typed
-    damaged[file] = bytes.utf8_lossy()
+    var damaged = files
+    damaged[file] = files[file][..at] + typed + files[file][at + 1..]
     records = load(damaged) catch _ { continue }
-
-    // Without the header's line break, a file's only row is more column names, which are ignored.
-    expect rows_in(records) == if files[file].find('\n') == at and typed != '\n' { 8 } else { 9 }
+    expect rows_in(records) == 9
   }
 }
 

@@ -50,3 +50,33 @@ test "a misspelled column is never taken for an empty one" {
   expect problems("who,plaice,date\n") == ["v.csv:1: the header lacks place"]
   expect problems("") == ["v.csv:1: the header lacks who, place, date"]
 }
+
+fn with_notes(names: [Text], is_note_first: Bool) -> Text {
+  lines: List<Text> = ["who,place,date"] + names.map(name => "{name},,2026-01-02")
+  lines.map(line => if is_note_first { "note,{line}\n" } else { "{line},note\n" }).join("")
+}
+
+test "wherever two stray quotes are typed, the file is refused or every row is read" {
+  names = List.filled_by(each(1..=3), at => "V{at}")
+  text = with_notes(names, is_note_first: each(false, true))
+  expect visitors(text) == names
+  for end in 0..=text.size {
+    for start in 0..=end {
+      found = visitors("{text[..start]}\"{text[start..end]}\"{text[end..]}") catch _ { continue }
+      expect found == names
+    }
+  }
+}
+
+test "whichever line breaks are lost, the file is refused" {
+  text = with_notes(["A", "B"], is_note_first: each(false, true))
+  [header, first, second] = text.lines() else panic("it has two rows")
+  damaged = header + each("\n", "", " ", ",") + first + each("\n", "", " ", ",") + second + "\n"
+  expect problems(damaged).is_empty() == (damaged == text)
+}
+
+test "a note may have several lines, and a file with no rows may have extra columns" {
+  expect visitors("who,place,date,\"our\nnote\"\nA,,2026-01-02,\"Dear B,\nyes, do.\"\n") == ["A"]
+  expect visitors("who,place,date,note\nA,,2026-01-02,\"a, b, c, d, e\"\n") == ["A"]
+  expect visitors("who,place,date{each("", ",,,,", ",name,note 1,note 2,checked by")}\n") == []
+}
