@@ -27,7 +27,7 @@
 - A change of given or family name drops the printed, sorted and native forms of the old one.
 - A move leaves alone any membership at the old institute that begins after it. A move from an institute where the person isn't a member that day is refused.
 - Also refused: two people with one ORCID, two institutes with one name and address (ignoring capitals and spaces), a funder spelled with different capitals or spaces, an author with no institute, and a paper with no author.
-- A row that's run into its header can't be told from extra columns. The file is refused if it has other rows, and otherwise may be read as empty.
+- An extra column is refused where it may hide a row: a cell of several lines with as many commas (or other separators) as a row has, or, in a file with no rows, enough extra headings to be one, with a date or a blank among them.
 - A person who has no membership and doesn't sign gets a warning, since no institute would miss them.
 - Funders are sorted by country and then agency, ignoring a leading "the". Those with no country come first.
 - Sheets never show the kind of a leave, or the reason for an exception.

@@ -1,5 +1,6 @@
 // Reads the secretary's spreadsheets, and collects every mistake in them with its file and line.
 import csv
+import time
 import unicode
 
 pub type Words = Text
@@ -35,15 +36,20 @@ pub fn Tables.new(take files: Map<Text, Text>) -> Tables { Tables { files } }
 // Passes each row and its line number to `accept`, and carries on after one that's wrong.
 pub fn Tables.each_row<T: csv.Csv + Owned>(edit self, file: Str, accept: fn(T, Int) fails BadRow) {
   text = copy (@files.get(file) else return @problems.push("{file}: is missing"))
+  separator = csv.guess_separator(text)
+  columns = csv.column_names<T>()
   {
-    var reader = csv.named_reader(text, csv.guess_separator(text))
+    var reader = csv.named_reader(text, separator), has_rows = false
+    @check_quotes(file, 1, reader.names, separator)
     reader.rename_columns(name => name.trim().lower_ascii())
-    missing = csv.column_names<T>().filter(column => not reader.names.has(column))
+    missing = columns.filter(column => not reader.names.has(column))
     if not missing.is_empty() {
       return @refuse(file, 1, "the header lacks {missing.join(", ")}")
     }
 
     while reader.next() {
+      has_rows = true
+      @check_quotes(file, reader.line, reader.row, separator)
       if reader.row.all(cell => cell.is_blank()) { continue }
       accept(reader.decode<T>(csv.RecordOptions { trim_cells: true }), reader.line) catch e {
         @refuse(file, reader.line, match e {
@@ -52,9 +58,34 @@ pub fn Tables.each_row<T: csv.Csv + Owned>(edit self, file: Str, accept: fn(T, I
         })
       }
     }
+
+    // If there were other rows, they would have been too short for such a header.
+    if not has_rows and hides_row(reader.names, columns, separator) {
+      @refuse(file, 1, "a row seems to have run into the header")
+    }
   } catch e {
     @refuse(file, e.line, "{e.kind.message()}")
   }
+}
+
+// Two stray quotes, such as ditto marks, make one cell of the rows between them. In a column that's
+// ignored, nothing else would notice.
+fn Tables.check_quotes(edit self, file: Str, line: Int, cells: [Text], separator: csv.Separator) {
+  if cells.any(cell => cell.has('\n') and cell.split(separator).count() >= cells.size) {
+    @refuse(file, line, "a cell in quotes seems to run on into the next row")
+  }
+}
+
+// Without the line break before it, a row reads as extra headings, less one that's joined to the
+// last real one. Unlike headings, a row that nothing else refers to has a date, or a blank in place
+// of one.
+fn hides_row(header: [Text], columns: [Text], separator: csv.Separator) -> Bool {
+  extras = header
+    .flat_map(heading => heading.split(separator).map(part => "{part.trim()}"))
+    .filter(heading => not columns.has(heading))
+  extras.size >= columns.size - 1
+    and extras.any(extra => not extra.is_empty())
+    and extras.any(extra => extra.is_empty() or time.Date.parse(extra) is not none)
 }
 
 fn describe(cell: csv.RecordError) -> Text {
