@@ -224,3 +224,13 @@ test "an opt-out isn't lost in the header" {
     problems: ["exceptions.csv:1: a row seems to have run into the header"],
   }
 }
+
+test "a name that's pasted from elsewhere isn't taken for a new one" {
+  (file, rows) = each(
+    ("institutes.csv", "C,Queen's University,Kingston\nD,Queen’s University,Kingston"),
+    ("funding.csv", "Fund\u{200b},Peru,,,,,"),
+    ("funding.csv", "the Fund,Peru,,,,,"),
+    ("funding.csv", "Fund,Peru,F-88,,,,\nFund,Peru,f-88,,,,"),
+  )
+  expect problems_with(file, rows) != ""
+}
