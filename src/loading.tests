@@ -1,3 +1,5 @@
+import ./samples { awkward_name, respellings }
+
 fn valid_files() -> Map<Text, Text> {
   var files = Map<Text, Text>()
   files["rules.json"] = `{"collaboration": "Test", "qualifying_days": 10, "grace_days": 5, `
@@ -233,4 +235,36 @@ test "a name that's pasted from elsewhere isn't taken for a new one" {
     ("funding.csv", "Fund,Peru,F-88,,,,\nFund,Peru,f-88,,,,"),
   )
   expect problems_with(file, rows) != ""
+}
+
+test "no institute, funder, country or grant loads in two spellings" {
+  (file, first, second) = each(
+    ("institutes.csv", "C,?,Town", "D,?,Town"),
+    ("institutes.csv", "C,Lab,?", "D,Lab,?"),
+    ("funding.csv", "?,Peru,,,,,", "?,Peru,,,,,"),
+    ("funding.csv", "X,?,,,,,", "X,?,,,,,"),
+    ("funding.csv", "X,Peru,?,A,,,", "X,Peru,?,B,,,"),
+  )
+  earlier = first.replace("?", awkward_name) + "\n"
+  expect problems_with(file, earlier + second.replace("?", "d'Alba-Léon Nord")) == ""
+  for spelling in respellings(awkward_name) {
+    cell = "\"{spelling.replace("\"", "\"\"")}\""
+    expect problems_with(file, earlier + second.replace("?", cell)) != ""
+  }
+}
+
+test "nor does one whose words are divided differently between its cells" {
+  expect problems_with("institutes.csv", "C,\"Physics, MIT\",USA\nD,Physics,\"MIT, USA\"") != ""
+  expect problems_with("funding.csv", "\"Fund, Peru\",,,,,,") != ""
+}
+
+test "nor does a funder with and without its article" {
+  name = each("Alpha Fund", "Thessaly Fund")
+  second = each("", "The ", "the", "the\u{a0}") + name
+  expect problems_with("funding.csv", "the {name},,,,,,\n{second},,,,,,") != ""
+}
+
+test "a grant may have several rows, and only its own funder's numbers can clash with it" {
+  other = each("X,,F-12-3,B,,,", "X,,F-1-23,,,,", "Y,,f-12-3,,,,")
+  expect problems_with("funding.csv", "X,,F-12-3,A,,,\n{other}") == ""
 }

@@ -1,5 +1,6 @@
 // Small records for tests. Ten days qualify, and authorship lasts five days after leaving.
 import time
+import unicode
 import ./decisions { Paper }
 import ./names { Name }
 import ./people { Membership, Person }
@@ -19,3 +20,24 @@ pub fn member(memberships: [Membership], family: Str = "Roe", id: Str = "1") -> 
 }
 
 pub fn paper_on(day: Day) -> Paper { Paper { id: "P-1", date: time.Date.from_day_number(day) } }
+
+// Every way to retype `text` with one change that a reader would overlook.
+pub fn respellings(text: Str) -> List<Text> {
+  var found: List<Text> = [unicode.upper(text), unicode.nfd(text), text.replace(" ", "")]
+  for code in u32(0xa0)..0xfffe {
+    char = Char.of(code) else continue
+    if char.is_unsafe_to_print() { continue }
+    if char.is_space() or unicode.is_default_ignorable(char) {
+      found += [text.replace(" ", " {char}"), "{text}{char}"]
+    }
+
+    if unicode.category(char) is :dash_punctuation { found.push(text.replace("-", "{char}")) }
+  }
+
+  for quote in "‘’‚“”„«»\"`´′ʹʻʼʾʿ＇".chars { found.push(text.replace("'", "{quote}")) }
+  found += [text.replace("-", "−"), text.replace("-", " - "), text.replace("a", "ａ")]
+  found
+}
+
+// It has something for each of those changes.
+pub const awkward_name = "d'Alba-Léon Sud"

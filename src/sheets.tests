@@ -1,6 +1,6 @@
 import ./people { Exception, Leave }
 import ./records { Institute }
-import ./samples { at, member, paper_on, short_rules }
+import ./samples { at, awkward_name, member, paper_on, respellings, short_rules }
 
 fn sheets_for(everyone: [Person]) -> Map<Text, Text> {
   var institutes = Map<Text, Institute>()
@@ -77,4 +77,12 @@ test "a guest is on their host's sheet, and namesakes are pointed out" {
 test "memberships that begin together are shown in one order, whatever that of their rows" {
   memberships = [at("A", 1), at("B", 1), at("A", 1, 30)]
   expect sheets_for([member(memberships)]) == sheets_for([member(memberships.reversed())])
+}
+
+test "namesakes are pointed out however their names were typed" {
+  first = member([at("A", 1)], awkward_name)
+  expect not sheets_for([first, member([at("A", 1)], id: "2")])["A"].contains("someone else")
+  for family in respellings(awkward_name) {
+    expect sheets_for([first, member([at("A", 1)], family, "2")])["A"].count("someone else") == 2
+  }
 }
