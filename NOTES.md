@@ -23,10 +23,11 @@
 - Someone whose inclusion names an institute is on its sheet, even if they never belonged to it and the inclusion is overridden.
 - A sheet says that someone has no grace period only on dates when they'd otherwise sign in one. If they're unqualified, still on the leave, or past the days of grace, it gives that reason.
 - Names sort letter by letter, ignoring case, accents, spaces and punctuation: by family name, initials, given names, and then id. A particle is part of the family name.
-- Namesakes are printed alike, and their sheets say so. Native names go in the journal's file and the sheets, but not the LaTeX.
+- Namesakes are printed alike, and their sheets say so, even if they're two spellings of one name. Native names go in the journal's file and the sheets, but not the LaTeX.
 - A change of given or family name drops the printed, sorted and native forms of the old one.
 - A move leaves alone any membership at the old institute that begins after it. A move from an institute where the person isn't a member that day is refused.
-- Also refused: two people with one ORCID, two institutes with one name and address (ignoring capitals and spaces), a funder spelled with different capitals or spaces, an author with no institute, and a paper with no author.
+- Also refused: two people with one ORCID, two institutes with one name and address in any spelling, a second spelling of a funder or of one of its grant numbers, an author with no institute, and a paper with no author.
+- Two texts are spellings of one name if they differ only in capitals, spaces or invisible characters, or in how an accent, a ligature, a dash or a quotation mark was typed. A funder's leading "the" doesn't count either.
 - An extra column is refused where it may hide a row: a cell of several lines with as many commas (or other separators) as a row has, or, in a file with no rows, enough extra headings to be one, with a date or a blank among them.
 - A person who has no membership and doesn't sign gets a warning, since no institute would miss them.
 - Funders are sorted by country and then agency, ignoring a leading "the". Those with no country come first.

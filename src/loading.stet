@@ -3,7 +3,6 @@
 import csv { Csv }
 import json
 import time { Date }
-import unicode
 import ./funding { Funder, Grant }
 import ./moves { Move }
 import ./names { Name, Preference }
@@ -11,6 +10,7 @@ import ./people { Action, Exception, Leave, Membership, Person }
 import ./periods { Period, earliest_day, latest_day }
 import ./records { Institute, Records, is_placed_in }
 import ./rules { Rules }
+import ./spelling
 import ./tables { BadRow, Code, Invalid, Tables, Words }
 
 // All are required, so that a misnamed file can't pass for an empty one.
@@ -64,8 +64,9 @@ type Draft {
   grants: List<Grant> = [],
   moves_by_person: Map<Text, List<Move>> = Map(),
   orcid_owners: Map<Text, Text> = Map(),
-  institute_keys: Set<(Text, Text)> = Set(),
-  funders_by_key: Map<(Text, Text), Funder> = Map(),
+  institute_keys: Set<Text> = Set(),
+  funders_by_key: Map<Text, Funder> = Map(),
+  grant_numbers_by_key: Map<(Funder, Text), Text> = Map(),
 }
   claim every id, person in @people { person.id == id and is_placed_in(person, @institutes) }
   claim every _, own_moves in @moves_by_person {
@@ -110,7 +111,7 @@ fn Draft.add_institute(edit self, row: InstituteRow) {
     fail BadRow { reason: "the id {row.id} is already in use" }
   }
 
-  if not @institute_keys.add((spelling_key(row.name), spelling_key(row.address))) {
+  if not @institute_keys.add(spelling.key("{row.name}, {row.address}")) {
     fail BadRow { reason: "another institute has this name and address" }
   }
 
@@ -201,11 +202,17 @@ fn Draft.add_grant(edit self, row: FundingRow) {
   if row.institute is some(id) { @check_institute(id) }
   if row.person is some(id) { @check_person(id) }
 
-  // A funder that's spelled in two ways would be thanked twice.
+  // A funder or a grant that's spelled in two ways would be named twice.
   funder = Funder { agency: row.agency, country: row.country }
-  key = (spelling_key(row.agency), spelling_key(row.country else ""))
-  if @funders_by_key.get_or_insert(key, funder) != funder {
-    fail BadRow { reason: "an earlier row has this funder with other capitals or spaces" }
+  if @funders_by_key.get_or_insert(spelling_of(funder), funder) != funder {
+    fail BadRow { reason: "an earlier row spells this funder differently" }
+  }
+
+  if row.grant is some(number) {
+    earlier = @grant_numbers_by_key.get_or_insert((funder, spelling.key(number)), number)
+    if earlier != number {
+      fail BadRow { reason: "an earlier row spells this grant differently" }
+    }
   }
 
   period = period_of(row.from, row.to)
@@ -228,14 +235,10 @@ fn Draft.check_institute(self, id: Str) {
   if not @institutes.has(id) { fail unknown("institute", id, "institutes.csv") }
 }
 
-// Is the same for two spellings that differ only in capitals, in spaces, or in how an accent was
-// typed.
-fn spelling_key(text: Str) -> Text {
-  var key = ""
-  for char in unicode.name_key(text).chars {
-    if not char.is_space() { key.push_char(char) }
-  }
-
+// A leading "the" doesn't make another funder. The key has no spaces, so "Thessaly" loses one too.
+fn spelling_of(funder: Funder) -> Text {
+  var key = spelling.key(funder.agency + (funder.country.map(country => ", {country}") else ""))
+  while key.starts_with("the") { key = key.trim_prefix("the") }
   key
 }
 

@@ -96,7 +96,7 @@ test "a grant needs a known holder, and a funder that's spelled one way" {
     == `3: institute "Z" isn't in institutes.csv`
   expect problems_with("funding.csv", "Fund,Peru,,,9,,") == `3: person "9" isn't in people.csv`
   expect problems_with("funding.csv", "FUND,Peru,,,,,")
-    == "3: an earlier row has this funder with other capitals or spaces"
+    == "3: an earlier row spells this funder differently"
 }
 
 test "an ORCID has to have the right check digit" {
@@ -135,7 +135,7 @@ test "a second spelling can't thank a funder twice" {
   expect problems_with(
     "funding.csv",
     each("{first},Peru,,,,,\n{second},Peru,,,,,", "X,{first},,,,,\nX,{second},,,,,"),
-  ) == "4: an earlier row has this funder with other capitals or spaces"
+  ) == "4: an earlier row spells this funder differently"
 }
 
 test "a second spelling can't list an institute twice" {

@@ -8,6 +8,7 @@ import ./periods { Day, Period, latest_day }
 import ./records { Records }
 import ./rules { Rules }
 import ./service { service_on, standing_on }
+import ./spelling
 
 table Section     | title: Str {
   signs_here      | "On the paper for this institute"
@@ -49,7 +50,9 @@ fn entries_for(list: AuthorList, records: Records, paper: Paper) -> List<Entry> 
   claim every entry in result { entry.is_right(records.rules, paper) }
 
   var printed_counts = Map<Text, Int>()
-  for author in list.authors { printed_counts.increment(author.name.printed()) }
+  for author in list.authors {
+    printed_counts.increment(spelling.key(author.name.printed()))
+  }
 
   records.people
     .map(person => entry_for(person, records.rules, paper, printed_counts))
@@ -199,7 +202,8 @@ fn entry_for(person: Person, rules: Rules, paper: Paper, printed_counts: Map<Tex
   var remarks = List<Text>()
   if decision == :signs {
     printed = author.name.printed()
-    namesake = if printed_counts[printed] > 1 { ", and so is someone else" } else { "" }
+    has_namesake = printed_counts[spelling.key(printed)] > 1
+    namesake = if has_namesake { ", and so is someone else" } else { "" }
     remarks.push("Printed as \"{printed}\"{namesake}.")
     if author.name.native is some(native) { remarks.push("The journal also gets \"{native}\".") }
   }

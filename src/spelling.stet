@@ -1,0 +1,27 @@
+// Whether two texts would look like one name to a reader.
+import unicode
+
+// Is the same for two spellings that differ only in capitals, spaces or invisible characters, or in
+// how an accent, a ligature, a dash or a quotation mark was typed.
+pub fn key(text: Str) -> Text {
+  var plain = ""
+  for char in text.chars {
+    if is_visible(char) { plain.push_char(plain_form(char)) }
+  }
+
+  unicode.name_key(unicode.nfkc(plain))
+}
+
+fn is_visible(char: Char) -> Bool {
+  not char.is_space() and not unicode.is_default_ignorable(char)
+}
+
+fn plain_form(char: Char) -> Char {
+  match unicode.category(char) {
+    :dash_punctuation => '-'
+    :initial_punctuation | :final_punctuation => '\''
+    _ if char == '−' => '-'
+    _ if char is '"' | '`' | '´' | '‚' | '„' | '′' | 'ʹ'..='ʿ' => '\''
+    else => char
+  }
+}
