@@ -268,3 +268,7 @@ test "a grant may have several rows, and only its own funder's numbers can clash
   other = each("X,,F-12-3,B,,,", "X,,F-1-23,,,,", "Y,,f-12-3,,,,")
   expect problems_with("funding.csv", "X,,F-12-3,A,,,\n{other}") == ""
 }
+
+test "an author can't be printed as nothing" {
+  expect problems_with("names.csv", "1,,,,\u{200b},,王") == "2: printed_as: can't be blank"
+}
