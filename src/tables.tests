@@ -80,3 +80,15 @@ test "a note may have several lines, and a file with no rows may have extra colu
   expect visitors("who,place,date,note\nA,,2026-01-02,\"a, b, c, d, e\"\n") == ["A"]
   expect visitors("who,place,date{each("", ",,,,", ",name,note 1,note 2,checked by")}\n") == []
 }
+
+test "no text that looks blank passes for words" {
+  for code in u32(0)..0xf0000 {
+    char = Char.of(code) else continue
+    if char.is_space() or unicode.is_default_ignorable(char) {
+      expect Words.of("{char}") is none and Words.of("{char} {char}") is none
+    }
+  }
+
+  // Persian needs its invisible non-joiner.
+  expect Words.of("حسن\u{200c}زاده") is not none
+}
