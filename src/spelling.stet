@@ -1,4 +1,4 @@
-// Whether two texts would look like one name to a reader.
+// How a text looks to a reader, who can't see everything that was typed.
 import unicode
 
 // Is the same for two spellings that differ only in capitals, spaces or invisible characters, or in
@@ -11,6 +11,8 @@ pub fn key(text: Str) -> Text {
 
   unicode.name_key(unicode.nfkc(plain))
 }
+
+pub fn looks_blank(text: Str) -> Bool { not text.char_list().any(is_visible) }
 
 fn is_visible(char: Char) -> Bool {
   not char.is_space() and not unicode.is_default_ignorable(char)

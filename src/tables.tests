@@ -1,4 +1,5 @@
 import time
+import unicode
 
 data Visit { who: Words, place: Code?, date: time.Date }
 Visit is csv.Csv
