@@ -21,6 +21,11 @@ test "family names sort letter by letter, whatever their accents, case and punct
   expect families.reversed().sorted_by(family => Name { family }.sort_key()) == families
 }
 
+test "a mark that looks like an apostrophe doesn't move a name" {
+  families: List<Text> = ["ʿAbbas", "Abbott", "Zhang"]
+  expect families.reversed().sorted_by(family => Name { family }.sort_key()) == families
+}
+
 test "namesakes sort by their initials, and then by their given names" {
   givens: List<Text> = ["", "Aaron", "Alice", "Adam Bob", "Bea"]
   expect givens.reversed().sorted_by(given => Name { given, family: "Smith" }.sort_key()) == givens
