@@ -1,3 +1,5 @@
+import ./samples { awkward_name, respellings }
+
 fn printed(given: Str, family: Str) -> Text { Name { given, family }.printed() }
 
 test "given names become initials" {
@@ -24,6 +26,12 @@ test "family names sort letter by letter, whatever their accents, case and punct
 test "a mark that looks like an apostrophe doesn't move a name" {
   families: List<Text> = ["ʿAbbas", "Abbott", "Zhang"]
   expect families.reversed().sorted_by(family => Name { family }.sort_key()) == families
+}
+
+test "a name sorts in one place, however it was typed" {
+  for family in respellings(awkward_name) {
+    expect Name { family }.sort_key() == Name { family: "Dalbaleonsud" }.sort_key()
+  }
 }
 
 test "namesakes sort by their initials, and then by their given names" {
