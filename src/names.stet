@@ -2,6 +2,7 @@
 import text_search
 import unicode
 import ./periods { Day }
+import ./spelling
 
 pub data Name {
   given: Text = "",  // empty for someone who has just one name
@@ -60,7 +61,7 @@ pub fn alphabetized(text: Str) -> Text {
   var letters = ""
 
   // Folding leaves thorn alone, which would put Icelandic names after Z.
-  for char in text_search.fold(text).replace("þ", "th").chars {
+  for char in text_search.fold(spelling.key(text)).replace("þ", "th").chars {
     if unicode.is_letter(char) or unicode.is_digit(char) { letters.push_char(char) }
   }
 
