@@ -121,6 +121,17 @@ test "an institute with no author gets a sheet, and a person with no institute a
   })
 }
 
+test "an opt-out that names the paper isn't ignored in silence" with scenarios {
+  with_example(() => {
+    add_rows("exceptions.csv", "101,opt_out,HLX-2026-01,2026-06-05,,,\n")
+    outcome = run_command(first_paper)
+    expect outcome.exit_code == 0
+    expect outcome.stderr
+      == "authorlist: warning: person 101's opt_out names this paper, but is ignored, "
+        + "since its dates leave out 2026-06-01\n"
+  })
+}
+
 test "a suspended member doesn't become an author by leaving" with scenarios {
   with_example(() => {
     end_tomasz_membership(leave: "industry,2021-01-01,2025-12-31")
