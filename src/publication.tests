@@ -320,7 +320,17 @@ fn compare(histories: [History], grants: [Grant], policy: Policy, day: Date) {
     return
   }
 
-  files = prepare(records, paper).files
+  prepared = prepare(records, paper)
+  for at, history in histories {
+    // A ruling that names this paper is either followed or warned of.
+    ignored = history.rulings.count(
+      ruling => ruling.scope is :this_paper | :lower_case
+        and not history.rulings_on(day).has(ruling)
+    )
+    expect prepared.warnings.count(warning => warning.contains(id_of(at))) == ignored
+  }
+
+  files = prepared.files
   expect files.size == 3 + Site.all.size
   expect lines_with(files["authors.tex"], ["superscript"])
       .map(line => "{line.trim_suffix(",").trim_suffix(`\par`)}")
