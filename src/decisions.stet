@@ -28,7 +28,7 @@ pub fn decide(person: Person, rules: Rules, paper: Paper) -> Decision {
     }
   }
 
-  // Nothing puts someone on a paper that they refused by name, whatever its date.
+  // Nothing puts someone on a paper that they refused by name, in a row that has no dates.
   claim every exception in person.exceptions {
     if exception.action == :opt_out
         and exception.paper == paper.id

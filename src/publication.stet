@@ -1,6 +1,6 @@
 // Makes all of one paper's files from the records, without touching the disk.
 import ./author_list { Author, AuthorList, stands_for }
-import ./decisions { Paper, names_paper, should_sign, should_sign_for }
+import ./decisions { Paper, applies, names_paper, should_sign, should_sign_for }
 import ./funding
 import ./journal
 import ./latex
@@ -35,7 +35,8 @@ pub fn prepare(records: Records, paper: Paper) -> Publication {
 
   list = publishable_list(records, paper)
   files = files_for(list, records, paper)
-  Publication { files, summary: summary(list, records, paper), warnings: warnings(list, records) }
+  warnings = unplaced_people(list, records) + ignored_exceptions(records, paper)
+  Publication { files, summary: summary(list, records, paper), warnings }
 }
 
 fn files_for(list: AuthorList, records: Records, paper: Paper) -> Map<Text, Text> {
@@ -186,11 +187,23 @@ fn summary(list: AuthorList, records: Records, paper: Paper) -> Text {
 }
 
 // No institute would notice that these people are missing.
-fn warnings(list: AuthorList, records: Records) -> List<Text> {
+fn unplaced_people(list: AuthorList, records: Records) -> List<Text> {
   records.people
     .filter(person => person.memberships.is_empty())
     .filter(person => not list.authors.any(author => author.id == person.id))
     .map(person => "person {person.id} ({person.name.full()}) has no membership")
+}
+
+// The summary counts these, and no sheet shows them, so they'd seem to have worked.
+fn ignored_exceptions(records: Records, paper: Paper) -> List<Text> {
+  records.people.flat_map(person => {
+    person.exceptions
+      .filter(exception => names_paper(exception, paper) and not applies(exception, paper))
+      .map(exception => {
+        "person {person.id}'s {exception.action.name} names this paper, but is ignored, "
+          + "since its dates leave out {paper.date}"
+      })
+  })
 }
 
 fn publishable_list(records: Records, paper: Paper) -> AuthorList {
