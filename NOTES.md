@@ -5,6 +5,9 @@
 - **Which formats does the journal take?** The typeset list is LaTeX, and the structured file is modeled on the `author.xml` that INSPIRE and arXiv use.
 - **Who wins if exceptions disagree?** An opt-out beats everything, and an exclusion beats an inclusion, even one that names the paper. The checking sheet shows them all.
 - **Should an opt-out that names a paper hold whatever its dates?** Like any exception, it applies only if its dates include the paper's, and otherwise the run warns that it was ignored. It could instead always apply, or stop the run.
+- **Should the records list the papers?** They don't, so an opt-out with a mistyped paper id is taken to be for another paper, and only the summary's count shows it. With a list of papers, it could be refused.
+- **Who should see the history of someone whose inclusion names an institute?** That institute's sheet lists them with all their memberships and the dates of their leaves, even if they never belonged to it and the inclusion is overridden. Their own institute then sees no leaves. The history could instead go just to where they're a member.
+- **Is an agency with no country the same funder as one of that name with a country?** They're taken for two, and both are thanked. The pair could instead be refused.
 
 ## Rules that must always hold
 1. No day counts twice toward qualifying, however my memberships overlap, and no day that I served is missed.
@@ -21,7 +24,7 @@
 - If one author brings in several new institutes, the oldest current membership is numbered first, and ties go by institute id.
 - Days of grace don't count toward qualifying, and someone who leaves before qualifying gets none.
 - A leave isn't a gap in membership, so it never restarts service or starts the grace period. A suspension lasts just as long as its leave, unless it covers the person's last day in an author's role.
-- Someone whose inclusion names an institute is on its sheet, even if they never belonged to it and the inclusion is overridden.
+- An institute's sheet has a person's whole history only if they sign for it, or would if they were an author. Otherwise it has just their memberships there.
 - A sheet says that someone has no grace period only on dates when they'd otherwise sign in one. If they're unqualified, still on the leave, or past the days of grace, it gives that reason.
 - Names sort letter by letter, ignoring case, accents, spaces, punctuation and marks such as ʿ: by family name, initials, given names, and then id. A particle is part of the family name.
 - Namesakes are printed alike, and their sheets say so, even if they're two spellings of one name. Native names go in the journal's file and the sheets, but not the LaTeX.
