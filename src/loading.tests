@@ -272,3 +272,10 @@ test "a grant may have several rows, and only its own funder's numbers can clash
 test "an author can't be printed as nothing" {
   expect problems_with("names.csv", "1,,,,\u{200b},,王") == "2: printed_as: can't be blank"
 }
+
+test "an opt-out that names a paper can't have impossible dates" {
+  expect problems_with("exceptions.csv", "1,opt_out,P-1,2020-01-02,2020-01-01,")
+    == "3: it ends before it begins"
+  expect problems_with("exceptions.csv", "1,opt_out,P-1,2020-02-30,,")
+    == "3: from: must be a date, such as 2026-01-02"
+}

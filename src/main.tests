@@ -6,10 +6,29 @@ import server/scenarios {
 const example = embed "../example/"
 const first_paper = "example --paper HLX-2026-01 --date 2026-06-01 --out paper"
 const second_paper = "example --paper HLX-2027-01 --date 2027-06-01 --out paper"
+const small_paper = "example --paper P-1 --date 2026-06-01 --out paper"
 
 fn with_example(scene: fn()) {
   scenarios.run(main, autostart: false, scene: () => {
     for (name, contents) in example { write_file("example/{name}", contents) }
+    scene()
+  })
+}
+
+// Has the example's rules and no papers.csv. People 1 to 3 qualify, and 4 doesn't.
+fn with_four_people(exceptions: Str, scene: fn()) {
+  with_example(() => {
+    for name in loading.file_names[1..] {
+      write_file("example/{name}", "{contents("example/{name}").lines()[0]}\n")
+    }
+
+    add_rows("institutes.csv", "a,Institute A,Town\nb,Institute B,Town\nc,Institute C,Town\n")
+    add_rows("people.csv", "1,Ann,Abel,\n2,Bo,Berg,\n3,Cy,Cole,\n4,Di,Dunn,\n")
+    for held in ["1,a,physicist", "2,b,physicist", "3,a,physicist", "4,c,engineer"] {
+      add_rows("memberships.csv", "{held},2020-01-01,\n")
+    }
+
+    write_file("example/exceptions.csv", "person,action,paper,from,to,institute\n{exceptions}")
     scene()
   })
 }
@@ -121,13 +140,50 @@ test "an institute with no author gets a sheet, and a person with no institute a
   })
 }
 
-test "an opt-out that names the paper isn't ignored in silence" with scenarios {
+test "an opt-out that's dated after the paper it names still holds" with scenarios {
   with_example(() => {
-    add_rows("exceptions.csv", "101,opt_out,HLX-2026-01,2026-06-05,,,\n")
+    add_rows("exceptions.csv", "101,opt_out,HLX-2026-01,2026-06-10,,,\n")
+    expect run_command(first_paper) == CommandResult {
+      stdout: "HLX-2026-01 as of 2026-06-01: 6 authors from 4 institutes; 3 exceptions name this paper\n",
+    }
+
+    expect not contents("paper/authors.tex").contains("Ødegård")
+    expect contents("paper/sheets/fjord.txt").contains("(id 101, no ORCID)\n  Opted out.\n")
+  })
+}
+
+test "such an opt-out holds after it ends too, and beats an inclusion" with scenarios {
+  exceptions = "2,opt_out,P-1,2026-06-10,,\n3,opt_out,p-1,,2026-05-31,\n3,include,P-1,,,\n"
+  with_four_people(exceptions, () => {
+    expect run_command(small_paper) == CommandResult {
+      stdout: "P-1 as of 2026-06-01: 1 author from 1 institute; 3 exceptions name this paper\n",
+    }
+  })
+}
+
+test "every other exception goes by its dates" with scenarios {
+  exceptions = """
+    1,opt_out,,2026-06-02,,
+    3,exclude,P-1,2026-06-02,,
+    4,include,P-1,,2026-05-31,
+    2,opt_out,P-01,,,
+    """
+  with_four_people(exceptions, () => {
+    outcome = run_command(small_paper)
+    expect outcome.exit_code == 0 and outcome.stderr.count("ignored") == 2
+    expect outcome.stdout
+      == "P-1 as of 2026-06-01: 3 authors from 2 institutes; 2 exceptions name this paper\n"
+  })
+}
+
+test "an exception that names the paper isn't ignored in silence" with scenarios {
+  with_example(() => {
+    action = each("exclude", "include")
+    add_rows("exceptions.csv", "101,{action},HLX-2026-01,2026-06-05,,,\n")
     outcome = run_command(first_paper)
     expect outcome.exit_code == 0
     expect outcome.stderr
-      == "authorlist: warning: person 101's opt_out names this paper, but is ignored, "
+      == "authorlist: warning: person 101's {action} names this paper, but is ignored, "
         + "since its dates leave out 2026-06-01\n"
   })
 }
