@@ -28,11 +28,11 @@ pub fn decide(person: Person, rules: Rules, paper: Paper) -> Decision {
     }
   }
 
-  // Nothing puts someone on a paper that they refused by name, in a row that has no dates.
+  // Nothing puts someone on a paper that they refused by name, whatever the dates.
   claim every exception in person.exceptions {
     if exception.action == :opt_out
-        and exception.paper == paper.id
-        and exception.period == Period {} {
+        and exception.paper is some(id)
+        and id.lower_ascii() == paper.id.lower_ascii() {
       result != :signs
     }
   }

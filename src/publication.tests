@@ -79,9 +79,11 @@ fn History.was_ever_at(self, site: Site) -> Bool {
 }
 
 fn History.rulings_on(self, date: Date) -> List<Ruling> {
-  @rulings.filter(
-    ruling => ruling.scope != :other_paper and 0 <= date - ruling.from <= ruling.length
-  )
+  @rulings.filter(ruling => match ruling.scope {
+    :other_paper => false
+    :this_paper | :lower_case if ruling.action == :opt_out => true
+    else => 0 <= date - ruling.from <= ruling.length
+  })
 }
 
 fn History.is_invited_to(self, site: Site, date: Date) -> Bool {
