@@ -4,7 +4,6 @@
 - **Which rules does the collaboration have?** The spec names none. The program takes days of service to qualify, days of grace after leaving, an optional absence after which service starts again, the roles that earn authorship, and the effect of each kind of leave. One set of rules covers the whole history.
 - **Which formats does the journal take?** The typeset list is LaTeX, and the structured file is modeled on the `author.xml` that INSPIRE and arXiv use.
 - **Who wins if exceptions disagree?** An opt-out beats everything, and an exclusion beats an inclusion, even one that names the paper. The checking sheet shows them all.
-- **Should an opt-out that names a paper hold whatever its dates?** Like any exception, it applies only if its dates include the paper's, and otherwise the run warns that it was ignored. It could instead always apply, or stop the run.
 - **Should the records list the papers?** They don't, so an opt-out with a mistyped paper id is taken to be for another paper, and only the summary's count shows it. With a list of papers, it could be refused.
 - **Who should see the history of someone whose inclusion names an institute?** That institute's sheet lists them with all their memberships and the dates of their leaves, even if they never belonged to it and the inclusion is overridden. Their own institute then sees no leaves. The history could instead go just to where they're a member.
 - **Is an agency with no country the same funder as one of that name with a country?** They're taken for two, and both are thanked. The pair could instead be refused.
@@ -18,6 +17,7 @@
 6. Everyone who funds the paper's authors on its date is thanked once, and nobody else is.
 7. A record that can't be understood is never skipped, and a run that fails never leaves a partial set of files.
 8. Leaving never makes me an author: if the rules didn't admit me on my last day in an author's role, they don't admit me until I hold one again.
+9. If an opt-out of mine names a paper, I'm never on that paper, whatever date it's run for.
 
 ## Other rules that a user would notice
 - A person signs for every institute where they hold any role on the paper's date. In the grace period, it's those of their last day of service. An included former member signs for their last institutes, unless the inclusion names others. Someone who left while suspended has no grace period, so if they're included, they sign for where they hold a role now, or else last held one.

@@ -64,13 +64,15 @@ pub spec fn is_subject_to(person: Person, paper: Paper, action: Action) -> Bool 
 
 // This shares no helper with `applies`, so that one slip can't change both.
 pub spec fn covers(exception: Exception, paper: Paper) -> Bool {
-  exception.period.first <= paper.date.day_number() <= exception.period.last
-    and if exception.paper is some(id) { id.lower_ascii() == paper.id.lower_ascii() } else { true }
+  is_in_force = exception.period.first <= paper.date.day_number() <= exception.period.last
+  id = exception.paper else return is_in_force
+  id.lower_ascii() == paper.id.lower_ascii() and (is_in_force or exception.action == :opt_out)
 }
 
 pub fn applies(exception: Exception, paper: Paper) -> Bool {
   claim result == covers(exception, paper)
 
+  if exception.action == :opt_out and names_paper(exception, paper) { return true }
   exception.period.has(paper.day()) and (exception.paper is none or names_paper(exception, paper))
 }
 

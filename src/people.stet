@@ -26,7 +26,8 @@ pub spec fn belongs_to(memberships: [Membership], institute: Text, day: Int) -> 
 
 pub type Action = include | exclude | opt_out
 
-// Applies to the papers dated in `period`, or to just one of them.
+// Applies to the papers dated in `period`, or to just one of them. An opt-out that names a paper
+// applies to it whatever its period.
 pub data Exception {
   action: Action,
   paper: Text? = none,
