@@ -188,6 +188,19 @@ test "an exception that names the paper isn't ignored in silence" with scenarios
   })
 }
 
+test "an opt-out with a mistyped paper id is refused" with scenarios {
+  with_example(() => {
+    write_file("example/papers.csv", "id\nHLX-2026-01\n")
+    add_rows("exceptions.csv", "101,opt_out,HLX-2026-1,,,,\n")
+    expect run_command(first_paper) == CommandResult {
+      exit_code: 1,
+      stderr: "authorlist: exceptions.csv:5: paper \"HLX-2026-1\" isn't in papers.csv\n",
+    }
+
+    expect read_file("paper/authors.tex") is none
+  })
+}
+
 test "a suspended member doesn't become an author by leaving" with scenarios {
   with_example(() => {
     end_tomasz_membership(leave: "industry,2021-01-01,2025-12-31")
