@@ -201,6 +201,37 @@ test "an opt-out with a mistyped paper id is refused" with scenarios {
   })
 }
 
+test "a run is refused for just the paper ids that papers.csv lacks" with scenarios {
+  listed = each("", "P-1", "p-1 P-2", "P-2 P-10")
+  action = each("opt_out", "exclude", "include")
+  asked = each("P-1", "p-2")
+  named = each("", "P-1", "p-2", "P-10", "P-01")
+  ids = listed.lower_ascii().words().map(id => "{id}")
+  var rows = "", due = ""
+  if not ids.has(asked.lower_ascii()) {
+    due.add("authorlist: papers.csv: paper \"{asked}\" isn't listed\n")
+  }
+
+  // One row is in force, and the other is long over.
+  for at, dates in [",", ",2001-01-01"] {
+    rows.add("1,{action},{named},{dates},\n")
+    if not named.is_empty() and not ids.has(named.lower_ascii()) {
+      due.add("authorlist: exceptions.csv:{at + 2}: paper \"{named}\" isn't in papers.csv\n")
+    }
+  }
+
+  with_four_people(rows, () => {
+    write_file("example/papers.csv", "id\n{listed.replace(" ", "\n")}")
+    outcome = run_command(small_paper.replace("P-1", asked))
+    if due.is_empty() {
+      expect outcome.exit_code == 0
+    } else {
+      expect outcome == CommandResult { exit_code: 1, stderr: due }
+      expect read_file("paper/authors.tex") is none
+    }
+  })
+}
+
 test "a suspended member doesn't become an author by leaving" with scenarios {
   with_example(() => {
     end_tomasz_membership(leave: "industry,2021-01-01,2025-12-31")
