@@ -4,7 +4,6 @@
 - **Which rules does the collaboration have?** The spec names none. The program takes days of service to qualify, days of grace after leaving, an optional absence after which service starts again, the roles that earn authorship, and the effect of each kind of leave. One set of rules covers the whole history.
 - **Which formats does the journal take?** The typeset list is LaTeX, and the structured file is modeled on the `author.xml` that INSPIRE and arXiv use.
 - **Who wins if exceptions disagree?** An opt-out beats everything, and an exclusion beats an inclusion, even one that names the paper. The checking sheet shows them all.
-- **Should the records list the papers?** They don't, so an opt-out with a mistyped paper id is taken to be for another paper, and only the summary's count shows it. With a list of papers, it could be refused.
 - **Who should see the history of someone whose inclusion names an institute?** That institute's sheet lists them with all their memberships and the dates of their leaves, even if they never belonged to it and the inclusion is overridden. Their own institute then sees no leaves. The history could instead go just to where they're a member.
 - **Is an agency with no country the same funder as one of that name with a country?** They're taken for two, and both are thanked. The pair could instead be refused.
 

@@ -19,6 +19,10 @@ pub const file_names: List<Text> = [
   "names.csv", "moves.csv", "funding.csv",
 ]
 
+// This one is optional. Without it, the ids of papers go unchecked.
+pub const papers_file = "papers.csv"
+
+data PaperRow is Csv { id: Code }
 data InstituteRow is Csv { id: Code, name: Words, address: Words }
 data PersonRow is Csv { id: Words, given_name: Words?, family_name: Words, orcid: Orcid? }
 data MembershipRow is Csv { person: Words, institute: Words, role: Words, from: Date, to: Date? }
@@ -59,12 +63,14 @@ type Orcid = Text where is_orcid(it), "must be a valid ORCID, such as 0000-0002-
 // The records that have been read so far.
 type Draft {
   rules: Rules,
+  lists_papers: Bool,
   institutes: Map<Text, Institute> = Map(),
   people: Map<Text, Person> = Map(),
   grants: List<Grant> = [],
   moves_by_person: Map<Text, List<Move>> = Map(),
   orcid_owners: Map<Text, Text> = Map(),
   institute_keys: Set<Text> = Set(),
+  paper_keys: Set<Text> = Set(),
   funders_by_key: Map<Text, Funder> = Map(),
   grant_numbers_by_key: Map<(Funder, Text), Text> = Map(),
 }
@@ -73,12 +79,21 @@ type Draft {
     every move in own_moves { @institutes.has(move.to) }
   }
 
-// `files` has the text of each file by its name.
-pub fn load(take files: Map<Text, Text>) -> Records {
-  var draft = Draft { rules: read_rules(files) }, tables = Tables(files)
+// `files` has the text of each file by its name, and `paper` is the id of the one being run.
+pub fn load(take files: Map<Text, Text>, paper: Str) -> Records {
+  lists_papers = files.has(papers_file)
+  var draft = Draft { rules: read_rules(files), lists_papers }, tables = Tables(files)
   tables.each_row<InstituteRow>("institutes.csv", (row, _) => draft.add_institute(row))
   tables.each_row<PersonRow>("people.csv", (row, _) => draft.add_person(row))
+  if lists_papers {
+    tables.each_row<PaperRow>(papers_file, (row, _) => draft.add_paper(row))
+  }
+
   tables.stop_if_invalid()  // A mistake here would be reported again in each row that refers to it.
+
+  if draft.is_unlisted(paper) {
+    tables.refuse_file(papers_file, "paper \"{paper}\" isn't listed")
+  }
 
   tables.each_row<MembershipRow>("memberships.csv", (row, _) => draft.add_membership(row))
   tables.each_row<MoveRow>("moves.csv", (row, line) => draft.add_move(row, line))
@@ -127,6 +142,12 @@ fn Draft.add_person(edit self, row: PersonRow) {
 
   name = Name { given: row.given_name else "", family: row.family_name }
   @people[row.id] = Person { id: row.id, name, orcid: row.orcid }
+}
+
+fn Draft.add_paper(edit self, row: PaperRow) {
+  if not @paper_keys.add(row.id.lower_ascii()) {
+    fail BadRow { reason: "the id {row.id} is already in use" }
+  }
 }
 
 fn Draft.add_membership(edit self, row: MembershipRow) {
@@ -185,6 +206,7 @@ fn Draft.add_preference(edit self, row: NameRow) {
 }
 
 fn Draft.add_exception(edit self, row: ExceptionRow) {
+  if row.paper is some(id) and @is_unlisted(id) { fail unknown("paper", id, papers_file) }
   if row.institute is some(id) {
     if row.action != :include {
       fail BadRow { reason: "only an inclusion can name an institute" }
@@ -233,6 +255,10 @@ fn Draft.check_person(self, id: Str) { _ = @person(id) }
 
 fn Draft.check_institute(self, id: Str) {
   if not @institutes.has(id) { fail unknown("institute", id, "institutes.csv") }
+}
+
+fn Draft.is_unlisted(self, paper: Str) -> Bool {
+  @lists_papers and not @paper_keys.has(paper.lower_ascii())
 }
 
 // A leading "the" doesn't make another funder. The key has no spaces, so "Thessaly" loses one too.

@@ -6,6 +6,7 @@ fn valid_files() -> Map<Text, Text> {
     + `"roles": {"physicist": "author"}, "leaves": {"unpaid": "suspends"}}`
   files["institutes.csv"] = "id,name,address\nA,Alpha,Here\nB,Beta,There\n"
   files["people.csv"] = "id,given_name,family_name,orcid\n1,Ann,Roe,0000-0002-1825-0097\n"
+  files["papers.csv"] = "id\nP-1\nP-2\nP-3\n"
   files["memberships.csv"] = "person,institute,role,from,to\n1,A,physicist,1970-01-02,\n"
   files["moves.csv"] = "person,date,old_institute,new_institute\n"
   files["leaves.csv"] = "person,kind,from,to\n1,unpaid,1970-01-03,1970-01-04\n"
@@ -18,7 +19,7 @@ fn valid_files() -> Map<Text, Text> {
 fn load_with(file: Str, rows: Str) -> Records {
   var files = valid_files()
   files.get_or_insert(file, "").add(rows)
-  load(files)
+  load(files, "P-1")
 }
 
 fn problems_with(file: Str, rows: Str) -> Text {
@@ -30,12 +31,12 @@ fn problems_with_rules(written: Str, replacement: Str) -> Text {
   var files = valid_files()
   edit text = files.get_or_insert("rules.json", "")
   text = text.replace(written, replacement)
-  _ = load(files) catch e { return e.problems.join("\n") }
+  _ = load(files, "P-1") catch e { return e.problems.join("\n") }
   ""
 }
 
 test "each row goes to its person" {
-  person = load(valid_files()).people[0]
+  person = load(valid_files(), "P-1").people[0]
   expect person.name == Name { given: "Ann", family: "Roe" }
   expect person.memberships == [
     Membership { institute: "A", role: "physicist", effect: :author, period: Period { first: 1 } },
@@ -116,12 +117,13 @@ test "misspelled or impossible rules are refused" {
 
 test "a damaged file is read or refused, without a panic" (which: u8, position: u8, byte: Ascii?) {
   var files = valid_files()
-  edit text = files.get_or_insert(file_names[Int(which) % file_names.size], "")
+  names = files.keys()
+  edit text = files.get_or_insert(names[Int(which) % names.size], "")
   var damaged = copy text.bytes
   at = Int(position) % damaged.size
   if byte is some(new) { damaged[at] = new } else { damaged.truncate(at) }
   text = damaged.utf8_lossy()
-  _ = load(files) catch e { expect not e.problems.is_empty() }
+  _ = load(files, "P-1") catch e { expect not e.problems.is_empty() }
 }
 
 test "a second spelling can't thank a funder twice" {
@@ -173,11 +175,11 @@ test "whichever byte of a spreadsheet is mistyped, it's refused or every row is 
   typed = each("\n", "\r", "\"", ",", ";", "#", " ", "x", "2", "")
   var files = full_files()
   files[file] = files[file].replace("\n", each("\n", ",note\n", ",\n"))
-  expect rows_in(load(files)) == 9
+  expect rows_in(load(files, "P-1")) == 9
   for at in 0..files[file].size {
     var damaged = files
     damaged[file] = files[file][..at] + typed + files[file][at + 1..]
-    records = load(damaged) catch _ { continue }
+    records = load(damaged, "P-1") catch _ { continue }
     expect rows_in(records) == 9
   }
 }
@@ -193,7 +195,7 @@ test "a missing file is never taken for an empty one" {
   file = each(file_names)
   var files = valid_files()
   _ = files.swap_remove(file)
-  expect load(files) fails Invalid { problems: ["{file}: is missing"] }
+  expect load(files, "P-1") fails Invalid { problems: ["{file}: is missing"] }
 }
 
 test "a rule or a column that's given twice is refused" {
@@ -203,7 +205,9 @@ test "a rule or a column that's given twice is refused" {
 
   var files = valid_files()
   files["leaves.csv"] = "person,kind,from,to,To\n"
-  expect load(files) fails Invalid { problems: ["leaves.csv:1: two columns have the same name"] }
+  expect load(files, "P-1") fails Invalid {
+    problems: ["leaves.csv:1: two columns have the same name"],
+  }
 }
 
 test "an opt-out isn't lost between two ditto marks" {
@@ -214,7 +218,7 @@ test "an opt-out isn't lost between two ditto marks" {
     1,opt_out,P-2,,,,"
     1,opt_out,P-3,,,,"
     """
-  expect load(files) fails Invalid {
+  expect load(files, "P-1") fails Invalid {
     problems: ["exceptions.csv:3: a cell in quotes seems to run on into the next row"],
   }
 }
@@ -222,7 +226,7 @@ test "an opt-out isn't lost between two ditto marks" {
 test "an opt-out isn't lost in the header" {
   var files = valid_files()
   files["exceptions.csv"] = "person,action,paper,from,to,institute,reason1,opt_out,P-1,,,,\n"
-  expect load(files) fails Invalid {
+  expect load(files, "P-1") fails Invalid {
     problems: ["exceptions.csv:1: a row seems to have run into the header"],
   }
 }
@@ -278,4 +282,12 @@ test "an opt-out that names a paper can't have impossible dates" {
     == "3: it ends before it begins"
   expect problems_with("exceptions.csv", "1,opt_out,P-1,2020-02-30,,")
     == "3: from: must be a date, such as 2026-01-02"
+}
+
+test "papers.csv is read like the other spreadsheets" {
+  var files = valid_files()
+  files["papers.csv"] = each("\u{feff} ID \r\n\r\n p-1 \r\n", "title;id\nA, B;P-1\n;\n")
+  expect load(files, "P-1") succeeds
+  expect load(files, "P-2") fails Invalid { .. }
+  expect problems_with("papers.csv", each("P 4", "../P", "P-4,P-5", "\"P-4")).starts_with("5: ")
 }

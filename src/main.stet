@@ -31,13 +31,19 @@ fn run(options: Options) {
   claim before output.save(_, _, replace) { replace == options.replace }
   claim if succeeds { output.save returned _ }
 
-  folder = options.records.path()
-  files = Map.of(loading.file_names, name => (name, io.read_text("{folder}/{name}")))
-  prepared =
-    publication.prepare(loading.load(files), Paper { id: options.paper, date: options.date })
+  records = loading.load(read_files(options.records.path()), options.paper)
+  prepared = publication.prepare(records, Paper { id: options.paper, date: options.date })
   output.save(options.out.path(), prepared.files, options.replace)
   for warning in prepared.warnings { io.print_error("authorlist: warning: {warning}") }
   Console.print(prepared.summary)
+}
+
+fn read_files(folder: Path) -> Map<Text, Text> {
+  var names = loading.file_names
+
+  // A broken link exists too, and mustn't pass for records that don't list their papers.
+  if io.exists("{folder}/{loading.papers_file}") { names.push(loading.papers_file) }
+  Map.of(names, name => (name, io.read_text("{folder}/{name}")))
 }
 
 fn report(exit_code: u8, messages: [Text]) -> u8 {

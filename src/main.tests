@@ -1,6 +1,7 @@
 // These tests run the real main on a simulated machine, with the records in example/.
 import server/scenarios {
-  CommandResult, check_all_or_nothing, check_concurrent, read_file, run_command, write_file,
+  CommandResult, check_all_or_nothing, check_concurrent, read_file, remove_file, run_command,
+  write_file,
 }
 
 const example = embed "../example/"
@@ -18,6 +19,7 @@ fn with_example(scene: fn()) {
 // Has the example's rules and no papers.csv. People 1 to 3 qualify, and 4 doesn't.
 fn with_four_people(exceptions: Str, scene: fn()) {
   with_example(() => {
+    remove_file("example/papers.csv")
     for name in loading.file_names[1..] {
       write_file("example/{name}", "{contents("example/{name}").lines()[0]}\n")
     }
@@ -108,9 +110,9 @@ test "the journal's file has the same authors and numbers" with scenarios {
 test "every file that's prepared is saved whole" with scenarios {
   with_example(() => {
     expect run_command(first_paper).exit_code == 0
-    records = loading.load(Map.of(loading.file_names, name => (name, contents("example/{name}"))))
     paper = Paper { id: "HLX-2026-01", date: time.Date { year: 2026, month: 6, day: 1 } }
-    files = publication.prepare(records, paper).files
+    texts = Map.of(loading.file_names, name => (name, contents("example/{name}")))
+    files = publication.prepare(loading.load(texts, paper.id), paper).files
     expect files.size == 8
     for name, text in files { expect contents("paper/{name}") == text }
   })
@@ -190,7 +192,6 @@ test "an exception that names the paper isn't ignored in silence" with scenarios
 
 test "an opt-out with a mistyped paper id is refused" with scenarios {
   with_example(() => {
-    write_file("example/papers.csv", "id\nHLX-2026-01\n")
     add_rows("exceptions.csv", "101,opt_out,HLX-2026-1,,,,\n")
     expect run_command(first_paper) == CommandResult {
       exit_code: 1,
@@ -198,6 +199,45 @@ test "an opt-out with a mistyped paper id is refused" with scenarios {
     }
 
     expect read_file("paper/authors.tex") is none
+  })
+}
+
+test "papers are listed in any capitals, and an exception for all of them needs none"
+    with scenarios {
+  with_four_people("1,opt_out,p-2,,,\n2,opt_out,P-1,,,\n4,include,,,,\n", () => {
+    write_file("example/papers.csv", "id\np-1\nP-2\n")
+    expect run_command(small_paper) == CommandResult {
+      stdout: "P-1 as of 2026-06-01: 3 authors from 2 institutes; 1 exception names this paper\n",
+    }
+  })
+}
+
+test "a paper has to be listed, and just once" with scenarios {
+  (papers, exceptions, problem) = each(
+    (
+      "P-1\nP-2\n",
+      "1,opt_out,P-2,,,\n2,opt_out,P-01,,,\n",
+      `exceptions.csv:3: paper "P-01" isn't in papers.csv`,
+    ),
+    ("P-2\n", "", `papers.csv: paper "P-1" isn't listed`),
+    ("P-1\nP-2\np-1\n", "", "papers.csv:4: the id p-1 is already in use"),
+  )
+  with_four_people(exceptions, () => {
+    write_file("example/papers.csv", "id\n{papers}")
+    expect run_command(small_paper)
+      == CommandResult { exit_code: 1, stderr: "authorlist: {problem}\n" }
+  })
+}
+
+test "a papers.csv that's empty or unreadable isn't taken for a missing one" with scenarios {
+  with_example(() => {
+    write_file("example/papers.csv", "")
+    expect run_command(first_paper)
+      == CommandResult { exit_code: 1, stderr: "authorlist: papers.csv:1: the header lacks id\n" }
+
+    write_file("example/papers.csv", [0xff])
+    outcome = run_command(first_paper)
+    expect outcome.exit_code == 2 and outcome.stderr.contains("papers.csv")
   })
 }
 
@@ -263,6 +303,7 @@ test "whether someone who left signs depends on their leave, and on what came af
       ("industry,2021-01-01,2025-12-31", "alpine,physicist,2026-06-01,", "", "2026-06-01", true),
     )
     end_tomasz_membership(leave)
+    add_rows("papers.csv", "P-1\n")
     if not later_membership.is_empty() { add_rows("memberships.csv", "109,{later_membership}\n") }
     if not exception.is_empty() { add_rows("exceptions.csv", "109,{exception}\n") }
 

@@ -314,7 +314,7 @@ fn lines_with(text: Str, markers: [Str]) -> List<Text> {
 }
 
 fn compare(histories: [History], grants: [Grant], policy: Policy, day: Date) {
-  records = loading.load(spreadsheets(histories, grants, policy))
+  records = loading.load(spreadsheets(histories, grants, policy), "P")
   paper = Paper { id: "P", date: time.Date { year: 2026, month: 1, day } }
   signers = expected_signers(histories, policy, day)
   if signers.is_empty() or signers.any(signer => signer.sites.is_empty()) {

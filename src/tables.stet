@@ -35,7 +35,7 @@ pub fn Tables.new(take files: Map<Text, Text>) -> Tables { Tables { files } }
 
 // Passes each row and its line number to `accept`, and carries on after one that's wrong.
 pub fn Tables.each_row<T: csv.Csv + Owned>(edit self, file: Str, accept: fn(T, Int) fails BadRow) {
-  text = copy (@files.get(file) else return @problems.push("{file}: is missing"))
+  text = copy (@files.get(file) else return @refuse_file(file, "is missing"))
   separator = csv.guess_separator(text)
   columns = csv.column_names<T>()
   {
@@ -95,6 +95,8 @@ fn describe(cell: csv.RecordError) -> Text {
 pub fn Tables.refuse(edit self, file: Str, line: Int, reason: Str) {
   @problems.push("{file}:{line}: {reason}")
 }
+
+pub fn Tables.refuse_file(edit self, file: Str, reason: Str) { @problems.push("{file}: {reason}") }
 
 pub fn Tables.stop_if_invalid(self) {
   if not @problems.is_empty() { fail Invalid { problems: @problems } }

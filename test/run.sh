@@ -20,5 +20,15 @@ test "$code" = 3
 grep -q "won't replace a folder that holds latest.tex" printed
 grep -q 'H.~Miller-Reyes' paper/latest.tex
 
+# A broken link to the list of papers doesn't turn the check of their ids off.
+mkdir records
+cp "$example"/* records
+ln -sf gone.csv records/papers.csv
+code=0
+"$PROGRAM" records --paper HLX-2026-01 --date 2026-06-01 --out unchecked 2> printed || code=$?
+test "$code" = 2
+grep -q papers.csv printed
+test ! -e unchecked
+
 "$PROGRAM" --help > printed
 grep -q usage printed

@@ -1,0 +1,3 @@
+id
+HLX-2026-01
+HLX-2027-01
