@@ -131,6 +131,47 @@ test "only the funders of this paper's authors are thanked" with scenarios {
   })
 }
 
+test "a funder isn't thanked both with and without its country" with scenarios {
+  with_example(() => {
+    add_rows("funding.csv", "the Nordic Science Fund,,Z1,,,,\n")
+    expect run_command(first_paper) == CommandResult {
+      exit_code: 1,
+      stderr: "authorlist: funding.csv:10: an earlier row gives this agency a country\n",
+    }
+
+    expect read_file("paper/acknowledgments.tex") is none
+  })
+}
+
+test "that's refused even if the row with no country is first, and its grant is over"
+    with scenarios {
+  with_four_people("", () => {
+    add_rows("funding.csv", "science fund,,Z1,,,,2021-12-31\nthe Science Fund,Norway,Z2,,,,\n")
+    expect run_command(small_paper) == CommandResult {
+      exit_code: 1,
+      stderr: "authorlist: funding.csv:3: an earlier row gives this agency no country\n",
+    }
+  })
+}
+
+test "one name in two countries is two funders" with scenarios {
+  with_four_people("", () => {
+    add_rows(
+      "funding.csv",
+      """
+        the Ministry of Science,Norway,,,,,
+        the Ministry of Science,Peru,,,,,
+        the World Laboratory,,,,,,
+        """,
+    )
+    expect run_command(small_paper) == CommandResult {
+      stdout: "P-1 as of 2026-06-01: 3 authors from 2 institutes; 0 exceptions name this paper\n",
+    }
+
+    expect contents("paper/acknowledgments.tex").count("the Ministry of Science") == 2
+  })
+}
+
 test "an institute with no author gets a sheet, and a person with no institute a warning"
     with scenarios {
   with_example(() => {
