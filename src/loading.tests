@@ -241,6 +241,8 @@ test "a name that's pasted from elsewhere isn't taken for a new one" {
   expect problems_with(file, rows) != ""
 }
 
+fn quoted(cell: Str) -> Text { "\"{cell.replace("\"", "\"\"")}\"" }
+
 test "no institute, funder, country or grant loads in two spellings" {
   (file, first, second) = each(
     ("institutes.csv", "C,?,Town", "D,?,Town"),
@@ -252,8 +254,7 @@ test "no institute, funder, country or grant loads in two spellings" {
   earlier = first.replace("?", awkward_name) + "\n"
   expect problems_with(file, earlier + second.replace("?", "d'Alba-Léon Nord")) == ""
   for spelling in respellings(awkward_name) {
-    cell = "\"{spelling.replace("\"", "\"\"")}\""
-    expect problems_with(file, earlier + second.replace("?", cell)) != ""
+    expect problems_with(file, earlier + second.replace("?", quoted(spelling))) != ""
   }
 }
 
@@ -266,6 +267,35 @@ test "nor does a funder with and without its article" {
   name = each("Alpha Fund", "Thessaly Fund")
   second = each("", "The ", "the", "the\u{a0}") + name
   expect problems_with("funding.csv", "the {name},,,,,,\n{second},,,,,,") != ""
+}
+
+type Agency = arts | science
+type Country = chile | peru
+data Support { agency: Agency, country: Country?, is_over: Bool }
+
+test "funding is refused from the first row at which an agency both has and lacks a country" (
+  rows: List<Support>,
+) {
+  var text = ""
+  for at, row in rows {
+    to = if row.is_over { "1960-01-01" } else { "" }
+    text.add("{row.agency.name},{row.country?.name else ""},,,,,{to}\n")
+    own = rows[..at + 1].filter(other => other.agency == row.agency)
+    if own.any(other => other.country is none) and own.any(other => other.country is not none) {
+      expect problems_with("funding.csv", text).starts_with("{at + 3}: ")
+      return
+    }
+
+    expect problems_with("funding.csv", text) == ""
+  }
+}
+
+test "no spelling of an agency loads both with and without a country" {
+  (first, second) = each(("Peru", ""), ("", "Peru"))
+  for spelling in respellings(awkward_name) + ["The {awkward_name}"] {
+    rows = "{awkward_name},{first},,,,,\n{quoted(spelling)},{second},,,,,"
+    expect problems_with("funding.csv", rows).starts_with("4: ")
+  }
 }
 
 test "a grant may have several rows, and only its own funder's numbers can clash with it" {
