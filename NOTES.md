@@ -5,7 +5,6 @@
 - **Which formats does the journal take?** The typeset list is LaTeX, and the structured file is modeled on the `author.xml` that INSPIRE and arXiv use.
 - **Who wins if exceptions disagree?** An opt-out beats everything, and an exclusion beats an inclusion, even one that names the paper. The checking sheet shows them all.
 - **Who should see the history of someone whose inclusion names an institute?** That institute's sheet lists them with all their memberships and the dates of their leaves, even if they never belonged to it and the inclusion is overridden. Their own institute then sees no leaves. The history could instead go just to where they're a member.
-- **Is an agency with no country the same funder as one of that name with a country?** They're taken for two, and both are thanked. The pair could instead be refused.
 
 ## Rules that must always hold
 1. No day counts twice toward qualifying, however my memberships overlap, and no day that I served is missed.

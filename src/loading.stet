@@ -72,6 +72,7 @@ type Draft {
   institute_keys: Set<Text> = Set(),
   paper_keys: Set<Text> = Set(),
   funders_by_key: Map<Text, Funder> = Map(),
+  has_country_by_agency: Map<Text, Bool> = Map(),
   grant_numbers_by_key: Map<(Funder, Text), Text> = Map(),
 }
   claim every id, person in @people { person.id == id and is_placed_in(person, @institutes) }
@@ -230,6 +231,7 @@ fn Draft.add_grant(edit self, row: FundingRow) {
     fail BadRow { reason: "an earlier row spells this funder differently" }
   }
 
+  @check_country(funder)
   if row.grant is some(number) {
     earlier = @grant_numbers_by_key.get_or_insert((funder, spelling.key(number)), number)
     if earlier != number {
@@ -245,6 +247,16 @@ fn Draft.add_grant(edit self, row: FundingRow) {
     person: row.person,
     period,
   })
+}
+
+// An agency that has a country in only some of its rows would be thanked with it and without.
+fn Draft.check_country(edit self, funder: Funder) {
+  agency = spelling_of(Funder { agency: funder.agency })
+  has_country = funder.country is not none
+  if @has_country_by_agency.get_or_insert(agency, has_country) != has_country {
+    earlier = if has_country { "no country" } else { "a country" }
+    fail BadRow { reason: "an earlier row gives this agency {earlier}" }
+  }
 }
 
 fn Draft.person(self, id: Str) -> edit Person fails BadRow {
