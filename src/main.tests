@@ -313,6 +313,25 @@ test "a run is refused for just the paper ids that papers.csv lacks" with scenar
   })
 }
 
+test "an inclusion doesn't send someone's leave to another institute" with scenarios {
+  with_example(() => {
+    overriding = each("", "109,exclude,,,,,\n", "109,opt_out,HLX-2026-01,,,,\n")
+    add_rows("exceptions.csv", "109,include,HLX-2026-01,,,pampa,\n{overriding}")
+    expect run_command(first_paper).exit_code == 0
+
+    fjord = contents("paper/sheets/fjord.txt")
+    pampa = contents("paper/sheets/pampa.txt")
+    expect pampa.contains("Tomasz Zieliński (id 109, ")
+    for line in [
+      "2016-01-01 onward: physicist at fjord",
+      "2026-01-01 to 2026-12-31: leave that doesn't count as service",
+    ] {
+      expect not pampa.contains(line)
+      expect fjord.contains(line)
+    }
+  })
+}
+
 test "a suspended member doesn't become an author by leaving" with scenarios {
   with_example(() => {
     end_tomasz_membership(leave: "industry,2021-01-01,2025-12-31")
