@@ -96,8 +96,12 @@ fn History.signs_for(self, policy: Policy, date: Date) -> List<Site>? {
   if rulings.any(ruling => ruling.action != :include) { return none }
   chosen = Site.all.filter(site => @is_invited_to(site, date))
   if not chosen.is_empty() { return chosen }
+  if rulings.is_empty() { @earned_sites(policy, date) } else { @home_sites(policy, date) }
+}
+
+// Where someone signs, or would, if no ruling names a site.
+fn History.home_sites(self, policy: Policy, date: Date) -> List<Site> {
   if @earned_sites(policy, date) is some(sites) { return sites }
-  if rulings.is_empty() { return none }
 
   var latest = List<Held>()
   for day in 1..=date {
@@ -313,6 +317,28 @@ fn lines_with(text: Str, markers: [Str]) -> List<Text> {
     .map(line => "{line.trim()}")
 }
 
+// A home site gets all of someone's history, and any other just their stays there.
+fn compare_history(paragraph: Str, history: History, site: Site, is_home: Bool) {
+  for other in Site.all {
+    expect paragraph.contains(" at {other.name}")
+      == (history.was_ever_at(other) and (is_home or other == site))
+  }
+
+  var leaves = List<Text>()
+  if is_home and history.absence is some(leave) and leave.kind != :counts {
+    dates = cells(leave.from, leave.length).replace(",", " to ")
+    leaves.push("{dates}: leave that doesn't count as service")
+  }
+
+  expect lines_with(paragraph, [": leave"]) == leaves
+}
+
+// It's empty for someone who isn't on the sheet.
+fn paragraph_on(sheet: Str, id: Str) -> Text {
+  rest = sheet.cut_text("(id {id}, ").1 else return ""
+  rest.cut_text("\n\n").0
+}
+
 fn compare(histories: [History], grants: [Grant], policy: Policy, day: Date) {
   records = loading.load(spreadsheets(histories, grants, policy), "P")
   paper = Paper { id: "P", date: time.Date { year: 2026, month: 1, day } }
@@ -344,8 +370,13 @@ fn compare(histories: [History], grants: [Grant], policy: Policy, day: Date) {
       .map(line => "{line.trim_chars(ascii_set(";."))}")
     == expected_thanks(grants, histories.size, signers, day)
   for site in Site.all {
-    expect lines_with(files["sheets/{site.name}.txt"], ["n the paper", "(id "])
+    sheet = files["sheets/{site.name}.txt"]
+    expect lines_with(sheet, ["n the paper", "(id "])
       == expected_sheet(site, histories, signers, day)
+    for at, history in histories {
+      is_home = history.home_sites(policy, day).has(site)
+      compare_history(paragraph_on(sheet, id_of(at)), history, site, is_home)
+    }
   }
 }
 

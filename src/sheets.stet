@@ -169,17 +169,22 @@ fn Entry.section(self, institute: Str) -> Section {
   if @author.institutes.has(institute) { :signs_here } else { :signs_elsewhere }
 }
 
-// Only a person's present institutes see their whole history, and none sees what a leave was for.
 fn Entry.describe(self, institute: Str) -> Text {
   claim names(result, @author.id)
 
-  is_present = @author.institutes.has(institute)
   orcid = @author.orcid.map(orcid => "ORCID {orcid}") else "no ORCID"
-  var lines = ["{@author.name.full()} (id {@author.id}, {orcid})"] + @remarks
-  history = @person.memberships.sorted_by(
+  lines = ["{@author.name.full()} (id {@author.id}, {orcid})"] + @remarks + @history(institute)
+  lines.join("\n  ") + "\n"
+}
+
+// Only a person's present institutes see their whole history, and none sees what a leave was for.
+fn Entry.history(self, institute: Str) -> List<Text> {
+  is_present = @author.institutes.has(institute)
+  var lines = List<Text>()
+  memberships = @person.memberships.sorted_by(
     held => (held.period.first, held.period.last, held.institute, held.role)
   )
-  for held in history {
+  for held in memberships {
     if is_present or held.institute == institute {
       lines.push("{span(held.period)}: {held.role} at {held.institute}")
     }
@@ -191,7 +196,22 @@ fn Entry.describe(self, institute: Str) -> Text {
     }
   }
 
-  lines.join("\n  ") + "\n"
+  lines
+}
+
+// Each institute is told of the same memberships and leaves, whatever a person's exceptions are.
+pub proof fn exceptions_change_no_history(
+  person: Person,
+  rules: Rules,
+  paper: Paper,
+  printed_counts: Map<Text, Int>,
+  institute: Text,
+) {
+  spec without_exceptions = Person { ..person, exceptions: [] }
+  claim if entry_for(person, rules, paper, printed_counts) returns entry
+      and entry_for(without_exceptions, rules, paper, printed_counts) returns plain {
+    entry.history(institute) == plain.history(institute)
+  }
 }
 
 fn entry_for(person: Person, rules: Rules, paper: Paper, printed_counts: Map<Text, Int>) -> Entry {
