@@ -4,7 +4,6 @@
 - **Which rules does the collaboration have?** The spec names none. The program takes days of service to qualify, days of grace after leaving, an optional absence after which service starts again, the roles that earn authorship, and the effect of each kind of leave. One set of rules covers the whole history.
 - **Which formats does the journal take?** The typeset list is LaTeX, and the structured file is modeled on the `author.xml` that INSPIRE and arXiv use.
 - **Who wins if exceptions disagree?** An opt-out beats everything, and an exclusion beats an inclusion, even one that names the paper. The checking sheet shows them all.
-- **Who should see the history of someone whose inclusion names an institute?** That institute's sheet lists them with all their memberships and the dates of their leaves, even if they never belonged to it and the inclusion is overridden. Their own institute then sees no leaves. The history could instead go just to where they're a member.
 
 ## Rules that must always hold
 1. No day counts twice toward qualifying, however my memberships overlap, and no day that I served is missed.
@@ -16,13 +15,14 @@
 7. A record that can't be understood is never skipped, and a run that fails never leaves a partial set of files.
 8. Leaving never makes me an author: if the rules didn't admit me on my last day in an author's role, they don't admit me until I hold one again.
 9. If an opt-out of mine names a paper, I'm never on that paper, whatever date it's run for.
+10. No inclusion changes which institutes are sent my leaves and my memberships elsewhere.
 
 ## Other rules that a user would notice
 - A person signs for every institute where they hold any role on the paper's date. In the grace period, it's those of their last day of service. An included former member signs for their last institutes, unless the inclusion names others. Someone who left while suspended has no grace period, so if they're included, they sign for where they hold a role now, or else last held one.
 - If one author brings in several new institutes, the oldest current membership is numbered first, and ties go by institute id.
 - Days of grace don't count toward qualifying, and someone who leaves before qualifying gets none.
 - A leave isn't a gap in membership, so it never restarts service or starts the grace period. A suspension lasts just as long as its leave, unless it covers the person's last day in an author's role.
-- An institute's sheet has a person's whole history only if they sign for it, or would if they were an author. Otherwise it has just their memberships there.
+- An institute's sheet has a person's whole history only if they would sign for it, were they an author with no inclusion that names an institute. Otherwise it has just their memberships there. Every sheet that lists them has their "By the rules" line, which can give their days of service, the day it ended, or that they're suspended.
 - A sheet says that someone has no grace period only on dates when they'd otherwise sign in one. If they're unqualified, still on the leave, or past the days of grace, it gives that reason.
 - Names sort letter by letter, ignoring case, accents, spaces, punctuation and marks such as ʿ: by family name, initials, given names, and then id. A particle is part of the family name.
 - Namesakes are printed alike, and their sheets say so, even if they're two spellings of one name. Native names go in the journal's file and the sheets, but not the LaTeX.

@@ -111,9 +111,17 @@ pub fn affiliations(person: Person, rules: Rules, paper: Paper) -> List<Text> {
   if not named.is_empty() { return Set.of(named.sorted()).keys() }
 
   prove every exception in person.exceptions { not chooses_institute(exception, paper) }
+  home_institutes(person, rules, paper)
+}
+
+// Where someone would sign if no inclusion named an institute.
+pub fn home_institutes(person: Person, rules: Rules, paper: Paper) -> List<Text> {
+  claim every id: Text { result.has(id) == is_home(person, rules, paper, id) }
+  claim result.all_distinct(id => id)
+
   day = affiliation_day(person, rules, paper) else return []
   prove every id: Text {
-    should_sign_for(person, rules, paper, id) == belongs_to(person.memberships, id, day)
+    is_home(person, rules, paper, id) == belongs_to(person.memberships, id, day)
   }
 
   institutes_on(person, day)
@@ -138,6 +146,10 @@ pub spec fn should_sign_for(person: Person, rules: Rules, paper: Paper, id: Text
     }
   }
 
+  is_home(person, rules, paper, id)
+}
+
+pub spec fn is_home(person: Person, rules: Rules, paper: Paper, id: Text) -> Bool {
   any day: Day {
     is_affiliation_day(day, person, rules, paper) and any held in person.memberships {
       held.institute == id and held.period.first <= day <= held.period.last

@@ -2,8 +2,10 @@
 // are or aren't on the paper, so that an omission is noticed before it's printed.
 import time
 import ./author_list { Author, AuthorList, as_author, stands_for }
-import ./decisions { Decision, Paper, applies, decide, should_sign, should_sign_for }
-import ./people { Person }
+import ./decisions {
+  Decision, Paper, applies, decide, home_institutes, is_home, should_sign, should_sign_for,
+}
+import ./people { Leave, Membership, Person }
 import ./periods { Day, Period, latest_day }
 import ./records { Records }
 import ./rules { Rules }
@@ -16,7 +18,13 @@ table Section     | title: Str {
   signs_elsewhere | "On the paper for other institutes only"
 }
 
-type Entry { person: Person, author: Author, decision: Decision, remarks: List<Text> }
+type Entry {
+  person: Person,
+  author: Author,
+  homes: List<Text>,
+  decision: Decision,
+  remarks: List<Text>,
+}
 
 // Returns a sheet for every institute by its id, even for one that has no author.
 pub fn by_institute(list: AuthorList, records: Records, paper: Paper) -> Map<Text, Text> {
@@ -62,6 +70,7 @@ fn entries_for(list: AuthorList, records: Records, paper: Paper) -> List<Entry> 
 spec fn Entry.is_right(self, rules: Rules, paper: Paper) -> Bool {
   (@decision == :signs) == should_sign(@person, rules, paper)
     and stands_for(@author, @person, rules, paper)
+    and every id: Text { @homes.has(id) == is_home(@person, rules, paper, id) }
 }
 
 fn heading(id: Str, list: AuthorList, records: Records) -> Text {
@@ -177,27 +186,39 @@ fn Entry.describe(self, institute: Str) -> Text {
   lines.join("\n  ") + "\n"
 }
 
-// Only a person's present institutes see their whole history, and none sees what a leave was for.
+// Only a person's home institutes see their whole history, and none sees what a leave was for.
 fn Entry.history(self, institute: Str) -> List<Text> {
-  is_present = @author.institutes.has(institute)
-  var lines = List<Text>()
-  memberships = @person.memberships.sorted_by(
-    held => (held.period.first, held.period.last, held.institute, held.role)
-  )
-  for held in memberships {
-    if is_present or held.institute == institute {
-      lines.push("{span(held.period)}: {held.role} at {held.institute}")
+  claim if not @homes.has(institute) {
+    every line in result {
+      any held in @person.memberships {
+        held.institute == institute and line == membership_line(held)
+      }
     }
   }
 
-  for leave in @person.leaves.sorted_by(leave => (leave.period.first, leave.period.last)) {
-    if is_present and not leave.effect.earns_days {
-      lines.push("{span(leave.period)}: leave that doesn't count as service")
-    }
+  claim every held in @person.memberships {
+    if @homes.has(institute) or held.institute == institute { result.has(membership_line(held)) }
   }
 
-  lines
+  claim every leave in @person.leaves {
+    if @homes.has(institute) and leave.effect != :counts { result.has(leave_line(leave)) }
+  }
+
+  sees_all = @homes.has(institute)
+  memberships = @person.memberships
+    .filter(held => sees_all or held.institute == institute)
+    .sorted_by(held => (held.period.first, held.period.last, held.institute, held.role))
+  leaves = @person.leaves
+    .filter(leave => sees_all and not leave.effect.earns_days)
+    .sorted_by(leave => (leave.period.first, leave.period.last))
+  memberships.map(membership_line) + leaves.map(leave_line)
 }
+
+fn membership_line(held: Membership) -> Text {
+  "{span(held.period)}: {held.role} at {held.institute}"
+}
+
+fn leave_line(leave: Leave) -> Text { "{span(leave.period)}: leave that doesn't count as service" }
 
 // Each institute is told of the same memberships and leaves, whatever a person's exceptions are.
 pub proof fn exceptions_change_no_history(
@@ -240,7 +261,7 @@ fn entry_for(person: Person, rules: Rules, paper: Paper, printed_counts: Map<Tex
   }
 
   remarks.push("By the rules: {explain_standing(person, rules, paper.day())}.")
-  Entry { person, author, decision, remarks }
+  Entry { person, author, homes: home_institutes(person, rules, paper), decision, remarks }
 }
 
 fn explain_standing(person: Person, rules: Rules, day: Day) -> Text {
