@@ -110,6 +110,7 @@ fn add_sheets(edit files: Map<Text, Text>, by_institute: Map<Text, Text>, stamp:
   }
 
   for id, sheet in by_institute {
+    // Each id has a path of its own, so no sheet overwrites an earlier one.
     invariant every done, text in by_institute {
       _rest.has(done) or has_file(files, "sheets/{done}.txt", text)
     }
