@@ -1,9 +1,7 @@
 # Notes
 
 ## Open questions
-- **Which rules does the collaboration have?** The spec names none. The program takes days of service to qualify, days of grace after leaving, an optional absence after which service starts again, the roles that earn authorship, and the effect of each kind of leave. One set of rules covers the whole history.
-- **Which formats does the journal take?** The typeset list is LaTeX, and the structured file is modeled on the `author.xml` that INSPIRE and arXiv use.
-- **Who wins if exceptions disagree?** An opt-out beats everything, and an exclusion beats an inclusion, even one that names the paper. The checking sheet shows them all.
+None.
 
 ## Rules that must always hold
 1. No day counts twice toward qualifying, however my memberships overlap, and no day that I served is missed.
@@ -18,10 +16,13 @@
 10. No inclusion changes which institutes are sent my leaves and my memberships elsewhere.
 
 ## Other rules that a user would notice
+- One set of rules covers the whole history.
+- Exceptions rank by their action alone, so an exclusion from all papers beats an inclusion that names this one. The sheets show every one that applies.
 - A person signs for every institute where they hold any role on the paper's date. In the grace period, it's those of their last day of service. An included former member signs for their last institutes, unless the inclusion names others. Someone who left while suspended has no grace period, so if they're included, they sign for where they hold a role now, or else last held one.
 - If one author brings in several new institutes, the oldest current membership is numbered first, and ties go by institute id.
 - Days of grace don't count toward qualifying, and someone who leaves before qualifying gets none.
 - A leave isn't a gap in membership, so it never restarts service or starts the grace period. A suspension lasts just as long as its leave, unless it covers the person's last day in an author's role.
+- Rejoining during a grace period, and then leaving while suspended, loses the rest of it.
 - An institute's sheet has a person's whole history only if they would sign for it, were they an author with no inclusion that names an institute. Otherwise it has just their memberships there. Every sheet that lists them has their "By the rules" line, which can give their days of service, the day it ended, or that they're suspended.
 - A sheet says that someone has no grace period only on dates when they'd otherwise sign in one. If they're unqualified, still on the leave, or past the days of grace, it gives that reason.
 - Names sort letter by letter, ignoring case, accents, spaces, punctuation and marks such as ʿ: by family name, initials, given names, and then id. A particle is part of the family name.
@@ -30,7 +31,6 @@
 - A move leaves alone any membership at the old institute that begins after it. A move from an institute where the person isn't a member that day is refused.
 - Also refused: two people with one ORCID, two institutes with one name and address in any spelling, a second spelling of a funder or of one of its grant numbers, an author with no institute, and a paper with no author.
 - Two texts are spellings of one name if they differ only in capitals, spaces or invisible characters, or in how an accent, a ligature, a dash or a quotation mark was typed. A funder's leading "the" doesn't count either.
-- An extra column is refused where it may hide a row: a cell of several lines with as many commas (or other separators) as a row has, or, in a file with no rows, enough extra headings to be one, with a date or a blank among them.
 - A person who has no membership and doesn't sign gets a warning, since no institute would miss them.
 - Funders are sorted by country and then agency, ignoring a leading "the". Those with no country come first.
 - Sheets never show the kind of a leave, or the reason for an exception.

@@ -177,7 +177,7 @@ proof fn institute_is_known(records: Records, paper: Paper, id: Text) {
   claim records.institutes.has(id)
 }
 
-// The count of exceptions shows up a mistyped paper id, which would match none of them.
+// Without papers.csv, only the count of exceptions shows up a mistyped paper id.
 fn summary(list: AuthorList, records: Records, paper: Paper) -> Text {
   authors = list.authors.size.with_noun("author", "authors")
   institutes = list.institutes.size.with_noun("institute", "institutes")
