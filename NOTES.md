@@ -1,19 +1,22 @@
 # Notes
 
 ## Open questions
-None.
+- Should a `note` that reads just "Deceased" be refused? It has a death's words, so for now it shares the dagger if any author has died, and otherwise takes a letter. It ends no membership, and the journal gets it as a note.
 
 ## Rules that must always hold
 1. No day counts twice toward qualifying, however my memberships overlap, and no day that I served is missed.
 2. If I'm eligible and haven't opted out, I'm on the list exactly once, even if someone shares my name.
 3. If I opted out, or I'm not eligible, I'm not on the list.
 4. Institutes are numbered 1, 2, 3… as they first appear, and the numbers after my name are those of my institutes.
-5. No institute is listed twice, or without an author.
+5. No institute is listed twice, or without an author. The journal's file also lists those that an author is also at or now at, with no number.
 6. Everyone who funds the paper's authors on its date is thanked once, and nobody else is.
 7. A record that can't be understood is never skipped, and a run that fails never leaves a partial set of files.
 8. Leaving never makes me an author: if the rules didn't admit me on my last day in an author's role, they don't admit me until I hold one again.
 9. If an opt-out of mine names a paper, I'm never on that paper, whatever date it's run for.
-10. No inclusion changes which institutes are sent my leaves and my memberships elsewhere.
+10. No inclusion changes which institutes are sent the dated lines of my leaves and my memberships elsewhere.
+11. Letters run a, b, c… as footnotes first appear, no footnote is listed twice or without an author, and my marks are exactly those of my footnotes.
+12. No footnote but a death changes who signs, the institutes' numbers, or who is thanked.
+13. No day after my death counts as service.
 
 ## Other rules that a user would notice
 - One set of rules covers the whole history.
@@ -29,10 +32,14 @@ None.
 - Namesakes are printed alike, and their sheets say so, even if they're two spellings of one name. Native names go in the journal's file and the sheets, but not the LaTeX.
 - A change of given or family name drops the printed, sorted and native forms of the old one.
 - A move leaves alone any membership at the old institute that begins after it. A move from an institute where the person isn't a member that day is refused.
-- Also refused: two people with one ORCID, two institutes with one name and address in any spelling, a second spelling of a funder or of one of its grant numbers, an author with no institute, and a paper with no author.
-- Two texts are spellings of one name if they differ only in capitals, spaces or invisible characters, or in how an accent, a ligature, a dash or a quotation mark was typed. A funder's leading "the" doesn't count either.
+- Also refused: two people with one ORCID, two institutes with one name and address in any spelling, a second spelling of a funder, of one of its grant numbers or of a note, an author with no institute, and a paper with no author.
+- Two texts are spellings of one name if they differ only in capitals, spaces or invisible characters, or in how an accent, a ligature, a dash or a quotation mark was typed. The leading "the" of a funder or a note doesn't count either.
 - A person who has no membership and doesn't sign gets a warning, since no institute would miss them.
 - Funders are sorted by country and then agency, ignoring a leading "the". Those with no country come first.
+- A death shortens only memberships. Leaves, exceptions and grants keep their dates, and may begin after it.
+- A footnote that names the paper but misses its date gets a warning even if the person doesn't sign.
+- A note with just the words of an `also_at` or a `now_at` shares its letter. If one author has both, the journal gets only the affiliation. Likewise it gets only the death of someone who also has the note "Deceased".
+- An institute that's only in footnotes is still told by its sheet that it isn't on the paper.
 - Sheets never show the kind of a leave, or the reason for an exception.
 - A sheet gives its own path, and `--replace` removes the sheet of an institute that's no longer in the records only if that line is intact.
 - The same records, paper and date give the same files, in any order of rows. So the XML's creation date is the paper's date.
