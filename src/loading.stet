@@ -3,11 +3,12 @@
 import csv { Csv }
 import json
 import time { Date }
+import ./footnotes { Footnote, Kind }
 import ./funding { Funder, Grant }
 import ./moves { Move }
 import ./names { Name, Preference }
 import ./people { Action, Exception, Leave, Membership, Person }
-import ./periods { Period, earliest_day, latest_day }
+import ./periods { Day, Period, earliest_day, latest_day }
 import ./records { Institute, Records, is_placed_in }
 import ./rules { Rules }
 import ./spelling
@@ -19,8 +20,9 @@ pub const file_names: List<Text> = [
   "names.csv", "moves.csv", "funding.csv",
 ]
 
-// This one is optional. Without it, the ids of papers go unchecked.
+// These are optional. Without the first, the ids of papers go unchecked.
 pub const papers_file = "papers.csv"
+pub const footnotes_file = "footnotes.csv"
 
 data PaperRow is Csv { id: Code }
 data InstituteRow is Csv { id: Code, name: Words, address: Words }
@@ -58,6 +60,16 @@ data FundingRow is Csv {
   to: Date?,
 }
 
+data FootnoteRow is Csv {
+  person: Words,
+  kind: Kind,
+  institute: Words?,
+  text: Words?,
+  paper: Code?,
+  from: Date?,
+  to: Date?,
+}
+
 type Orcid = Text where is_orcid(it), "must be a valid ORCID, such as 0000-0002-1825-0097"
 
 // The records that have been read so far.
@@ -67,6 +79,8 @@ type Draft {
   institutes: Map<Text, Institute> = Map(),
   people: Map<Text, Person> = Map(),
   grants: List<Grant> = [],
+  footnotes: Map<Text, List<Footnote>> = Map(),
+  deaths: Map<Text, Day> = Map(),
   moves_by_person: Map<Text, List<Move>> = Map(),
   orcid_owners: Map<Text, Text> = Map(),
   institute_keys: Set<Text> = Set(),
@@ -74,6 +88,7 @@ type Draft {
   funders_by_key: Map<Text, Funder> = Map(),
   has_country_by_agency: Map<Text, Bool> = Map(),
   grant_numbers_by_key: Map<(Funder, Text), Text> = Map(),
+  notes_by_key: Map<Text, Text> = Map(),
 }
   claim every id, person in @people { person.id == id and is_placed_in(person, @institutes) }
   claim every _, own_moves in @moves_by_person {
@@ -83,6 +98,7 @@ type Draft {
 // `files` has the text of each file by its name, and `paper` is the id of the one being run.
 pub fn load(take files: Map<Text, Text>, paper: Str) -> Records {
   lists_papers = files.has(papers_file)
+  has_footnotes = files.has(footnotes_file)
   var draft = Draft { rules: read_rules(files), lists_papers }, tables = Tables(files)
   tables.each_row<InstituteRow>("institutes.csv", (row, _) => draft.add_institute(row))
   tables.each_row<PersonRow>("people.csv", (row, _) => draft.add_person(row))
@@ -94,6 +110,10 @@ pub fn load(take files: Map<Text, Text>, paper: Str) -> Records {
 
   if draft.is_unlisted(paper) {
     tables.refuse_file(papers_file, "paper \"{paper}\" isn't listed")
+  }
+
+  if has_footnotes {
+    tables.each_row<FootnoteRow>(footnotes_file, (row, _) => draft.add_footnote(row))
   }
 
   tables.each_row<MembershipRow>("memberships.csv", (row, _) => draft.add_membership(row))
@@ -113,7 +133,7 @@ pub fn load(take files: Map<Text, Text>, paper: Str) -> Records {
   }
 
   tables.stop_if_invalid()
-  Records(draft.rules, draft.institutes, draft.people, draft.grants)
+  Records(draft.rules, draft.institutes, draft.people, draft.grants, draft.footnotes, draft.deaths)
 }
 
 fn read_rules(files: Map<Text, Text>) -> Rules {
@@ -149,6 +169,69 @@ fn Draft.add_paper(edit self, row: PaperRow) {
   if not @paper_keys.add(row.id.lower_ascii()) {
     fail BadRow { reason: "the id {row.id} is already in use" }
   }
+}
+
+fn Draft.add_footnote(edit self, row: FootnoteRow) {
+  // Only a death can change anything that decides who signs, for where, or who is thanked.
+  claim identical(@people, old @people) and identical(@grants, old @grants)
+  claim identical(@moves_by_person, old @moves_by_person)
+  claim row.kind == :deceased or identical(@deaths, old @deaths)
+
+  @check_person(row.person)
+  words = match row.kind {
+    :also_at | :now_at => @affiliation_words(row)
+    :note => @note_words(row)
+    :deceased => return @add_death(row)
+  }
+
+  if row.paper is some(id) and @is_unlisted(id) { fail unknown("paper", id, papers_file) }
+  @footnotes.get_or_insert(row.person, []).push(Footnote {
+    kind: row.kind,
+    words,
+    institute: row.institute,
+    paper: row.paper,
+    period: period_of(row.from, row.to),
+  })
+}
+
+fn Draft.affiliation_words(self, row: FootnoteRow) -> Text {
+  id = row.institute else fail row.lacks("institute")
+  if row.text is not none { fail row.has_unused("text") }
+  institute = @institutes.get(id) else fail unknown("institute", id, "institutes.csv")
+  "{row.kind.opening} {institute.name}, {institute.address}"
+}
+
+fn Draft.note_words(edit self, row: FootnoteRow) -> Text {
+  text = row.text else fail row.lacks("text")
+  if row.institute is not none { fail row.has_unused("institute") }
+
+  // A note that's spelled in two ways would take two letters.
+  if @notes_by_key.get_or_insert(key_without_article(text), text) != text {
+    fail BadRow { reason: "an earlier row spells this note differently" }
+  }
+
+  text
+}
+
+fn Draft.add_death(edit self, row: FootnoteRow) {
+  date = row.from else fail row.lacks("from")
+  if row.institute is not none { fail row.has_unused("institute") }
+  if row.text is not none { fail row.has_unused("text") }
+  if row.paper is not none { fail row.has_unused("paper") }
+  if row.to is not none { fail row.has_unused("to") }
+  if @deaths.has(row.person) {
+    fail BadRow { reason: "an earlier row has the death of person {row.person}" }
+  }
+
+  @deaths[row.person] = date.day_number()
+}
+
+fn FootnoteRow.lacks(self, column: Str) -> BadRow {
+  BadRow { reason: "{column}: can't be blank when the kind is {@kind.name}" }
+}
+
+fn FootnoteRow.has_unused(self, column: Str) -> BadRow {
+  BadRow { reason: "{column}: must be blank when the kind is {@kind.name}" }
 }
 
 fn Draft.add_membership(edit self, row: MembershipRow) {
@@ -273,9 +356,14 @@ fn Draft.is_unlisted(self, paper: Str) -> Bool {
   @lists_papers and not @paper_keys.has(paper.lower_ascii())
 }
 
-// A leading "the" doesn't make another funder. The key has no spaces, so "Thessaly" loses one too.
 fn spelling_of(funder: Funder) -> Text {
-  var key = spelling.key(funder.agency + (funder.country.map(country => ", {country}") else ""))
+  key_without_article(funder.agency + (funder.country.map(country => ", {country}") else ""))
+}
+
+// A leading "the" doesn't make another funder or note. The key has no spaces, so "Thessaly" loses
+// one too.
+fn key_without_article(text: Str) -> Text {
+  var key = spelling.key(text)
   while key.starts_with("the") { key = key.trim_prefix("the") }
   key
 }

@@ -13,6 +13,7 @@ fn valid_files() -> Map<Text, Text> {
   files["names.csv"] = "person,from,given_name,family_name,printed_as,sorted_as,native_name\n"
   files["exceptions.csv"] = "person,action,paper,from,to,institute\n1,include,P-1,,,B\n"
   files["funding.csv"] = "agency,country,grant,institute,person,from,to\nFund,Peru,7,A,1,,\n"
+  files["footnotes.csv"] = "person,kind,institute,text,paper,from,to\n"
   files
 }
 
@@ -156,12 +157,14 @@ fn full_files() -> Map<Text, Text> {
   var files = valid_files()
   files.get_or_insert("moves.csv", "").add("1,1980-01-01,A,B\n")
   files.get_or_insert("names.csv", "").add("1,1990-01-01,,Li,,,\n")
+  files.get_or_insert("footnotes.csv", "").add("1,note,,Led,,,\n1,deceased,,,,2020-01-01,\n")
   files
 }
 
 // The move in those files splits a membership in two, so it counts as one more.
 fn rows_in(records: Records) -> Int {
-  records.institutes.size + records.grants.size + records.people.sum(person => {
+  footnotes = records.footnotes.values().sum(own => own.size) + records.deaths.size
+  records.institutes.size + records.grants.size + footnotes + records.people.sum(person => {
     1
       + person.memberships.size
       + person.leaves.size
@@ -171,21 +174,21 @@ fn rows_in(records: Records) -> Int {
 }
 
 test "whichever byte of a spreadsheet is mistyped, it's refused or every row is loaded" {
-  file = each(file_names[1..])
+  file = each(file_names[1..] + [footnotes_file])
   typed = each("\n", "\r", "\"", ",", ";", "#", " ", "x", "2", "")
   var files = full_files()
   files[file] = files[file].replace("\n", each("\n", ",note\n", ",\n"))
-  expect rows_in(load(files, "P-1")) == 9
+  expect rows_in(load(files, "P-1")) == 11
   for at in 0..files[file].size {
     var damaged = files
     damaged[file] = files[file][..at] + typed + files[file][at + 1..]
     records = load(damaged, "P-1") catch _ { continue }
-    expect rows_in(records) == 9
+    expect rows_in(records) == 11
   }
 }
 
 test "a row that can't be read is refused with its line, in every spreadsheet" {
-  file = each(file_names[1..])
+  file = each(file_names[1..] + [footnotes_file])
   line = valid_files()[file].lines().size + 1
   row = each("1", "# a comment", "1,2,3,4,5,6,7,8", "\"1,2", "1\r2")
   expect problems_with(file, "{row}\n").starts_with("{line}: ")
@@ -320,4 +323,77 @@ test "papers.csv is read like the other spreadsheets" {
   expect load(files, "P-1") succeeds
   expect load(files, "P-2") fails Invalid { .. }
   expect problems_with("papers.csv", each("P 4", "../P", "P-4,P-5", "\"P-4")).starts_with("5: ")
+}
+
+test "each footnote goes to its person, with its words" {
+  records = load_with(
+    "footnotes.csv",
+    """
+      1,also_at,A,,,,
+      1,now_at,B,,p-2,1970-01-03,1970-01-04
+      1,note,, Led the analysis ,,,
+      1,deceased,,,,1970-01-31,
+      """,
+  )
+  period = Period { first: 2, last: 3 }
+  expect records.footnotes["1"] == [
+    Footnote { kind: :also_at, words: "Also at Alpha, Here", institute: "A" },
+    Footnote { kind: :now_at, words: "Now at Beta, There", institute: "B", paper: "p-2", period },
+    Footnote { kind: :note, words: "Led the analysis" },
+  ]
+  expect records.deaths["1"] == 30
+}
+
+test "a footnote that makes no sense is refused, even if it's for another paper" {
+  (row, problem) = each(
+    ("9,note,,Led,P-2,,", `person "9" isn't in people.csv`),
+    ("9,deceased,,,,2020-01-01,", `person "9" isn't in people.csv`),
+    ("1,also_at,Z,,P-2,,", `institute "Z" isn't in institutes.csv`),
+    ("1,note,,Led,P-01,,", `paper "P-01" isn't in papers.csv`),
+    ("1,now_at,A,,P-2,2020-01-02,2020-01-01", "it ends before it begins"),
+    ("1,also_at,,,P-2,,", "institute: can't be blank when the kind is also_at"),
+    ("1,note,A,Led,P-2,,", "institute: must be blank when the kind is note"),
+    ("1,note,,\u{200b},P-2,,", "text: can't be blank"),
+  )
+  expect problems_with("footnotes.csv", row) == "2: {problem}"
+  expect problems_with("footnotes.csv", "1,died,,,,2020-01-01,").starts_with("2: kind: ")
+}
+
+test "a footnote has every cell that its kind needs, and none that it doesn't use" {
+  (kind, needed, optional) = each(
+    ("also_at", "institute", "paper from to"),
+    ("now_at", "institute", "paper from to"),
+    ("note", "text", "paper from to"),
+    ("deceased", "from", ""),
+  )
+  var row = "1,{kind}", is_right = true
+  for (column, cell) in [
+    ("institute", "A"),
+    ("text", "Led"),
+    ("paper", "P-2"),
+    ("from", "2020-01-01"),
+    ("to", "2021-01-01"),
+  ] {
+    is_filled = each(false, true)
+    row.add(if is_filled { ",{cell}" } else { "," })
+    if is_filled != (column == needed) and not optional.words().has(column) { is_right = false }
+  }
+
+  problems = problems_with("footnotes.csv", row)
+  expect if is_right { problems == "" } else { problems.starts_with("2: ") }
+}
+
+test "nobody dies twice" {
+  second = each("2020-01-01", "2019-01-01", "2021-01-01")
+  expect problems_with("footnotes.csv", "1,deceased,,,,2020-01-01,\n1,deceased,,,,{second},")
+    == "3: an earlier row has the death of person 1"
+}
+
+test "no note loads in two spellings" {
+  earlier = "1,note,,{awkward_name},,,\n"
+  expect problems_with("footnotes.csv", "{earlier}{earlier}1,note,,d'Alba-Léon Nord,,,") == ""
+  for spelling in respellings(awkward_name) + ["The {awkward_name}"] {
+    expect problems_with("footnotes.csv", "{earlier}1,note,,{quoted(spelling)},P-2,,")
+      == "3: an earlier row spells this note differently"
+  }
 }

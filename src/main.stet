@@ -41,8 +41,11 @@ fn run(options: Options) {
 fn read_files(folder: Path) -> Map<Text, Text> {
   var names = loading.file_names
 
-  // A broken link exists too, and mustn't pass for records that don't list their papers.
-  if io.exists("{folder}/{loading.papers_file}") { names.push(loading.papers_file) }
+  // A broken link exists too, and mustn't pass for a file that was left out.
+  for name in [loading.papers_file, loading.footnotes_file] {
+    if io.exists("{folder}/{name}") { names.push(name) }
+  }
+
   Map.of(names, name => (name, io.read_text("{folder}/{name}")))
 }
 

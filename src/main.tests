@@ -16,14 +16,21 @@ fn with_example(scene: fn()) {
   })
 }
 
-// Has the example's rules and no papers.csv. People 1 to 3 qualify, and 4 doesn't.
-fn with_four_people(exceptions: Str, scene: fn()) {
+// Has the example's rules and headers, and no papers.csv.
+fn with_empty_records(scene: fn()) {
   with_example(() => {
     remove_file("example/papers.csv")
     for name in loading.file_names[1..] {
       write_file("example/{name}", "{contents("example/{name}").lines()[0]}\n")
     }
 
+    scene()
+  })
+}
+
+// People 1 to 3 qualify, and 4 doesn't.
+fn with_four_people(exceptions: Str, scene: fn()) {
+  with_empty_records(() => {
     add_rows("institutes.csv", "a,Institute A,Town\nb,Institute B,Town\nc,Institute C,Town\n")
     add_rows("people.csv", "1,Ann,Abel,\n2,Bo,Berg,\n3,Cy,Cole,\n4,Di,Dunn,\n")
     for held in ["1,a,physicist", "2,b,physicist", "3,a,physicist", "4,c,engineer"] {
@@ -500,5 +507,59 @@ test "two replacements at once never mix their files" with scenarios {
   with_example(() => {
     expect run_command(first_paper).exit_code == 0
     check_concurrent("{first_paper} --replace", "{second_paper} --replace", busy: ["busy"])
+  })
+}
+
+// Has Aubert at alpine, Berg and Chen at fjord, nobody at pampa, and no papers.csv.
+fn with_footnotes(footnotes: Str, scene: fn()) {
+  with_empty_records(() => {
+    add_rows(
+      "institutes.csv",
+      """
+        alpine,Alpine Laboratory,"Meyrin, Switzerland"
+        fjord,Fjord University,"Tromsø, Norway"
+        pampa,Pampa University,"Córdoba, Argentina"
+        """,
+    )
+    add_rows("people.csv", "1,Jean,Aubert,\n2,Marieke,Berg,\n3,Wei,Chen,\n")
+    for held in ["1,alpine", "2,fjord", "3,fjord"] {
+      add_rows("memberships.csv", "{held},physicist,2015-01-01,\n")
+    }
+
+    write_file("example/footnotes.csv", "person,kind,institute,text,paper,from,to\n{footnotes}")
+    scene()
+  })
+}
+
+fn expect_refusal(problem: Str) {
+  expect run_command(small_paper)
+    == CommandResult { exit_code: 1, stderr: "authorlist: {problem}\n" }
+  expect read_file("paper/authors.tex") is none
+}
+
+test "a second spelling of a note is refused, though it's for another paper" with scenarios {
+  footnotes = "1,note,,Supported by a fellowship,,,\n2,note,,Supported by a Fellowship,P-2,,\n"
+  with_footnotes(footnotes, () => {
+    expect_refusal("footnotes.csv:3: an earlier row spells this note differently")
+  })
+}
+
+test "a footnote with a mistyped paper id is refused" with scenarios {
+  with_footnotes("1,note,,Led the analysis,P-01,,\n", () => {
+    write_file("example/papers.csv", "id\nP-1\n")
+    expect_refusal(`footnotes.csv:2: paper "P-01" isn't in papers.csv`)
+  })
+}
+
+test "a footnotes.csv that's empty or unreadable isn't taken for a missing one" with scenarios {
+  with_footnotes("", () => {
+    write_file("example/footnotes.csv", "")
+    expect_refusal(
+      "footnotes.csv:1: the header lacks person, kind, institute, text, paper, from, to"
+    )
+
+    write_file("example/footnotes.csv", [0xff])
+    outcome = run_command(small_paper)
+    expect outcome.exit_code == 2 and outcome.stderr.contains("footnotes.csv")
   })
 }
