@@ -112,6 +112,7 @@ pub fn load(take files: Map<Text, Text>, paper: Str) -> Records {
     tables.refuse_file(papers_file, "paper \"{paper}\" isn't listed")
   }
 
+  // The deaths come first, since memberships and moves are checked against them.
   if has_footnotes {
     tables.each_row<FootnoteRow>(footnotes_file, (row, _) => draft.add_footnote(row))
   }
@@ -238,6 +239,7 @@ fn Draft.add_membership(edit self, row: MembershipRow) {
   @check_institute(row.institute)
   effect = @rules.roles.get(row.role) else fail unknown("role", row.role, "rules.json")
   period = period_of(row.from, row.to)
+  @check_alive(row.person, row.from)
   membership = Membership { institute: row.institute, role: row.role, effect, period }
   @person(row.person).memberships.push(membership)
 }
@@ -250,6 +252,7 @@ fn Draft.add_move(edit self, row: MoveRow, line: Int) {
     fail BadRow { reason: "both institutes are the same" }
   }
 
+  @check_alive(row.person, row.date)
   move = Move { day: row.date.day_number(), from: row.old_institute, to: row.new_institute, line }
   @moves_by_person.get_or_insert(row.person, []).push(move)
 }
@@ -347,6 +350,12 @@ fn Draft.person(self, id: Str) -> edit Person fails BadRow {
 }
 
 fn Draft.check_person(self, id: Str) { _ = @person(id) }
+
+fn Draft.check_alive(self, id: Str, date: Date) {
+  if @deaths.get(id) is some(death) and date.day_number() > death {
+    fail BadRow { reason: "it begins after person {id}'s death on {Date.from_day_number(death)}" }
+  }
+}
 
 fn Draft.check_institute(self, id: Str) {
   if not @institutes.has(id) { fail unknown("institute", id, "institutes.csv") }

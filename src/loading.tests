@@ -397,3 +397,35 @@ test "no note loads in two spellings" {
       == "3: an earlier row spells this note differently"
   }
 }
+
+// Person 1 has been at A since day 1, and dies on day 30.
+fn files_with_death(file: Str, rows: Str) -> Map<Text, Text> {
+  var files = valid_files()
+  files.get_or_insert("footnotes.csv", "").add("1,deceased,,,,1970-01-31,\n")
+  files.get_or_insert(file, "").add(rows)
+  files
+}
+
+fn spans(files: Map<Text, Text>) -> List<Text> {
+  load(files, "P-1").people[0].memberships
+    .map(held => "{held.institute} {held.period.first}-{held.period.last}")
+}
+
+test "a death ends each membership that would run longer, and no other" {
+  rows = """
+    1,B,physicist,1970-01-02,1970-01-30
+    1,B,physicist,1970-01-03,1970-02-01
+    1,B,physicist,1970-01-31,
+    """
+  expect spans(files_with_death("memberships.csv", rows))
+    == ["A 1-30", "B 1-29", "B 2-30", "B 30-30"]
+  expect spans(files_with_death("moves.csv", "1,1970-01-31,A,B")) == ["A 1-29", "B 30-30"]
+}
+
+test "nobody joins or moves after their death" {
+  (file, row, line) =
+    each(("memberships.csv", "1,B,physicist,1970-02-01,", 3), ("moves.csv", "1,1970-02-01,A,B", 2))
+  expect load(files_with_death(file, row), "P-1") fails Invalid {
+    problems: ["{file}:{line}: it begins after person 1's death on 1970-01-31"],
+  }
+}

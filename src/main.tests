@@ -531,6 +531,10 @@ fn with_footnotes(footnotes: Str, scene: fn()) {
   })
 }
 
+fn expect_summary(counts: Str) {
+  expect run_command(small_paper) == CommandResult { stdout: "P-1 as of 2026-06-01: {counts}\n" }
+}
+
 fn expect_refusal(problem: Str) {
   expect run_command(small_paper)
     == CommandResult { exit_code: 1, stderr: "authorlist: {problem}\n" }
@@ -561,5 +565,29 @@ test "a footnotes.csv that's empty or unreadable isn't taken for a missing one" 
     write_file("example/footnotes.csv", [0xff])
     outcome = run_command(small_paper)
     expect outcome.exit_code == 2 and outcome.stderr.contains("footnotes.csv")
+  })
+}
+
+test "a membership that begins after a death is refused" with scenarios {
+  with_footnotes("1,deceased,,,,2026-02-01,\n", () => {
+    add_rows("memberships.csv", "1,pampa,physicist,2026-02-02,\n")
+    expect_refusal("memberships.csv:5: it begins after person 1's death on 2026-02-01")
+  })
+}
+
+test "the grace period runs from a death, unless the membership had ended before" with scenarios {
+  deaths = "1,deceased,,,,2025-06-01,\n2,deceased,,,,2025-05-31,\n3,deceased,,,,2026-05-01,\n"
+  with_footnotes(deaths, () => {
+    for (id, end) in [("2", "2030-01-01"), ("3", "2020-12-31")] {
+      membership = "{id},fjord,physicist,2015-01-01,"
+      replace_row("memberships.csv", membership, "{membership}{end}")
+    }
+
+    add_rows("people.csv", "4,Ana,Diaz,\n")
+    add_rows("memberships.csv", "4,alpine,physicist,2015-01-01,\n")
+    expect_summary("2 authors from 1 institute; 0 exceptions name this paper")
+    fjord = contents("paper/sheets/fjord.txt")
+    expect fjord.contains("2015-01-01 to 2025-05-31: physicist at fjord")
+    expect fjord.contains("2015-01-01 to 2020-12-31: physicist at fjord")
   })
 }

@@ -4,6 +4,7 @@ import ./funding { Grant }
 import ./people { Person }
 import ./periods { Day }
 import ./rules { Rules }
+import ./service
 
 pub data Institute { name: Text, address: Text }
 
@@ -17,6 +18,11 @@ pub type Records {
 }
   claim @people.all_distinct(person => person.id)
   claim every person in @people { is_placed_in(person, @institutes) }
+  claim every person in @people {
+    if @deaths.get(person.id) is some(death) {
+      every held in person.memberships { held.period.last <= death }
+    }
+  }
 
 pub fn Records.new(
   take rules: Rules,
@@ -28,10 +34,28 @@ pub fn Records.new(
 ) -> Records {
   proved require every id, person in people { person.id == id and is_placed_in(person, institutes) }
   claim identical(result.rules, rules) and identical(result.institutes, institutes)
-  claim result.people == people.values() and result.grants == grants
+  claim result.people.size == people.size and result.grants == grants
+  claim every at, person in people.values() {
+    result.people[at]
+      == if deaths.get(person.id) is some(death) { person.ended_on(death) } else { person }
+  }
+
   claim identical(result.footnotes, footnotes) and identical(result.deaths, deaths)
 
-  Records { rules, institutes, people: people.values(), grants, footnotes, deaths }
+  var everyone = people.values()
+  for edit person in everyone {
+    if deaths.get(person.id) is some(death) { person = person.ended_on(death) }
+  }
+
+  Records { rules, institutes, people: everyone, grants, footnotes, deaths }
+}
+
+// Whatever the paper's date, the days that are counted as someone's service end by their death.
+pub proof fn no_service_after_death(records: Records, person: Person, death: Day, day: Day) {
+  require records.people.has(person), records.deaths.get(person.id) == death
+  claim if service.service_on(person, records.rules, day) is some(earned) {
+    earned.window.last <= death and earned.days <= death - earned.window.first + 1
+  }
 }
 
 // Every institute that this person could sign for has a name, an address and a sheet.
