@@ -591,3 +591,18 @@ test "the grace period runs from a death, unless the membership had ended before
     expect fjord.contains("2015-01-01 to 2020-12-31: physicist at fjord")
   })
 }
+
+test "a footnote that names the paper isn't ignored in silence, or counted as an exception"
+    with scenarios {
+  (kind, cells) = each(("also_at", "pampa,"), ("now_at", "pampa,"), ("note", ",Led"))
+  rows = ["p-1,2026-06-02,", "P-2,2026-06-02,", ",,2026-05-31"].map(
+    scope => "1,{kind},{cells},{scope}\n"
+  )
+  with_footnotes(rows.join(""), () => {
+    expect run_command(small_paper) == CommandResult {
+      stdout: "P-1 as of 2026-06-01: 3 authors from 2 institutes; 0 exceptions name this paper\n",
+      stderr: "authorlist: warning: person 1's {kind} names this paper, but is ignored, "
+        + "since its dates leave out 2026-06-01\n",
+    }
+  })
+}

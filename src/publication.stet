@@ -4,6 +4,7 @@ import ./decisions { Paper, applies, names_paper, should_sign, should_sign_for }
 import ./funding
 import ./journal
 import ./latex
+import ./people { Exception }
 import ./records { Records }
 import ./sheets
 import ./tables { Invalid }
@@ -35,7 +36,9 @@ pub fn prepare(records: Records, paper: Paper) -> Publication {
 
   list = publishable_list(records, paper)
   files = files_for(list, records, paper)
-  warnings = unplaced_people(list, records) + ignored_exceptions(records, paper)
+  warnings = unplaced_people(list, records)
+    + ignored_exceptions(records, paper)
+    + ignored_footnotes(records, paper)
   Publication { files, summary: summary(list, records, paper), warnings }
 }
 
@@ -199,12 +202,26 @@ fn unplaced_people(list: AuthorList, records: Records) -> List<Text> {
 fn ignored_exceptions(records: Records, paper: Paper) -> List<Text> {
   records.people.flat_map(person => {
     person.exceptions
-      .filter(exception => names_paper(exception, paper) and not applies(exception, paper))
-      .map(exception => {
-        "person {person.id}'s {exception.action.name} names this paper, but is ignored, "
-          + "since its dates leave out {paper.date}"
-      })
+      .filter(exception => misses_date(exception, paper))
+      .map(exception => ignored_warning(person.id, exception.action.name, paper))
   })
+}
+
+fn ignored_footnotes(records: Records, paper: Paper) -> List<Text> {
+  records.footnotes.entry_list().flat_map(own => {
+    own.value
+      .filter(footnote => misses_date(footnote.as_inclusion(), paper))
+      .map(footnote => ignored_warning(own.key, footnote.kind.name, paper))
+  })
+}
+
+fn misses_date(exception: Exception, paper: Paper) -> Bool {
+  names_paper(exception, paper) and not applies(exception, paper)
+}
+
+fn ignored_warning(person: Str, kind: Str, paper: Paper) -> Text {
+  "person {person}'s {kind} names this paper, but is ignored, "
+    + "since its dates leave out {paper.date}"
 }
 
 fn publishable_list(records: Records, paper: Paper) -> AuthorList {

@@ -2,9 +2,11 @@
 import time
 import unicode
 import ./decisions { Paper }
+import ./footnotes { Footnote }
 import ./names { Name }
 import ./people { Membership, Person }
 import ./periods { Day, Period, latest_day }
+import ./records { Institute, Records }
 import ./rules { Rules }
 
 pub fn short_rules() -> Rules {
@@ -20,6 +22,24 @@ pub fn member(memberships: [Membership], family: Str = "Roe", id: Str = "1") -> 
 }
 
 pub fn paper_on(day: Day) -> Paper { Paper { id: "P-1", date: time.Date.from_day_number(day) } }
+
+pub fn note(words: Str) -> Footnote { Footnote { kind: :note, words } }
+
+pub fn also_at(institute: Str) -> Footnote {
+  Footnote { kind: :also_at, words: "Also at {institute}, Here", institute }
+}
+
+// Has the institutes A and B.
+pub fn records_of(
+  everyone: [Person],
+  footnotes: [(Text, List<Footnote>)] = [],
+  deaths: [(Text, Day)] = [],
+) -> Records {
+  var institutes = Map<Text, Institute>()
+  for id in ["A", "B"] { institutes[id] = Institute { name: id, address: "Here" } }
+  people = Map.of(everyone, person => (person.id, person))
+  Records(short_rules(), institutes, people, [], Map.of_pairs(footnotes), Map.of_pairs(deaths))
+}
 
 // Every way to retype `text` with one change that a reader would overlook.
 pub fn respellings(text: Str) -> List<Text> {

@@ -1,11 +1,8 @@
 import ./people { Exception, Leave }
-import ./records { Institute }
-import ./samples { at, awkward_name, member, paper_on, respellings, short_rules }
+import ./samples { at, awkward_name, member, paper_on, records_of, respellings }
 
 fn sheets_for(everyone: [Person]) -> Map<Text, Text> {
-  var institutes = Map<Text, Institute>()
-  for id in ["A", "B"] { institutes[id] = Institute { name: id, address: "Here" } }
-  records = Records(short_rules(), institutes, Map.of(everyone, person => (person.id, person)), [])
+  records = records_of(everyone)
   by_institute(AuthorList(everyone, records.rules, paper_on(50)), records, paper_on(50))
 }
 
