@@ -17,7 +17,7 @@ pub type AuthorList { pub readonly authors: List<Author>, pub readonly institute
   claim @institutes.all_distinct(id => id)
   claim is_in_order_of_appearance(@institutes, @authors.flat_map(author => author.institutes))
 
-spec fn is_in_order_of_appearance(ids: [Text], mentions: [Text]) -> Bool {
+pub spec fn is_in_order_of_appearance(ids: [Text], mentions: [Text]) -> Bool {
   every at in 1..ids.size {
     mentions.find(ids[at - 1]) is some(earlier)
       and mentions.find(ids[at]) is some(later)

@@ -585,7 +585,7 @@ test "the grace period runs from a death, unless the membership had ended before
 
     add_rows("people.csv", "4,Ana,Diaz,\n")
     add_rows("memberships.csv", "4,alpine,physicist,2015-01-01,\n")
-    expect_summary("2 authors from 1 institute; 0 exceptions name this paper")
+    expect_summary("2 authors from 1 institute; 0 exceptions name this paper; 1 footnote")
     fjord = contents("paper/sheets/fjord.txt")
     expect fjord.contains("2015-01-01 to 2025-05-31: physicist at fjord")
     expect fjord.contains("2015-01-01 to 2020-12-31: physicist at fjord")
@@ -604,5 +604,77 @@ test "a footnote that names the paper isn't ignored in silence, or counted as an
       stderr: "authorlist: warning: person 1's {kind} names this paper, but is ignored, "
         + "since its dates leave out 2026-06-01\n",
     }
+  })
+}
+
+const four_footnotes = """
+  1,also_at,pampa,,,,
+  2,also_at,pampa,,,,
+  2,also_at,pampa,,p-1,,
+  1,note,,Supported by an R&D fellowship,,,
+  3,note,,Supported by an R&D fellowship,,,
+  3,now_at,pampa,,,2026-06-01,
+  3,also_at,alpine,,,,2026-06-01
+  """
+
+test "the summary counts footnotes with the same words as one" with scenarios {
+  with_footnotes(four_footnotes, () => {
+    expect_summary("3 authors from 2 institutes; 0 exceptions name this paper; 4 footnotes")
+  })
+}
+
+test "footnotes that don't apply leave no trace" with scenarios {
+  footnotes = """
+    1,also_at,alpine,,,,
+    1,now_at,alpine,,,,
+    1,note,,Led the analysis,P-2,,
+    2,also_at,pampa,,,,2026-05-31
+    2,now_at,pampa,,,2026-06-02,
+    3,note,,Supported by a fellowship,,,
+    3,deceased,,,,2026-05-01,
+    """
+  with_footnotes(footnotes, () => {
+    add_rows("exceptions.csv", "3,opt_out,P-1,,,,\n")
+    expect_summary("2 authors from 2 institutes; 1 exception names this paper")
+    expect not contents("paper/sheets/fjord.txt").contains("Footnote")
+  })
+}
+
+test "the day of a death is served, and no later one" with scenarios {
+  footnotes = """
+    1,deceased,,,,2025-12-31,
+    2,deceased,,,,2025-12-31,
+    1,also_at,fjord,,,,
+    3,deceased,,,,2026-02-01,
+    """
+  with_footnotes(footnotes, () => {
+    replace_row(
+      "memberships.csv",
+      "1,alpine,physicist,2015-01-01,",
+      "1,alpine,physicist,2025-01-01,",
+    )
+    replace_row("memberships.csv", "2,fjord,physicist,2015-01-01,", "2,fjord,physicist,2025-01-02,")
+    replace_row(
+      "memberships.csv",
+      "3,fjord,physicist,2015-01-01,",
+      "3,alpine,physicist,2015-01-01,",
+    )
+    expect_summary("2 authors from 1 institute; 0 exceptions name this paper; 2 footnotes")
+    expect contents("paper/sheets/fjord.txt").contains("has served 364 days, and needs 365")
+  })
+}
+
+test "an inclusion decides which institute an author isn't also at" with scenarios {
+  footnotes = """
+    1,deceased,,,,2026-07-15,
+    2,also_at,pampa,,,,
+    2,also_at,fjord,,,,
+    2,now_at,pampa,,,,
+    """
+  with_footnotes(footnotes, () => {
+    replace_row("people.csv", "3,Wei,Chen,", "")
+    replace_row("memberships.csv", "3,fjord,physicist,2015-01-01,", "")
+    add_rows("exceptions.csv", "2,include,P-1,,,pampa,\n")
+    expect_summary("2 authors from 2 institutes; 1 exception names this paper; 2 footnotes")
   })
 }

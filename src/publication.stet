@@ -1,6 +1,7 @@
 // Makes all of one paper's files from the records, without touching the disk.
 import ./author_list { Author, AuthorList, stands_for }
 import ./decisions { Paper, applies, names_paper, should_sign, should_sign_for }
+import ./footnote_list { FootnoteList }
 import ./funding
 import ./journal
 import ./latex
@@ -35,11 +36,12 @@ pub fn prepare(records: Records, paper: Paper) -> Publication {
   claim if succeeds { identical(result.files, files_for(due, records, paper)) }
 
   list = publishable_list(records, paper)
+  footnotes = FootnoteList(list.authors, records, paper)
   files = files_for(list, records, paper)
   warnings = unplaced_people(list, records)
     + ignored_exceptions(records, paper)
     + ignored_footnotes(records, paper)
-  Publication { files, summary: summary(list, records, paper), warnings }
+  Publication { files, summary: summary(list, footnotes, records, paper), warnings }
 }
 
 fn files_for(list: AuthorList, records: Records, paper: Paper) -> Map<Text, Text> {
@@ -181,13 +183,15 @@ proof fn institute_is_known(records: Records, paper: Paper, id: Text) {
 }
 
 // Without papers.csv, only the count of exceptions shows up a mistyped paper id.
-fn summary(list: AuthorList, records: Records, paper: Paper) -> Text {
+fn summary(list: AuthorList, footnotes: FootnoteList, records: Records, paper: Paper) -> Text {
   authors = list.authors.size.with_noun("author", "authors")
   institutes = list.institutes.size.with_noun("institute", "institutes")
   exceptions = records.people
     .sum(person => person.exceptions.count(exception => names_paper(exception, paper)))
     .with_noun("exception names", "exceptions name")
-  "{paper.id} as of {paper.date}: {authors} from {institutes}; {exceptions} this paper"
+  line = "{paper.id} as of {paper.date}: {authors} from {institutes}; {exceptions} this paper"
+  if footnotes.words.is_empty() { return line }
+  "{line}; {footnotes.words.size.with_noun("footnote")}"
 }
 
 // No institute would notice that these people are missing.
