@@ -678,3 +678,34 @@ test "an inclusion decides which institute an author isn't also at" with scenari
     expect_summary("2 authors from 2 institutes; 1 exception names this paper; 2 footnotes")
   })
 }
+
+test "a name has its numbers, its letters and then any dagger" with scenarios {
+  with_footnotes("{four_footnotes}\n3,deceased,,,,2026-05-01,\n", () => {
+    expect_summary("3 authors from 2 institutes; 0 exceptions name this paper; 5 footnotes")
+    expect contents("paper/authors.tex").lines()[4..] == [
+      `J.~Aubert\textsuperscript{1,a,b},`,
+      `M.~Berg\textsuperscript{2,a},`,
+      `W.~Chen\textsuperscript{2,b,c,d,\dag}\par`,
+      `\bigskip`,
+      `\small\itshape`,
+      `\textsuperscript{1}Alpine Laboratory, Meyrin, Switzerland\par`,
+      `\textsuperscript{2}Fjord University, Tromsø, Norway\par`,
+      `\textsuperscript{a}Also at Pampa University, Córdoba, Argentina\par`,
+      `\textsuperscript{b}Supported by an R\&D fellowship\par`,
+      `\textsuperscript{c}Also at Alpine Laboratory, Meyrin, Switzerland\par`,
+      `\textsuperscript{d}Now at Pampa University, Córdoba, Argentina\par`,
+      `\textsuperscript{\dag}Deceased\par`,
+      `\end{flushleft}`,
+    ]
+  })
+}
+
+test "z comes before aa" with scenarios {
+  rows = List.filled_by(26, at => "1,note,,Note {at.zero_pad(2)},,,\n").join("")
+  with_footnotes("{rows}2,note,,Another,,,\n2,note,,Note 25,,,\n", () => {
+    expect_summary("3 authors from 2 institutes; 0 exceptions name this paper; 27 footnotes")
+    page = contents("paper/authors.tex")
+    expect page.contains(`M.~Berg\textsuperscript{2,z,aa},`)
+    expect page.contains(`{z}Note 25\par` + "\n" + `\textsuperscript{aa}Another\par`)
+  })
+}

@@ -33,18 +33,28 @@ pub fn prepare(records: Records, paper: Paper) -> Publication {
       == Int(should_sign(person, records.rules, paper))
   }
 
-  claim if succeeds { identical(result.files, files_for(due, records, paper)) }
+  claim if succeeds {
+    identical(
+      result.files,
+      files_for(due, FootnoteList(due.authors, records, paper), records, paper),
+    )
+  }
 
   list = publishable_list(records, paper)
   footnotes = FootnoteList(list.authors, records, paper)
-  files = files_for(list, records, paper)
+  files = files_for(list, footnotes, records, paper)
   warnings = unplaced_people(list, records)
     + ignored_exceptions(records, paper)
     + ignored_footnotes(records, paper)
   Publication { files, summary: summary(list, footnotes, records, paper), warnings }
 }
 
-fn files_for(list: AuthorList, records: Records, paper: Paper) -> Map<Text, Text> {
+fn files_for(
+  list: AuthorList,
+  footnotes: FootnoteList,
+  records: Records,
+  paper: Paper,
+) -> Map<Text, Text> {
   proved require every author in list.authors {
     any person in records.people {
       person.id == author.id and stands_for(author, person, records.rules, paper)
@@ -52,7 +62,7 @@ fn files_for(list: AuthorList, records: Records, paper: Paper) -> Map<Text, Text
   }
 
   // Every file is made from the one list, and follows its stamp whole.
-  claim has_file(result, "authors.tex", latex.author_page(list, records))
+  claim has_file(result, "authors.tex", latex.author_page(list, footnotes, records))
   claim has_file(result, "authors.xml", journal.author_xml(list, records, paper))
   claim has_file(
     result,
@@ -65,7 +75,7 @@ fn files_for(list: AuthorList, records: Records, paper: Paper) -> Map<Text, Text
 
   // No author is missing from the LaTeX, the XML or the sheet of any of their institutes.
   claim every author in list.authors {
-    file_contains(result, "authors.tex", latex.author_line(author, list))
+    file_contains(result, "authors.tex", latex.author_line(author, list, footnotes))
   }
 
   claim every author in list.authors {
@@ -75,7 +85,7 @@ fn files_for(list: AuthorList, records: Records, paper: Paper) -> Map<Text, Text
   claim every author in list.authors { is_on_own_sheets(result, author) }
 
   stamp = "{mark} for {paper.id}, as of {paper.date}."
-  page = latex.author_page(list, records)
+  page = latex.author_page(list, footnotes, records)
   xml = journal.author_xml(list, records, paper)
   thanks = latex.acknowledgments(funding.thanks(records.grants, list.authors, paper.day()))
   by_institute = sheets.by_institute(list, records, paper)
