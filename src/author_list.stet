@@ -108,7 +108,7 @@ pub fn as_author(person: Person, rules: Rules, paper: Paper) -> Author {
   Author { id: person.id, name, orcid: person.orcid, sort_key: name.sort_key(), institutes }
 }
 
-fn first_appearances(mentions: [Text]) -> List<Text> {
+pub fn first_appearances(mentions: [Text]) -> List<Text> {
   claim every id: Text { result.has(id) == mentions.has(id) }
   claim result.all_distinct(id => id)
   claim is_in_order_of_appearance(result, mentions)

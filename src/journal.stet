@@ -1,7 +1,8 @@
 // The structured file for the journal, which is modeled on INSPIRE's author.xml.
 import codec
-import ./author_list { Author, AuthorList }
+import ./author_list { Author, AuthorList, first_appearances }
 import ./decisions { Paper }
+import ./footnote_list { FootnoteList, Marked }
 import ./names { Name }
 import ./records { Records }
 
@@ -12,17 +13,27 @@ const namespaces = ` xmlns:foaf="http://xmlns.com/foaf/0.1/"`
   + ` xmlns:cal="http://inspirehep.net/info/HepNames/tools/authors_xml/"`
 
 // The document's root element.
-pub fn author_xml(list: AuthorList, records: Records, paper: Paper) -> Text {
+pub fn author_xml(
+  list: AuthorList,
+  footnotes: FootnoteList,
+  records: Records,
+  paper: Paper,
+) -> Text {
   claim result
     == nested(
       "collaborationauthorlist",
       namespaces,
-      preamble(records, paper) + organizations(list, records) + authors(list),
+      preamble(records, paper)
+        + organizations(list, unnumbered_institutes(list, footnotes), records)
+        + authors(list, footnotes, unnumbered_institutes(list, footnotes)),
     ).join("\n") + "\n"
 
   claim every author in list.authors { result.contains(id_line(author.id)) }
 
-  parts = preamble(records, paper) + organizations(list, records) + authors(list)
+  unnumbered = unnumbered_institutes(list, footnotes)
+  parts = preamble(records, paper)
+    + organizations(list, unnumbered, records)
+    + authors(list, footnotes, unnumbered)
   element("collaborationauthorlist", parts, namespaces).join("\n") + "\n"
 }
 
@@ -33,11 +44,28 @@ fn preamble(records: Records, paper: Paper) -> List<Text> {
     + element("cal:collaborations", element("cal:collaboration", collaboration, ` id="c1"`))
 }
 
-fn organizations(list: AuthorList, records: Records) -> List<Text> {
+// Those that authors are also at or now at, and that nobody signs for.
+fn unnumbered_institutes(list: AuthorList, footnotes: FootnoteList) -> List<Text> {
+  claim every id: Text {
+    result.has(id) == (not list.institutes.has(id) and footnote_institutes(list, footnotes).has(id))
+  }
+
+  claim result.all_distinct(id => id)
+
+  first_appearances(footnote_institutes(list, footnotes)).filter(id => not list.institutes.has(id))
+}
+
+fn footnote_institutes(list: AuthorList, footnotes: FootnoteList) -> List<Text> {
+  list.authors.flat_map(author => footnotes.of(author.id).filter_map(own => own.footnote.institute))
+}
+
+fn organizations(list: AuthorList, unnumbered: [Text], records: Records) -> List<Text> {
   claim result == nested(
     "cal:organizations",
     "",
-    range_list(0, list.institutes.size).flat_map(at => organization(at, list, records)),
+    range_list(0, list.institutes.size).flat_map(at => organization(at, list, records))
+      + range_list(0, unnumbered.size)
+        .flat_map(at => unnumbered_organization(at, unnumbered, records)),
   )
 
   var lines = List<Text>()
@@ -47,7 +75,15 @@ fn organizations(list: AuthorList, records: Records) -> List<Text> {
     lines += organization(at, list, records)
   }
 
-  element("cal:organizations", lines)
+  var others = List<Text>()
+  for at in 0..unnumbered.size {
+    invariant others
+      == range_list(0, at).flat_map(done => unnumbered_organization(done, unnumbered, records))
+
+    others += unnumbered_organization(at, unnumbered, records)
+  }
+
+  element("cal:organizations", lines + others)
 }
 
 fn organization(at: Int, list: AuthorList, records: Records) -> List<Text> {
@@ -59,46 +95,74 @@ fn organization(at: Int, list: AuthorList, records: Records) -> List<Text> {
       leaf("foaf:name", institute.name) + leaf("cal:orgAddress", institute.address),
     )
 
-  institute = records.institute(list.institutes[at])
-  details = leaf("foaf:name", institute.name) + leaf("cal:orgAddress", institute.address)
-  element("foaf:Organization", details, " id=\"a{at + 1}\"")
+  element("foaf:Organization", details(list.institutes[at], records), " id=\"a{at + 1}\"")
 }
 
-fn authors(list: AuthorList) -> List<Text> {
-  claim result == nested("cal:authors", "", list.authors.flat_map(author => person(author, list)))
+fn unnumbered_organization(at: Int, unnumbered: [Text], records: Records) -> List<Text> {
+  require 0 <= at < unnumbered.size
+
+  element("foaf:Organization", details(unnumbered[at], records), " id=\"x{at + 1}\"")
+}
+
+fn details(id: Str, records: Records) -> List<Text> {
+  institute = records.institute(id)
+  leaf("foaf:name", institute.name) + leaf("cal:orgAddress", institute.address)
+}
+
+fn authors(list: AuthorList, footnotes: FootnoteList, unnumbered: [Text]) -> List<Text> {
+  claim result == nested(
+    "cal:authors",
+    "",
+    list.authors.flat_map(author => person(author, footnotes.of(author.id), list, unnumbered)),
+  )
   claim every author in list.authors { mentions(result, id_line(author.id)) }
 
   var lines = List<Text>()
   for at, author in list.authors {
-    invariant lines == list.authors[..at].flat_map(done => person(done, list))
+    invariant lines
+      == list.authors[..at].flat_map(done => person(done, footnotes.of(done.id), list, unnumbered))
     invariant every done in list.authors[..at] { mentions(lines, id_line(done.id)) }
 
-    lines += person(author, list)
+    lines += person(author, footnotes.of(author.id), list, unnumbered)
   }
 
   element("cal:authors", lines)
 }
 
-fn person(author: Author, list: AuthorList) -> List<Text> {
+fn person(author: Author, marks: [Marked], list: AuthorList, unnumbered: [Text]) -> List<Text> {
   claim result == nested(
     "foaf:Person",
     "",
-    name_elements(author.name) + [membership] + affiliations(author, list) + id_elements(author),
+    name_elements(author.name, marks)
+      + [membership]
+      + affiliations(author, marks, list, unnumbered)
+      + id_elements(author)
+      + notes(marks),
   )
   claim mentions(result, id_line(author.id))
 
   element(
     "foaf:Person",
-    name_elements(author.name) + [membership] + affiliations(author, list) + id_elements(author),
+    name_elements(author.name, marks)
+      + [membership]
+      + affiliations(author, marks, list, unnumbered)
+      + id_elements(author)
+      + notes(marks),
   )
 }
 
-fn affiliations(author: Author, list: AuthorList) -> List<Text> {
+fn affiliations(
+  author: Author,
+  marks: [Marked],
+  list: AuthorList,
+  unnumbered: [Text],
+) -> List<Text> {
   claim result == nested(
     "cal:authorAffiliations",
     "",
     list.numbers_due(author)
-      .map(number => "<cal:authorAffiliation organizationid=" + reference(number) + "/>"),
+        .map(number => "<cal:authorAffiliation organizationid=" + reference(number) + "/>")
+      + connections(marks, list, unnumbered),
   )
 
   links =
@@ -110,14 +174,38 @@ fn affiliations(author: Author, list: AuthorList) -> List<Text> {
 
   prove links == list.numbers_due(author)
     .map(number => "<cal:authorAffiliation organizationid=" + reference(number) + "/>")
-  element("cal:authorAffiliations", links)
+  element("cal:authorAffiliations", links + connections(marks, list, unnumbered))
 }
 
-fn name_elements(name: Name) -> List<Text> {
+fn connections(marks: [Marked], list: AuthorList, unnumbered: [Text]) -> List<Text> {
+  marks.filter_map(own => {
+    id = organization_id(try own.footnote.institute, list, unnumbered)
+    "<cal:authorAffiliation organizationid=\"{id}\" connection=\"{own.footnote.kind.opening}\"/>"
+  })
+}
+
+fn organization_id(institute: Str, list: AuthorList, unnumbered: [Text]) -> Text {
+  if list.institutes.find(institute) is some(at) { return "a{at + 1}" }
+  at = unnumbered.find(institute) else panic("a footnote's institute is numbered or unnumbered")
+  "x{at + 1}"
+}
+
+fn notes(marks: [Marked]) -> List<Text> {
+  marks
+    .filter(own => own.footnote.kind == :note)
+    .flat_map(own => leaf("cal:authorNote", own.footnote.words))
+}
+
+fn name_elements(name: Name, marks: [Marked]) -> List<Text> {
   var lines = leaf("foaf:name", name.full())
   if name.native is some(native) { lines += leaf("cal:authorNameNative", native) }
   if not name.given.is_empty() { lines += leaf("foaf:givenName", name.given) }
-  lines + leaf("foaf:familyName", name.family) + leaf("cal:authorNamePaper", name.printed())
+  lines += leaf("foaf:familyName", name.family)
+  if marks.any(own => own.footnote.kind == :deceased) {
+    lines += leaf("cal:authorStatus", "Deceased")
+  }
+
+  lines + leaf("cal:authorNamePaper", name.printed())
 }
 
 // The collaboration's own id tells namesakes apart, even if they have no ORCID.

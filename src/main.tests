@@ -709,3 +709,31 @@ test "z comes before aa" with scenarios {
     expect page.contains(`{z}Note 25\par` + "\n" + `\textsuperscript{aa}Another\par`)
   })
 }
+
+test "the journal gets each footnote as its kind" with scenarios {
+  with_footnotes("{four_footnotes}\n3,deceased,,,,2026-05-01,\n3,note,,Led,,,\n", () => {
+    expect run_command(small_paper).exit_code == 0
+    xml = contents("paper/authors.xml").lines().map(line => line.trim()).join("")
+    expect xml.count("<foaf:Organization ") == 3 and xml.count("<cal:authorStatus>") == 1
+    expect xml.count(`<cal:authorAffiliation organizationid="x1" connection="Also at"/>`) == 2
+    expect xml.contains(
+      `<foaf:Organization id="x1"><foaf:name>Pampa University</foaf:name>`
+        + `<cal:orgAddress>Córdoba, Argentina</cal:orgAddress></foaf:Organization></cal:organizations>`
+    )
+    expect xml.contains(
+      [
+        `<foaf:familyName>Chen</foaf:familyName>`,
+        `<cal:authorStatus>Deceased</cal:authorStatus>`,
+        `<cal:authorNamePaper>W. Chen</cal:authorNamePaper>`,
+        `<cal:authorCollaboration collaborationid="c1"/>`,
+        `<cal:authorAffiliations><cal:authorAffiliation organizationid="a2"/>`,
+        `<cal:authorAffiliation organizationid="a1" connection="Also at"/>`,
+        `<cal:authorAffiliation organizationid="x1" connection="Now at"/></cal:authorAffiliations>`,
+        `<cal:authorids><cal:authorid source="INTERNAL">3</cal:authorid></cal:authorids>`,
+        `<cal:authorNote>Supported by an R&amp;D fellowship</cal:authorNote>`,
+        `<cal:authorNote>Led</cal:authorNote>`,
+        `</foaf:Person>`,
+      ].join("")
+    )
+  })
+}

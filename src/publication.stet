@@ -63,7 +63,7 @@ fn files_for(
 
   // Every file is made from the one list, and follows its stamp whole.
   claim has_file(result, "authors.tex", latex.author_page(list, footnotes, records))
-  claim has_file(result, "authors.xml", journal.author_xml(list, records, paper))
+  claim has_file(result, "authors.xml", journal.author_xml(list, footnotes, records, paper))
   claim has_file(
     result,
     "acknowledgments.tex",
@@ -86,7 +86,7 @@ fn files_for(
 
   stamp = "{mark} for {paper.id}, as of {paper.date}."
   page = latex.author_page(list, footnotes, records)
-  xml = journal.author_xml(list, records, paper)
+  xml = journal.author_xml(list, footnotes, records, paper)
   thanks = latex.acknowledgments(funding.thanks(records.grants, list.authors, paper.day()))
   by_institute = sheets.by_institute(list, records, paper)
 
