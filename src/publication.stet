@@ -69,7 +69,7 @@ fn files_for(
     "acknowledgments.tex",
     latex.acknowledgments(funding.thanks(records.grants, list.authors, paper.date.day_number())),
   )
-  claim every id, sheet in sheets.by_institute(list, records, paper) {
+  claim every id, sheet in sheets.by_institute(list, footnotes, records, paper) {
     has_file(result, "sheets/{id}.txt", sheet)
   }
 
@@ -88,7 +88,7 @@ fn files_for(
   page = latex.author_page(list, footnotes, records)
   xml = journal.author_xml(list, footnotes, records, paper)
   thanks = latex.acknowledgments(funding.thanks(records.grants, list.authors, paper.day()))
-  by_institute = sheets.by_institute(list, records, paper)
+  by_institute = sheets.by_institute(list, footnotes, records, paper)
 
   files = stamped(stamp, page, xml, thanks, by_institute)
   proof ending_is_kept(files, "authors.xml", xml)

@@ -5,6 +5,7 @@ import ./author_list { Author, AuthorList, as_author, stands_for }
 import ./decisions {
   Decision, Paper, applies, decide, home_institutes, is_home, should_sign, should_sign_for,
 }
+import ./footnote_list { FootnoteList, Marked }
 import ./people { Leave, Membership, Person }
 import ./periods { Day, Period, latest_day }
 import ./records { Records }
@@ -27,10 +28,15 @@ type Entry {
 }
 
 // Returns a sheet for every institute by its id, even for one that has no author.
-pub fn by_institute(list: AuthorList, records: Records, paper: Paper) -> Map<Text, Text> {
+pub fn by_institute(
+  list: AuthorList,
+  footnotes: FootnoteList,
+  records: Records,
+  paper: Paper,
+) -> Map<Text, Text> {
   claim every id: Text { result.has(id) == records.institutes.has(id) }
   claim every id, sheet in result {
-    sheet == heading(id, list, records) + sections(id, entries_for(list, records, paper))
+    sheet == heading(id, list, records) + sections(id, entries_for(list, footnotes, records, paper))
   }
 
   // Nobody is missing from the sheet of an institute that they sign for or have belonged to.
@@ -42,7 +48,7 @@ pub fn by_institute(list: AuthorList, records: Records, paper: Paper) -> Map<Tex
     }
   }
 
-  entries = entries_for(list, records, paper)
+  entries = entries_for(list, footnotes, records, paper)
   prove every person in records.people {
     any entry in entries { entry.person == person }
   }
@@ -53,7 +59,12 @@ pub fn by_institute(list: AuthorList, records: Records, paper: Paper) -> Map<Tex
 pub spec fn names(text: [u8], person: Text) -> Bool { text.contains(" (id " + person + ", ") }
 
 // In the order of the author list.
-fn entries_for(list: AuthorList, records: Records, paper: Paper) -> List<Entry> {
+fn entries_for(
+  list: AuthorList,
+  footnotes: FootnoteList,
+  records: Records,
+  paper: Paper,
+) -> List<Entry> {
   claim is_permutation(result.map(entry => entry.person), records.people)
   claim every entry in result { entry.is_right(records.rules, paper) }
 
@@ -63,7 +74,7 @@ fn entries_for(list: AuthorList, records: Records, paper: Paper) -> List<Entry> 
   }
 
   records.people
-    .map(person => entry_for(person, records.rules, paper, printed_counts))
+    .map(person => entry_for(person, footnotes.of(person.id), records.rules, paper, printed_counts))
     .sorted_by(entry => (entry.author.sort_key, entry.author.id))
 }
 
@@ -220,22 +231,31 @@ fn membership_line(held: Membership) -> Text {
 
 fn leave_line(leave: Leave) -> Text { "{span(leave.period)}: leave that doesn't count as service" }
 
-// Each institute is told of the same memberships and leaves, whatever a person's exceptions are.
+// Each institute is told of the same memberships and leaves, whatever a person's exceptions and
+// footnotes are.
 pub proof fn exceptions_change_no_history(
   person: Person,
+  marks: [Marked],
+  other_marks: [Marked],
   rules: Rules,
   paper: Paper,
   printed_counts: Map<Text, Int>,
   institute: Text,
 ) {
   spec without_exceptions = Person { ..person, exceptions: [] }
-  claim if entry_for(person, rules, paper, printed_counts) returns entry
-      and entry_for(without_exceptions, rules, paper, printed_counts) returns plain {
+  claim if entry_for(person, marks, rules, paper, printed_counts) returns entry
+      and entry_for(without_exceptions, other_marks, rules, paper, printed_counts) returns plain {
     entry.history(institute) == plain.history(institute)
   }
 }
 
-fn entry_for(person: Person, rules: Rules, paper: Paper, printed_counts: Map<Text, Int>) -> Entry {
+fn entry_for(
+  person: Person,
+  marks: [Marked],
+  rules: Rules,
+  paper: Paper,
+  printed_counts: Map<Text, Int>,
+) -> Entry {
   claim result.person == person and result.is_right(rules, paper)
 
   author = as_author(person, rules, paper)
@@ -260,6 +280,7 @@ fn entry_for(person: Person, rules: Rules, paper: Paper, printed_counts: Map<Tex
     )
   }
 
+  remarks += marks.map(own => "Footnote: \"{own.footnote.words}\".")
   remarks.push("By the rules: {explain_standing(person, rules, paper.day())}.")
   Entry { person, author, homes: home_institutes(person, rules, paper), decision, remarks }
 }

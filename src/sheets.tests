@@ -1,9 +1,11 @@
 import ./people { Exception, Leave }
-import ./samples { at, awkward_name, member, paper_on, records_of, respellings }
+import ./samples { also_at, at, awkward_name, member, note, paper_on, records_of, respellings }
 
-fn sheets_for(everyone: [Person]) -> Map<Text, Text> {
-  records = records_of(everyone)
-  by_institute(AuthorList(everyone, records.rules, paper_on(50)), records, paper_on(50))
+fn sheets_for(everyone: [Person]) -> Map<Text, Text> { sheets_from(records_of(everyone)) }
+
+fn sheets_from(records: Records) -> Map<Text, Text> {
+  list = AuthorList(records.people, records.rules, paper_on(50))
+  by_institute(list, FootnoteList(list.authors, records, paper_on(50)), records, paper_on(50))
 }
 
 test "someone who has moved is on both sheets, and only the new one has their history" {
@@ -82,4 +84,28 @@ test "namesakes are pointed out however their names were typed" {
   for family in respellings(awkward_name) {
     expect sheets_for([first, member([at("A", 1)], family, "2")])["A"].count("someone else") == 2
   }
+}
+
+test "footnotes come just before the rules, on every sheet that lists the author" {
+  person = Person {
+    ..member([at("B", 1, 9), at("A", 10)]),
+    exceptions: [Exception { action: :include }],
+  }
+
+  records = records_of([person], [("1", [note("R&D"), also_at("B")])], [("1", 60)])
+  expect sheets_from(records)[each("A", "B")].contains(
+    [
+      `Included by an exception.`,
+      `Footnote: "Also at B, Here".`,
+      `Footnote: "R&D".`,
+      `Footnote: "Deceased".`,
+      `By the rules: `,
+    ].join("\n  ")
+  )
+}
+
+test "being also at an institute brings no place on its sheet" {
+  everyone = [member([at("A", 1)])]
+  expect sheets_from(records_of(everyone, [("1", [also_at("B")])]))["B"]
+    == sheets_for(everyone)["B"]
 }
