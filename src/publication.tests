@@ -21,6 +21,17 @@ data Stay { site: Site, is_guest: Bool, from: Date, length: Length }
 data Absence { kind: LeaveKind, from: Date, length: Length }
 data Ruling { action: Action, scope: Scope, site: Site?, from: Date, length: Length }
 
+type Topic = also_at(Site) | now_at(Site) | note(Wording)
+data Aside { topic: Topic, scope: Scope, dates: (Date, Length)? }
+
+// The last two have the words of other kinds.
+table Wording | cell: Str {
+  upper       | "Led"
+  lower       | "built"
+  like_also   | "Also at x, town"
+  like_death  | "Deceased"
+}
+
 // Leaves the site of someone's first stay, this many days into it.
 data Move { after: Length, to: Site }
 
@@ -35,7 +46,7 @@ data Grant {
 }
 
 data Held { site: Site, is_guest: Bool, since: Int }
-data Signer { id: Text, family: Family, sites: List<Site> }
+data Signer { id: Text, family: Family, sites: List<Site>, topics: List<Topic>, is_dead: Bool }
 
 data History {
   family: Family,
@@ -44,22 +55,30 @@ data History {
   move: Move?,
   absence: Absence?,
   rulings: List<Ruling>,
+  asides: List<Aside>,
+  dies_after: Length?,  // this many days after the first stay begins
 }
 
 data Policy { qualifying: Length, grace: Length, restart_beyond_grace: Length? }
 
-// The day and destination of the move. One that goes nowhere isn't written down.
+fn History.is_alive_on(self, day: Int) -> Bool {
+  if @dies_after is some(days) { day <= @first.from + days } else { true }
+}
+
+// The day and destination of the move. One that goes nowhere, or is after a death, isn't written
+// down.
 fn History.moved(self) -> (Int, Site)? {
   move = try @move
-  if move.to == @first.site { return none }
-  (@first.from + min(move.after, @first.length), move.to)
+  day = @first.from + min(move.after, @first.length)
+  if move.to == @first.site or not @is_alive_on(day) { return none }
+  (day, move.to)
 }
 
 // The oldest comes first, and one that has been moved dates from the move.
 fn History.stays_on(self, day: Int) -> List<Held> {
   var held = List<Held>()
   for stay in [@first] + @more {
-    if not 0 <= day - stay.from <= stay.length { continue }
+    if not 0 <= day - stay.from <= stay.length or not @is_alive_on(day) { continue }
     if @moved() is some((on, to)) and stay.site == @first.site and stay.from <= on <= day {
       held.push(Held { site: to, is_guest: stay.is_guest, since: on })
     } else {
@@ -141,6 +160,68 @@ fn History.earned_sites(self, policy: Policy, date: Date) -> List<Site>? {
   sites
 }
 
+fn Aside.is_in_force(self, date: Date) -> Bool {
+  if @dates is some((from, length)) { 0 <= date - from <= length } else { true }
+}
+
+fn History.topics_on(self, date: Date, sites: [Site]) -> List<Topic> {
+  @asides
+    .filter(aside => aside.scope != :other_paper and aside.is_in_force(date))
+    .map(aside => aside.topic)
+    .filter(topic => not sites.any(site => topic == :also_at(site) or topic == :now_at(site)))
+}
+
+fn Topic.words(self) -> Text {
+  match self {
+    :also_at(site) => "Also at {site.name}, town"
+    :now_at(site) => "Now at {site.name}, town"
+    :note(wording) => wording.cell
+  }
+}
+
+fn Signer.has(self, words: Str) -> Bool {
+  @topics.any(topic => topic.words() == words) or (@is_dead and words == "Deceased")
+}
+
+// Each footnote's mark and words. There are too few to reach z.
+fn footnotes_of(signers: [Signer]) -> List<(Text, Text)> {
+  has_dagger = signers.any(signer => signer.is_dead)
+  var listed = List<(Text, Text)>()
+  for signer in signers {
+    for words in signer.topics.map(topic => topic.words()).sorted() {
+      if listed.any(pair => pair.1 == words) or (has_dagger and words == "Deceased") { continue }
+      listed.push(("{Char('a' + u8(listed.size))}", words))
+    }
+  }
+
+  if has_dagger { listed.push((`\dag`, "Deceased")) }
+  listed
+}
+
+fn Signer.footnotes(self, signers: [Signer]) -> List<(Text, Text)> {
+  footnotes_of(signers).filter(pair => @has(pair.1))
+}
+
+fn Signer.connections(self, signers: [Signer]) -> List<(Site, Text)> {
+  var found = List<(Site, Text)>()
+  for (_, words) in @footnotes(signers) {
+    for topic in @topics.filter(topic => topic.words() == words) {
+      if topic is :also_at(site) { found.push_unique((site, "Also at")) }
+      if topic is :now_at(site) { found.push_unique((site, "Now at")) }
+    }
+  }
+
+  found
+}
+
+// A note isn't repeated if the author has its words for another reason.
+fn Signer.notes(self, signers: [Signer]) -> List<Text> {
+  @footnotes(signers).map(pair => pair.1).filter(words => {
+    @topics.all(topic => topic is :note(_) or topic.words() != words)
+      and not (@is_dead and words == "Deceased")
+  })
+}
+
 fn id_of(at: Int) -> Text { at.zero_pad(5) }
 
 // The histories' positions, in the order of the author list.
@@ -150,8 +231,11 @@ fn in_order(histories: [History]) -> List<Int> {
 
 fn expected_signers(histories: [History], policy: Policy, date: Date) -> List<Signer> {
   in_order(histories).filter_map(at => {
-    sites = try histories[at].signs_for(policy, date)
-    Signer { id: id_of(at), family: histories[at].family, sites }
+    history = histories[at]
+    sites = try history.signs_for(policy, date)
+    topics = history.topics_on(date, sites)
+    is_dead = history.dies_after is not none
+    Signer { id: id_of(at), family: history.family, sites, topics, is_dead }
   })
 }
 
@@ -172,27 +256,42 @@ fn Signer.numbers(self, sites: [Site]) -> List<Text> {
 
 fn expected_latex(signers: [Signer]) -> List<Text> {
   sites = numbered(signers)
-  var lines = signers.map(
-    signer => "{signer.family.name}\\textsuperscript\{{signer.numbers(sites).join(",")}}"
-  )
+  var lines = signers.map(signer => {
+    marks = signer.numbers(sites) + signer.footnotes(signers).map(pair => pair.0)
+    "{signer.family.name}\\textsuperscript\{{marks.join(",")}}"
+  })
+
   for at, site in sites { lines.push("\\textsuperscript\{{at + 1}}{site.name}, town") }
+  for (sign, words) in footnotes_of(signers) { lines.push("\\textsuperscript\{{sign}}{words}") }
   lines
 }
 
 fn expected_xml(signers: [Signer]) -> List<Text> {
   sites = numbered(signers)
   var lines: List<Text> = ["<foaf:name>Test</foaf:name>"]
-  for at, site in sites {
-    lines += ["<foaf:Organization id=\"a{at + 1}\">", "<foaf:name>{site.name}</foaf:name>"]
+  var ids = Map<Site, Text>()
+  for at, site in sites { ids[site] = "a{at + 1}" }
+  for (site, _) in signers.flat_map(signer => signer.connections(signers)) {
+    if not ids.has(site) { ids[site] = "x{ids.size - sites.size + 1}" }
+  }
+
+  for site, id in ids {
+    lines += ["<foaf:Organization id=\"{id}\">", "<foaf:name>{site.name}</foaf:name>"]
   }
 
   for signer in signers {
     lines.push("<foaf:name>{signer.family.name}</foaf:name>")
+    if signer.is_dead { lines.push("<cal:authorStatus>Deceased</cal:authorStatus>") }
     for number in signer.numbers(sites) {
       lines.push("<cal:authorAffiliation organizationid=\"a{number}\"/>")
     }
 
+    for (site, how) in signer.connections(signers) {
+      lines.push("<cal:authorAffiliation organizationid=\"{ids[site]}\" connection=\"{how}\"/>")
+    }
+
     lines.push("<cal:authorid source=\"INTERNAL\">{signer.id}</cal:authorid>")
+    for words in signer.notes(signers) { lines.push("<cal:authorNote>{words}</cal:authorNote>") }
   }
 
   lines
@@ -201,8 +300,9 @@ fn expected_xml(signers: [Signer]) -> List<Text> {
 fn expected_sheet(site: Site, histories: [History], signers: [Signer], date: Date) -> List<Text> {
   var here = List<Text>(), omitted = List<Text>(), elsewhere = List<Text>()
   for at in in_order(histories) {
-    line = "{histories[at].family.name} (id {id_of(at)}, no ORCID)"
+    var line = "{histories[at].family.name} (id {id_of(at)}, no ORCID)"
     signer = signers.first_where(signer => signer.id == id_of(at))
+    for (_, words) in signer?.footnotes(signers) else [] { line.add("\nFootnote: \"{words}\".") }
     if signer is some(found) and found.sites.has(site) {
       here.push(line)
     } else if histories[at].was_ever_at(site) or histories[at].is_invited_to(site, date) {
@@ -259,12 +359,35 @@ fn cells(from: Date, length: Length) -> Text {
   "2026-01-{from.zero_pad(2)},2026-01-{(from + length).zero_pad(2)}"
 }
 
+fn footnote_rows(id: Str, history: History) -> Text {
+  var rows = ""
+  for aside in history.asides {
+    topic: Text = match aside.topic {
+      :also_at(site) => "also_at,{site.name},"
+      :now_at(site) => "now_at,{site.name},"
+      :note(wording) => "note,,\"{wording.cell}\""
+    }
+
+    dates = aside.dates.map(((from, length)) => cells(from, length)) else ","
+    rows.add("{id},{topic},{aside.scope.cell},{dates}\n")
+  }
+
+  if history.dies_after is some(days) {
+    rows.add("{id},deceased,,,,2026-01-{(history.first.from + days).zero_pad(2)},\n")
+  }
+
+  rows
+}
+
 fn spreadsheets(histories: [History], grants: [Grant], policy: Policy) -> Map<Text, Text> {
   var people = "", memberships = "", moves = "", leaves = "", exceptions = "", funds = ""
+  var asides = ""
   for at, history in reverse histories {
     id = id_of(at)
     people.add("{id},,{history.family.name},\n")
+    asides.add(footnote_rows(id, history))
     for stay in [history.first] + history.more {
+      if not history.is_alive_on(stay.from) { continue }  // It would be refused.
       role = if stay.is_guest { "guest" } else { "staff" }
       memberships.add("{id},{stay.site.name},{role},{cells(stay.from, stay.length)}\n")
     }
@@ -308,6 +431,10 @@ fn spreadsheets(histories: [History], grants: [Grant], policy: Policy) -> Map<Te
   files["moves.csv"] = "person,date,old_institute,new_institute\n{moves}"
   files["names.csv"] = "person,from,given_name,family_name,printed_as,sorted_as,native_name"
   files["funding.csv"] = "agency,country,grant,institute,person,from,to\n{funds}"
+  if not asides.is_empty() {
+    files["footnotes.csv"] = "person,kind,institute,text,paper,from,to\n{asides}"
+  }
+
   files
 }
 
@@ -319,8 +446,9 @@ fn lines_with(text: Str, markers: [Str]) -> List<Text> {
 
 // A home site gets all of someone's history, and any other just their stays there.
 fn compare_history(paragraph: Str, history: History, site: Site, is_home: Bool) {
+  lines = paragraph.lines().filter(line => not line.starts_with("  Footnote: "))
   for other in Site.all {
-    expect paragraph.contains(" at {other.name}")
+    expect lines.any(line => line.contains(" at {other.name}"))
       == (history.was_ever_at(other) and (is_home or other == site))
   }
 
@@ -355,8 +483,17 @@ fn compare(histories: [History], grants: [Grant], policy: Policy, day: Date) {
       ruling => ruling.scope is :this_paper | :lower_case
         and not history.rulings_on(day).has(ruling)
     )
-    expect prepared.warnings.count(warning => warning.contains(id_of(at))) == ignored
+    missed = history.asides.count(
+      aside => aside.scope is :this_paper | :lower_case and not aside.is_in_force(day)
+    )
+    expect prepared.warnings.count(warning => warning.contains(id_of(at))) == ignored + missed
   }
+
+  expect prepared.summary.ends_with(match footnotes_of(signers).size {
+    0 => " this paper"
+    1 => " this paper; 1 footnote"
+    count => " this paper; {count} footnotes"
+  })
 
   files = prepared.files
   expect files.size == 3 + Site.all.size
@@ -364,15 +501,15 @@ fn compare(histories: [History], grants: [Grant], policy: Policy, day: Date) {
       .map(line => "{line.trim_suffix(",").trim_suffix(`\par`)}")
     == expected_latex(signers)
   expect lines_with(files["authors.xml"], [
-    "<foaf:name>", "<foaf:Organization", "organizationid", "INTERNAL",
+    "<foaf:name>", "<foaf:Organization", "organizationid", "INTERNAL", "authorStatus", "authorNote",
   ]) == expected_xml(signers)
   expect lines_with(files["acknowledgments.tex"], ["land"])
       .map(line => "{line.trim_chars(ascii_set(";."))}")
     == expected_thanks(grants, histories.size, signers, day)
   for site in Site.all {
     sheet = files["sheets/{site.name}.txt"]
-    expect lines_with(sheet, ["n the paper", "(id "])
-      == expected_sheet(site, histories, signers, day)
+    expect lines_with(sheet, ["n the paper", "(id ", "Footnote"]).join("\n")
+      == expected_sheet(site, histories, signers, day).join("\n")
     for at, history in histories {
       is_home = history.home_sites(policy, day).has(site)
       compare_history(paragraph_on(sheet, id_of(at)), history, site, is_home)
@@ -380,11 +517,7 @@ fn compare(histories: [History], grants: [Grant], policy: Policy, day: Date) {
   }
 }
 
-test "every file matches the model on every date" (
-  histories: List<History>,
-  grants: List<Grant>,
-  policy: Policy,
-) {
+fn compare_every_date(histories: [History], grants: [Grant], policy: Policy) {
   for day in 1..=16 {
     compare(histories, grants, policy, day)
 
@@ -393,4 +526,21 @@ test "every file matches the model on every date" (
       histories.filter(history => not (history.signs_for(policy, day)?.is_empty() else false))
     if placed.size < histories.size { compare(placed, grants, policy, day) }
   }
+}
+
+test "every file matches the model on every date" (
+  histories: List<History>,
+  grants: List<Grant>,
+  policy: Policy,
+) {
+  plain = histories.map(history => History { ..history, asides: [], dies_after: none })
+  compare_every_date(plain, grants, policy)
+}
+
+test "so does every file with footnotes and deaths" (
+  histories: List<History>,
+  grants: List<Grant>,
+  policy: Policy,
+) {
+  compare_every_date(histories, grants, policy)
 }
