@@ -1,10 +1,12 @@
 #!/usr/bin/env python3
 """Runs the built program on a collaboration larger than any real one, and reads what it wrote."""
 import csv
+import itertools
 import json
 import os
 import random
 import re
+import string
 import subprocess
 from datetime import date, timedelta
 from pathlib import Path
@@ -22,6 +24,7 @@ HEADERS = {
     "names": "person,from,given_name,family_name,printed_as,sorted_as,native_name",
     "exceptions": "person,action,paper,from,to,institute",
     "funding": "agency,country,grant,institute,person,from,to",
+    "footnotes": "person,kind,institute,text,paper,from,to",
 }
 RULES = {"collaboration": "Large", "qualifying_days": 365, "grace_days": 365,
          "roles": {"staff": "author"}, "leaves": {"unpaid": "pauses"}}
@@ -34,7 +37,7 @@ def day(offset):
 
 def invent():
     """Returns the rows of each file, and the institutes of each person who should sign."""
-    rows, signers = {name: [] for name in HEADERS}, {}
+    rows, signers = {name: [] for name in HEADERS if name != "footnotes"}, {}
     sites = [f"site{n}" for n in range(INSTITUTES)]
     for site in sites + ["deserted"]:
         rows["institutes"].append([site, site, "Town"])
@@ -63,14 +66,31 @@ def invent():
     return rows, signers
 
 
+def invent_footnotes(signers):
+    """Returns the rows, and the words of each author's footnotes. Deaths are after the paper."""
+    rows, words = [], {}
+    for person in map(str, range(PEOPLE)):
+        site = rng.choice([f"site{rng.randrange(INSTITUTES)}", "deserted"])
+        kind, opening = rng.choice([("also_at", "Also at"), ("now_at", "Now at")])
+        words[person] = {f"Fellow no. {person}", f"Led group {rng.randrange(50)}"}
+        rows += [[person, "note", "", text, "", "", ""] for text in sorted(words[person])]
+        rows.append([person, kind, site, "", "P", "", ""])
+        if site not in signers.get(person, []):
+            words[person].add(f"{opening} {site}, Town")
+        if rng.random() < 0.02:
+            rows.append([person, "deceased", "", "", "", day(1000), ""])
+            words[person].add("Deceased")
+    return rows, {person: words[person] for person in signers}
+
+
 def run(rows, out):
     """Writes the rows in a random order, and returns the text of each file that comes out."""
     os.makedirs("records", exist_ok=True)
     Path("records/rules.json").write_text(json.dumps(RULES))
-    for name, header in HEADERS.items():
+    for name in rows:
         rng.shuffle(rows[name])
         with open(f"records/{name}.csv", "w", newline="", encoding="utf-8") as file:
-            csv.writer(file).writerows([header.split(",")] + rows[name])
+            csv.writer(file).writerows([HEADERS[name].split(",")] + rows[name])
     arguments = ["records", "--paper", "P", "--date", str(PAPER_DATE), "--out", out]
     subprocess.run([os.environ["PROGRAM"]] + arguments, check=True)
     return {str(path.relative_to(out)): path.read_text("utf-8") for path in Path(out).rglob("*.*")}
@@ -106,3 +126,39 @@ for site, _, _ in rows["institutes"]:
     for person in re.findall(r"\(id (\d+),", sheet.split("Not on the paper")[0]):
         signing_on_sheets.setdefault(person, set()).add(site)
 assert len(on_sheets) == PEOPLE and signing_on_sheets == signers
+
+# With footnotes for everyone, the authors, their numbers and the thanks are the same.
+rows["footnotes"], words = invent_footnotes(signers)
+marked = run(rows, "marked")
+assert marked == run(rows, "marked-again"), "the order of the rows changed the footnotes"
+assert marked["acknowledgments.tex"] == files["acknowledgments.tex"]
+
+letters = ("".join(word) for size in itertools.count(1)
+           for word in itertools.product(string.ascii_lowercase, repeat=size))
+mentions = (text for person, _ in authors for text in sorted(words[person] - {"Deceased"}))
+marks = dict(zip(dict.fromkeys(mentions), letters), Deceased=r"\dag")
+places = {text: place for place, text in enumerate(marks)}
+ordered = {person: sorted(own, key=places.get) for person, own in words.items()}
+
+lines = re.findall(r"superscript\{(.*?)\}(.*)", marked["authors.tex"])
+assert [raised for raised, _ in lines[:len(authors)]] == [
+    ",".join([*map(str, numbers), *map(marks.get, ordered[person])]) for person, numbers in authors
+]
+assert lines[len(superscripts):] == [(mark, text + r"\par") for text, mark in marks.items()]
+
+root = ElementTree.fromstring(marked["authors.xml"])
+names = {each.get("id"): each.findtext("{*}name") for each in root.findall(".//{*}Organization")}
+assert list(names.values()) == sites + ["deserted"] and names["x1"] == "deserted"
+for person in root.findall(".//{*}Person"):
+    found = [f"{link.get('connection')} {names[link.get('organizationid')]}, Town"
+             for link in person.findall(".//{*}authorAffiliation[@connection]")]
+    for tag in ["authorNote", "authorStatus"]:
+        found += [each.text for each in person.findall("{*}" + tag)]
+    assert sorted(found) == sorted(words[person.findtext(".//{*}authorid")])
+
+for site, _, _ in rows["institutes"]:
+    paragraphs = re.findall(r"\(id (\d+),(.*?)By the rules", marked[f"sheets/{site}.txt"], re.S)
+    listed = re.findall(r"\(id (\d+),", files[f"sheets/{site}.txt"])
+    assert [person for person, _ in paragraphs] == listed
+    for person, remarks in paragraphs:
+        assert re.findall(r'Footnote: "(.*)"\.', remarks) == ordered.get(person, [])
