@@ -45,6 +45,10 @@ pub fn AuthorList.new(everyone: [Person], rules: Rules, paper: Paper) -> AuthorL
     }
   }
 
+  claim if everyone.all_distinct(person => person.id) {
+    result.authors.all_distinct(author => author.id)
+  }
+
   authors = signers(everyone, rules, paper).sorted_by(author => (author.sort_key, author.id))
   AuthorList {
     authors,

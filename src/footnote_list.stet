@@ -36,8 +36,32 @@ pub fn FootnoteList.new(authors: [Author], records: Records, paper: Paper) -> Fo
   }
 
   has_dagger = authors.any(author => records.deaths.has(author.id))
-  listed = in_order(authors.flat_map(author => words_of(author, records, paper)), has_dagger)
-  by_author = Map.of(authors, author => (author.id, marked(due_to(author, records, paper), listed)))
+  mentions = authors.flat_map(author => words_of(author, records, paper))
+  prove every words: Text {
+    mentions.has(words) == any author in authors { has_words(author, words, records, paper) }
+  }
+
+  prove every author in authors {
+    if records.deaths.has(author.id) {
+      is_due(death, author, records, paper) and has_words(author, death.words, records, paper)
+    }
+  }
+
+  listed = in_order(mentions, has_dagger)
+  var by_author = Map<Text, List<Marked>>()
+  for at, author in authors {
+    invariant if authors.all_distinct(other => other.id) {
+      every done in authors[..at] {
+        by_author.get(done.id) is some(own)
+          and are_marks_of(own, done, listed.keys(), records, paper)
+      }
+    }
+
+    marks = marked(due_to(author, records, paper), listed)
+    prove are_marks_of(marks, author, listed.keys(), records, paper)
+    by_author[author.id] = marks
+  }
+
   FootnoteList { words: listed.keys(), has_dagger, by_author }
 }
 
@@ -86,8 +110,21 @@ fn words_of(author: Author, records: Records, paper: Paper) -> List<Text> {
 
 // A note that has a death's words shares the dagger, so that they aren't listed twice.
 fn in_order(mentions: [Text], has_dagger: Bool) -> Set<Text> {
+  claim every words: Text {
+    result.has(words) == (mentions.has(words) or (has_dagger and words == death.words))
+  }
+
+  claim if has_dagger { result.keys().last() == death.words }
+  claim is_in_order_of_appearance(result.keys()[..result.size - Int(has_dagger)], mentions)
+
   var listed = Set<Text>()
-  for words in mentions {
+  for at, words in mentions {
+    invariant every text: Text {
+      listed.has(text) == (mentions[..at].has(text) and not (has_dagger and text == death.words))
+    }
+
+    invariant is_in_order_of_appearance(listed.keys(), mentions)
+
     if not (has_dagger and words == death.words) { listed.add(words) }
   }
 
@@ -97,6 +134,16 @@ fn in_order(mentions: [Text], has_dagger: Bool) -> Set<Text> {
 
 // Where a note has the words of another kind, the other is kept, since it tells the journal more.
 fn marked(own: [Footnote], listed: Set<Text>) -> List<Marked> {
+  claim every mark in result {
+    listed.keys().get(mark.at) == mark.footnote.words and own.has(mark.footnote)
+  }
+
+  claim every footnote in own {
+    any mark in result { mark.footnote.words == footnote.words }
+  }
+
+  claim every at in 1..result.size { result[at - 1].at < result[at].at }
+
   positions = own.map(footnote => listed.position(footnote.words) else panic("all are listed"))
   Set.of(positions).keys().sorted().map(at => {
     alike = own.filter(footnote => footnote.words == listed.key_at(at))

@@ -1,7 +1,7 @@
 // Makes all of one paper's files from the records, without touching the disk.
 import ./author_list { Author, AuthorList, stands_for }
 import ./decisions { Paper, applies, names_paper, should_sign, should_sign_for }
-import ./footnote_list { FootnoteList }
+import ./footnote_list { FootnoteList, are_marks_of }
 import ./funding
 import ./journal
 import ./latex
@@ -22,6 +22,7 @@ pub fn sheet_label(path: Str) -> Text { "This is {path}.\n" }
 
 pub fn prepare(records: Records, paper: Paper) -> Publication {
   spec due = AuthorList(records.people, records.rules, paper)
+  spec due_footnotes = FootnoteList(due.authors, records, paper)
 
   // A paper is refused only if it has no author, or an author has no institute.
   claim fails
@@ -33,11 +34,15 @@ pub fn prepare(records: Records, paper: Paper) -> Publication {
       == Int(should_sign(person, records.rules, paper))
   }
 
+  // Each author has the marks of just their own footnotes.
   claim if succeeds {
-    identical(
-      result.files,
-      files_for(due, FootnoteList(due.authors, records, paper), records, paper),
-    )
+    every author in due.authors {
+      are_marks_of(due_footnotes.of(author.id), author, due_footnotes.words, records, paper)
+    }
+  }
+
+  claim if succeeds {
+    identical(result.files, files_for(due, due_footnotes, records, paper))
   }
 
   list = publishable_list(records, paper)
