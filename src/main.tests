@@ -9,9 +9,17 @@ const first_paper = "example --paper HLX-2026-01 --date 2026-06-01 --out paper"
 const second_paper = "example --paper HLX-2027-01 --date 2027-06-01 --out paper"
 const small_paper = "example --paper P-1 --date 2026-06-01 --out paper"
 
-fn with_example(scene: fn()) {
+fn with_whole_example(scene: fn()) {
   scenarios.run(main, autostart: false, scene: () => {
     for (name, contents) in example { write_file("example/{name}", contents) }
+    scene()
+  })
+}
+
+// Leaves out footnotes.csv, which is optional.
+fn with_example(scene: fn()) {
+  with_whole_example(() => {
+    remove_file("example/footnotes.csv")
     scene()
   })
 }
@@ -735,5 +743,33 @@ test "the journal gets each footnote as its kind" with scenarios {
         `</foaf:Person>`,
       ].join("")
     )
+  })
+}
+
+test "the example shows each kind of footnote" with scenarios {
+  with_whole_example(() => {
+    expect run_command(first_paper) == CommandResult {
+      stdout: "HLX-2026-01 as of 2026-06-01: 7 authors from 4 institutes; "
+        + "2 exceptions name this paper; 4 footnotes\n",
+    }
+
+    lines = contents("paper/authors.tex").lines()
+    expect lines[4..11] == [
+      `J.-P.~Aubert\textsuperscript{1,\dag},`,
+      `M.~van~den~Berg\textsuperscript{2},`,
+      `H.~Miller\textsuperscript{3},`,
+      `P.~Nair\textsuperscript{3,a},`,
+      `I.~Ødegård\textsuperscript{1,2,b},`,
+      `Y.~Wang\textsuperscript{4,c},`,
+      `Y.~Wang\textsuperscript{4,c}\par`,
+    ]
+    expect lines[17..] == [
+      `\textsuperscript{a}Now at Alpine Particle Laboratory, Meyrin, Switzerland\par`,
+      `\textsuperscript{b}Also at Universidad de la Pampa Alta, Córdoba, Argentina\par`,
+      `\textsuperscript{c}Contributed equally to this analysis\par`,
+      `\textsuperscript{\dag}Deceased\par`,
+      `\end{flushleft}`,
+    ]
+    expect contents("paper/sheets/alpine.txt").contains("2010-03-01 to 2025-11-20: physicist")
   })
 }

@@ -4,8 +4,8 @@ set -eu
 example=$(dirname "$0")/../example
 
 "$PROGRAM" "$example" --paper HLX-2026-01 --date 2026-06-01 --out paper > printed
-echo 'HLX-2026-01 as of 2026-06-01: 7 authors from 4 institutes; 2 exceptions name this paper' |
-  diff - printed
+echo 'HLX-2026-01 as of 2026-06-01: 7 authors from 4 institutes;' \
+  '2 exceptions name this paper; 4 footnotes' | diff - printed
 test "$(grep -c 'Y.~Wang' paper/authors.tex)" = 2
 
 "$PROGRAM" "$example" --paper HLX-2027-01 --date 2027-06-01 --out paper --replace > printed
@@ -20,15 +20,17 @@ test "$code" = 3
 grep -q "won't replace a folder that holds latest.tex" printed
 grep -q 'H.~Miller-Reyes' paper/latest.tex
 
-# A broken link to the list of papers doesn't turn the check of their ids off.
-mkdir records
-cp "$example"/* records
-ln -sf gone.csv records/papers.csv
-code=0
-"$PROGRAM" records --paper HLX-2026-01 --date 2026-06-01 --out unchecked 2> printed || code=$?
-test "$code" = 2
-grep -q papers.csv printed
-test ! -e unchecked
+# A broken link to an optional file isn't taken for a missing one.
+for table in papers footnotes; do
+  mkdir "$table"
+  cp "$example"/* "$table"
+  ln -sf gone.csv "$table/$table.csv"
+  code=0
+  "$PROGRAM" "$table" --paper HLX-2026-01 --date 2026-06-01 --out unchecked 2> printed || code=$?
+  test "$code" = 2
+  grep -q "$table.csv" printed
+  test ! -e unchecked
+done
 
 "$PROGRAM" --help > printed
 grep -q usage printed
