@@ -1,7 +1,7 @@
 # Notes
 
 ## Open questions
-- Should a `note` that reads just "Deceased" be refused? It has a death's words, so for now it shares the dagger if any author has died, and otherwise takes a letter. It ends no membership, and the journal gets it as a note.
+- Should a lead who doesn't sign the paper stop the run, or only get a warning? Rules 3 and 9 keep them off the list, so for now theirs is a row that can't be used. It's refused, with the reason, but only when that paper is run. To go on, delete the row, or include them if they're just not eligible.
 
 ## Rules that must always hold
 1. No day counts twice toward qualifying, however my memberships overlap, and no day that I served is missed.
@@ -17,6 +17,8 @@
 11. Letters run a, b, c… as footnotes first appear, no footnote is listed twice or without an author, and my marks are exactly those of my footnotes.
 12. No footnote but a death changes who signs, the institutes' numbers, or who is thanked.
 13. No day after my death counts as service.
+14. A paper's lead authors open its list in the order of their positions, and the others keep their order among themselves.
+15. One paper's leads change nothing in another paper's files.
 
 ## Other rules that a user would notice
 - One set of rules covers the whole history.
@@ -38,7 +40,10 @@
 - Funders are sorted by country and then agency, ignoring a leading "the". Those with no country come first.
 - A death shortens only memberships. Leaves, exceptions and grants keep their dates, and may begin after it.
 - A footnote that names the paper but misses its date gets a warning even if the person doesn't sign.
-- A note with just the words of an `also_at` or a `now_at` shares its letter. If one author has both, the journal gets only the affiliation. Likewise it gets only the death of someone who also has the note "Deceased".
+- A note with just the words of an `also_at` or a `now_at` shares its letter. If one author has both, the journal gets only the affiliation.
+- A note that reads just "Deceased" is refused in any of the spellings above, so "The deceased" is too. One with anything more, even a full stop, is an ordinary note.
+- First appearance goes by the list as it's printed, so the leads' institutes and footnotes get the first numbers and letters.
+- One person twice among a paper's leads is refused at the later row, whichever paper is being run.
 - An institute that's only in footnotes is still told by its sheet that it isn't on the paper.
 - Sheets never show the kind of a leave, or the reason for an exception.
 - A sheet gives its own path, and `--replace` removes the sheet of an institute that's no longer in the records only if that line is intact.
