@@ -108,7 +108,7 @@ fn words_of(author: Author, records: Records, paper: Paper) -> List<Text> {
   due_to(author, records, paper).map(footnote => footnote.words).sorted()
 }
 
-// A note that has a death's words shares the dagger, so that they aren't listed twice.
+// A death's words come last, wherever they're first mentioned.
 fn in_order(mentions: [Text], has_dagger: Bool) -> Set<Text> {
   claim every words: Text {
     result.has(words) == (mentions.has(words) or (has_dagger and words == death.words))

@@ -43,12 +43,3 @@ test "a note with the words of another kind is the same footnote" {
   expect list.of("1") == [Marked { at: 0, footnote: also_at("B") }]
   expect list.of("2") == [Marked { at: 0, footnote: twin }]
 }
-
-test "a note with a death's words shares the dagger, if there is one" {
-  notes: List<(Text, List<Footnote>)> = [("1", [note("Deceased")]), ("2", [note("Deceased")])]
-  expect not list_of(notes).is_dagger(0)
-
-  list = list_of(notes, [("2", 50)])
-  expect list.words == ["Deceased"] and list.is_dagger(0)
-  expect list.positions() == "[[0], [0], []]" and list.of("2")[0].footnote == death
-}

@@ -206,8 +206,14 @@ fn Draft.note_words(edit self, row: FootnoteRow) -> Text {
   text = row.text else fail row.lacks("text")
   if row.institute is not none { fail row.has_unused("institute") }
 
+  // This would read as a death, but end no membership.
+  key = key_without_article(text)
+  if key == key_without_article(footnotes.death.words) {
+    fail BadRow { reason: "a note can't be just \"Deceased\", so use the kind deceased" }
+  }
+
   // A note that's spelled in two ways would take two letters.
-  if @notes_by_key.get_or_insert(key_without_article(text), text) != text {
+  if @notes_by_key.get_or_insert(key, text) != text {
     fail BadRow { reason: "an earlier row spells this note differently" }
   }
 

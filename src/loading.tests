@@ -398,6 +398,16 @@ test "no note loads in two spellings" {
   }
 }
 
+test "no spelling of a note passes for a death, whether or not it applies" {
+  scope = each(",,", "P-2,,", "P-1,,1960-01-01")
+  for spelling in respellings("Deceased") + ["Deceased", "de ceased", "The deceased"] {
+    expect problems_with("footnotes.csv", "1,note,,{quoted(spelling)},{scope}")
+      == `2: a note can't be just "Deceased", so use the kind deceased`
+  }
+
+  expect problems_with("footnotes.csv", "1,note,,Deceased in May 2020,{scope}") == ""
+}
+
 // Person 1 has been at A since day 1, and dies on day 30.
 fn files_with_death(file: Str, rows: Str) -> Map<Text, Text> {
   var files = valid_files()

@@ -556,6 +556,12 @@ test "a second spelling of a note is refused, though it's for another paper" wit
   })
 }
 
+test "a note that passes for a death is refused, though it's for another paper" with scenarios {
+  with_footnotes("2,note,,DECEASED,P-2,,\n", () => {
+    expect_refusal(`footnotes.csv:2: a note can't be just "Deceased", so use the kind deceased`)
+  })
+}
+
 test "a footnote with a mistyped paper id is refused" with scenarios {
   with_footnotes("1,note,,Led the analysis,P-01,,\n", () => {
     write_file("example/papers.csv", "id\nP-1\n")

@@ -185,16 +185,15 @@ fn Signer.has(self, words: Str) -> Bool {
 
 // Each footnote's mark and words. There are too few to reach z.
 fn footnotes_of(signers: [Signer]) -> List<(Text, Text)> {
-  has_dagger = signers.any(signer => signer.is_dead)
   var listed = List<(Text, Text)>()
   for signer in signers {
     for words in signer.topics.map(topic => topic.words()).sorted() {
-      if listed.any(pair => pair.1 == words) or (has_dagger and words == "Deceased") { continue }
+      if listed.any(pair => pair.1 == words) { continue }
       listed.push(("{Char('a' + u8(listed.size))}", words))
     }
   }
 
-  if has_dagger { listed.push((`\dag`, "Deceased")) }
+  if signers.any(signer => signer.is_dead) { listed.push((`\dag`, "Deceased")) }
   listed
 }
 
@@ -528,6 +527,19 @@ fn compare_every_date(histories: [History], grants: [Grant], policy: Policy) {
   }
 }
 
+// Checks that each note with a death's words is refused, and then takes them out.
+fn without_false_deaths(histories: [History], grants: [Grant], policy: Policy) -> List<History> {
+  false_death = Topic.note(:like_death)
+  due = histories.sum(history => history.asides.count(aside => aside.topic == false_death))
+  var problems = List<Text>()
+  _ = loading.load(spreadsheets(histories, grants, policy), "P") catch e { problems = e.problems }
+  expect problems.size == due and problems.all(problem => problem.ends_with("the kind deceased"))
+
+  histories.map(history => {
+    History { ..history, asides: history.asides.filter(aside => aside.topic != false_death) }
+  })
+}
+
 test "every file matches the model on every date" (
   histories: List<History>,
   grants: List<Grant>,
@@ -542,5 +554,5 @@ test "so does every file with footnotes and deaths" (
   grants: List<Grant>,
   policy: Policy,
 ) {
-  compare_every_date(histories, grants, policy)
+  compare_every_date(without_false_deaths(histories, grants, policy), grants, policy)
 }
