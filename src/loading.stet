@@ -5,6 +5,7 @@ import json
 import time { Date }
 import ./footnotes { Footnote, Kind }
 import ./funding { Funder, Grant }
+import ./leads { Lead, Leads }
 import ./moves { Move }
 import ./names { Name, Preference }
 import ./people { Action, Exception, Leave, Membership, Person }
@@ -23,6 +24,7 @@ pub const file_names: List<Text> = [
 // These are optional. Without the first, the ids of papers go unchecked.
 pub const papers_file = "papers.csv"
 pub const footnotes_file = "footnotes.csv"
+pub const leads_file = "leads.csv"
 
 data PaperRow is Csv { id: Code }
 data InstituteRow is Csv { id: Code, name: Words, address: Words }
@@ -70,6 +72,8 @@ data FootnoteRow is Csv {
   to: Date?,
 }
 
+data LeadRow is Csv { paper: Code, position: Words, person: Words }
+
 type Orcid = Text where is_orcid(it), "must be a valid ORCID, such as 0000-0002-1825-0097"
 
 // The records that have been read so far.
@@ -81,6 +85,7 @@ type Draft {
   grants: List<Grant> = [],
   footnotes: Map<Text, List<Footnote>> = Map(),
   deaths: Map<Text, Day> = Map(),
+  leads: Map<Text, Leads> = Map(),
   moves_by_person: Map<Text, List<Move>> = Map(),
   orcid_owners: Map<Text, Text> = Map(),
   institute_keys: Set<Text> = Set(),
@@ -89,6 +94,7 @@ type Draft {
   has_country_by_agency: Map<Text, Bool> = Map(),
   grant_numbers_by_key: Map<(Funder, Text), Text> = Map(),
   notes_by_key: Map<Text, Text> = Map(),
+  lead_positions: Set<(Text, Int)> = Set(),
 }
   claim every id, person in @people { person.id == id and is_placed_in(person, @institutes) }
   claim every _, own_moves in @moves_by_person {
@@ -99,6 +105,7 @@ type Draft {
 pub fn load(take files: Map<Text, Text>, paper: Str) -> Records {
   lists_papers = files.has(papers_file)
   has_footnotes = files.has(footnotes_file)
+  has_leads = files.has(leads_file)
   var draft = Draft { rules: read_rules(files), lists_papers }, tables = Tables(files)
   tables.each_row<InstituteRow>("institutes.csv", (row, _) => draft.add_institute(row))
   tables.each_row<PersonRow>("people.csv", (row, _) => draft.add_person(row))
@@ -123,6 +130,10 @@ pub fn load(take files: Map<Text, Text>, paper: Str) -> Records {
   tables.each_row<NameRow>("names.csv", (row, _) => draft.add_preference(row))
   tables.each_row<ExceptionRow>("exceptions.csv", (row, _) => draft.add_exception(row))
   tables.each_row<FundingRow>("funding.csv", (row, _) => draft.add_grant(row))
+  if has_leads {
+    tables.each_row<LeadRow>(leads_file, (row, line) => draft.add_lead(row, line))
+  }
+
   tables.stop_if_invalid()
 
   for move in draft.apply_moves() {
@@ -134,7 +145,10 @@ pub fn load(take files: Map<Text, Text>, paper: Str) -> Records {
   }
 
   tables.stop_if_invalid()
-  Records(draft.rules, draft.institutes, draft.people, draft.grants, draft.footnotes, draft.deaths)
+  Records(
+    draft.rules, draft.institutes, draft.people, draft.grants, draft.footnotes, draft.deaths,
+    draft.leads,
+  )
 }
 
 fn read_rules(files: Map<Text, Text>) -> Rules {
@@ -351,6 +365,25 @@ fn Draft.check_country(edit self, funder: Funder) {
   }
 }
 
+fn Draft.add_lead(edit self, row: LeadRow, line: Int) {
+  @check_person(row.person)
+  if @is_unlisted(row.paper) { fail unknown("paper", row.paper, papers_file) }
+
+  paper = row.paper.lower_ascii()
+  position = position_of(row.position)
+  if not @lead_positions.add((paper, position)) {
+    fail BadRow { reason: "an earlier row has position {position} of paper {row.paper}" }
+  }
+
+  // An author is listed once, so can't have two places.
+  edit own = @leads.get_or_insert(paper, Map())
+  if own.has(row.person) {
+    fail BadRow { reason: "an earlier row has person {row.person} as a lead of paper {row.paper}" }
+  }
+
+  own[row.person] = Lead { position, line }
+}
+
 fn Draft.person(self, id: Str) -> edit Person fails BadRow {
   @people.get(id) else fail unknown("person", id, "people.csv")
 }
@@ -392,6 +425,12 @@ fn period_of(from: Date?, to: Date?) -> Period {
   last = to?.day_number() else latest_day
   if first > last { fail BadRow { reason: "it ends before it begins" } }
   Period { first, last }
+}
+
+// Only digits will do, since 1.000 is one to some spreadsheets, and a thousand to others.
+fn position_of(cell: Str) -> Int {
+  if cell.parse_digits(10) is some(position) and position >= 1 { return position }
+  fail BadRow { reason: "position: must be a whole number from 1" }
 }
 
 // The last character is an ISO 7064 check digit, which catches most typing mistakes.

@@ -1,3 +1,4 @@
+import ./decisions { Paper }
 import ./samples { awkward_name, respellings }
 
 fn valid_files() -> Map<Text, Text> {
@@ -14,6 +15,7 @@ fn valid_files() -> Map<Text, Text> {
   files["exceptions.csv"] = "person,action,paper,from,to,institute\n1,include,P-1,,,B\n"
   files["funding.csv"] = "agency,country,grant,institute,person,from,to\nFund,Peru,7,A,1,,\n"
   files["footnotes.csv"] = "person,kind,institute,text,paper,from,to\n"
+  files["leads.csv"] = "paper,position,person\n"
   files
 }
 
@@ -158,13 +160,15 @@ fn full_files() -> Map<Text, Text> {
   files.get_or_insert("moves.csv", "").add("1,1980-01-01,A,B\n")
   files.get_or_insert("names.csv", "").add("1,1990-01-01,,Li,,,\n")
   files.get_or_insert("footnotes.csv", "").add("1,note,,Led,,,\n1,deceased,,,,2020-01-01,\n")
+  files.get_or_insert("leads.csv", "").add("P-1,1,1\n")
   files
 }
 
 // The move in those files splits a membership in two, so it counts as one more.
 fn rows_in(records: Records) -> Int {
   footnotes = records.footnotes.values().sum(own => own.size) + records.deaths.size
-  records.institutes.size + records.grants.size + footnotes + records.people.sum(person => {
+  leads = ["P-1", "P-2", "P-3"].sum(id => leads_in(records, id).size)
+  records.institutes.size + records.grants.size + footnotes + leads + records.people.sum(person => {
     1
       + person.memberships.size
       + person.leaves.size
@@ -174,21 +178,21 @@ fn rows_in(records: Records) -> Int {
 }
 
 test "whichever byte of a spreadsheet is mistyped, it's refused or every row is loaded" {
-  file = each(file_names[1..] + [footnotes_file])
+  file = each(file_names[1..] + [footnotes_file, leads_file])
   typed = each("\n", "\r", "\"", ",", ";", "#", " ", "x", "2", "")
   var files = full_files()
   files[file] = files[file].replace("\n", each("\n", ",note\n", ",\n"))
-  expect rows_in(load(files, "P-1")) == 11
+  expect rows_in(load(files, "P-1")) == 12
   for at in 0..files[file].size {
     var damaged = files
     damaged[file] = files[file][..at] + typed + files[file][at + 1..]
     records = load(damaged, "P-1") catch _ { continue }
-    expect rows_in(records) == 11
+    expect rows_in(records) == 12
   }
 }
 
 test "a row that can't be read is refused with its line, in every spreadsheet" {
-  file = each(file_names[1..] + [footnotes_file])
+  file = each(file_names[1..] + [footnotes_file, leads_file])
   line = valid_files()[file].lines().size + 1
   row = each("1", "# a comment", "1,2,3,4,5,6,7,8", "\"1,2", "1\r2")
   expect problems_with(file, "{row}\n").starts_with("{line}: ")
@@ -438,4 +442,45 @@ test "nobody joins or moves after their death" {
   expect load(files_with_death(file, row), "P-1") fails Invalid {
     problems: ["{file}:{line}: it begins after person 1's death on 1970-01-31"],
   }
+}
+
+fn leads_in(records: Records, id: Str) -> Leads {
+  records.leads_of(Paper { id, date: Date.from_day_number(50) })
+}
+
+test "each lead goes to their paper, in any capitals" {
+  records = load_with("leads.csv", "p-1, 010 ,1\nP-2,10,1\n")
+  expect leads_in(records, each("P-1", "p-1"))
+    == Map.of_pairs([("1", Lead { position: 10, line: 2 })])
+  expect leads_in(records, "P-2") == Map.of_pairs([("1", Lead { position: 10, line: 3 })])
+  expect leads_in(records, "P-3").is_empty()
+}
+
+test "a lead that makes no sense is refused, even if it's for another paper" {
+  (rows, problem) = each(
+    ("P-2,1,9", `2: person "9" isn't in people.csv`),
+    ("P-02,1,1", `2: paper "P-02" isn't in papers.csv`),
+    ("P-2,0,1", "2: position: must be a whole number from 1"),
+    ("P-2,1,1\np-2,01,1", "3: an earlier row has position 1 of paper p-2"),
+    ("P-2,2,1\np-2,1,1", "3: an earlier row has person 1 as a lead of paper p-2"),
+  )
+  expect problems_with("leads.csv", rows) == problem
+}
+
+test "a lead has every cell, and a whole number for a position" {
+  expect problems_with("leads.csv", ",1,1").starts_with("2: paper: ")
+  expect problems_with("leads.csv", "P-2,1,").starts_with("2: person: ")
+  position = each("", "-1", "1.5", "1.0", "1.000", "1e1", "0x1", "1_0", "1st", "١")
+  expect problems_with("leads.csv", "P-2,{position},1").starts_with("2: position: ")
+}
+
+test "a lead isn't lost in the header" {
+  var files = valid_files()
+  files["leads.csv"] = "paper,position,person,reason" + each("", ",") + "P-1,2,1,Built it\n"
+  expect load(files, "P-1") fails Invalid {
+    problems: ["leads.csv:1: a row seems to have run into the header"],
+  }
+
+  files["leads.csv"] = "paper,position,person,name,reason,asked by\n"
+  expect load(files, "P-1") succeeds
 }

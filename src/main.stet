@@ -42,7 +42,7 @@ fn read_files(folder: Path) -> Map<Text, Text> {
   var names = loading.file_names
 
   // A broken link exists too, and mustn't pass for a file that was left out.
-  for name in [loading.papers_file, loading.footnotes_file] {
+  for name in [loading.papers_file, loading.footnotes_file, loading.leads_file] {
     if io.exists("{folder}/{name}") { names.push(name) }
   }
 

@@ -779,3 +779,44 @@ test "the example shows each kind of footnote" with scenarios {
     expect contents("paper/sheets/alpine.txt").contains("2010-03-01 to 2025-11-20: physicist")
   })
 }
+
+// Abel, Berg, Chen and Diaz all sign for one institute, and there's no papers.csv.
+fn with_leads(leads: Str, scene: fn()) {
+  with_empty_records(() => {
+    add_rows("institutes.csv", "a,Alpine Laboratory,\"Meyrin, Switzerland\"\n")
+    add_rows("people.csv", "1,Ana,Abel,\n2,Bo,Berg,\n3,Cy,Chen,\n4,Di,Diaz,\n")
+    for id in 1..=4 {
+      add_rows("memberships.csv", "{id},a,physicist,2020-01-01,\n")
+    }
+
+    write_file("example/leads.csv", "paper,position,person\n{leads}")
+    scene()
+  })
+}
+
+test "a lead that can't be used is refused with its line" with scenarios {
+  (leads, problem) = each(
+    ("P-1,1,4\nP-2,1,99\n", `3: person "99" isn't in people.csv`),
+    ("P-1,1,4\nP-1,2,3\np-1,1,2\n", "4: an earlier row has position 1 of paper p-1"),
+    ("P-1,0,4\n", "2: position: must be a whole number from 1"),
+  )
+  with_leads(leads, () => expect_refusal("leads.csv:{problem}"))
+}
+
+test "a lead with a mistyped paper id is refused" with scenarios {
+  with_leads("P-1,1,4\nP-9,1,3\n", () => {
+    write_file("example/papers.csv", "id\nP-1\nP-2\n")
+    expect_refusal(`leads.csv:3: paper "P-9" isn't in papers.csv`)
+  })
+}
+
+test "a leads.csv that's empty or unreadable isn't taken for a missing one" with scenarios {
+  with_leads("", () => {
+    write_file("example/leads.csv", "")
+    expect_refusal("leads.csv:1: the header lacks paper, position, person")
+
+    write_file("example/leads.csv", [0xff])
+    outcome = run_command(small_paper)
+    expect outcome.exit_code == 2 and outcome.stderr.contains("leads.csv")
+  })
+}

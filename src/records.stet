@@ -1,6 +1,8 @@
 // Everything that the secretary supplies, once it has been checked.
+import ./decisions { Paper }
 import ./footnotes { Footnote }
 import ./funding { Grant }
+import ./leads { Leads }
 import ./people { Person }
 import ./periods { Day }
 import ./rules { Rules }
@@ -15,6 +17,7 @@ pub type Records {
   pub readonly grants: List<Grant>,
   pub readonly footnotes: Map<Text, List<Footnote>>,  // by person, and without the deaths
   pub readonly deaths: Map<Text, Day>,
+  leads: Map<Text, Leads>,  // by the paper's id in lower case
 }
   claim @people.all_distinct(person => person.id)
   claim every person in @people { is_placed_in(person, @institutes) }
@@ -31,6 +34,7 @@ pub fn Records.new(
   take grants: List<Grant>,
   take footnotes: Map<Text, List<Footnote>> = Map(),
   take deaths: Map<Text, Day> = Map(),
+  take leads: Map<Text, Leads> = Map(),
 ) -> Records {
   proved require every id, person in people { person.id == id and is_placed_in(person, institutes) }
   claim identical(result.rules, rules) and identical(result.institutes, institutes)
@@ -47,7 +51,11 @@ pub fn Records.new(
     if deaths.get(person.id) is some(death) { person = person.ended_on(death) }
   }
 
-  Records { rules, institutes, people: everyone, grants, footnotes, deaths }
+  Records { rules, institutes, people: everyone, grants, footnotes, deaths, leads }
+}
+
+pub fn Records.leads_of(self, paper: Paper) -> Leads {
+  @leads.get(paper.id.lower_ascii()) else Map()
 }
 
 // Whatever the paper's date, the days that are counted as someone's service end by their death.

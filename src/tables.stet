@@ -78,14 +78,18 @@ fn Tables.check_quotes(edit self, file: Str, line: Int, cells: [Text], separator
 
 // Without the line break before it, a row reads as extra headings, less one that's joined to the
 // last real one. Unlike headings, a row that nothing else refers to has a date, or a blank in place
-// of one.
+// of one, or else a position.
 fn hides_row(header: [Text], columns: [Text], separator: csv.Separator) -> Bool {
   extras = header
     .flat_map(heading => heading.split(separator).map(part => "{part.trim()}"))
     .filter(heading => not columns.has(heading))
   extras.size >= columns.size - 1
     and extras.any(extra => not extra.is_empty())
-    and extras.any(extra => extra.is_empty() or time.Date.parse(extra) is not none)
+    and extras.any(
+      extra => extra.is_empty()
+        or time.Date.parse(extra) is not none
+        or (columns.has("position") and extra.parse_digits(10) is not none)
+    )
 }
 
 fn describe(cell: csv.RecordError) -> Text {

@@ -21,7 +21,7 @@ grep -q "won't replace a folder that holds latest.tex" printed
 grep -q 'H.~Miller-Reyes' paper/latest.tex
 
 # A broken link to an optional file isn't taken for a missing one.
-for table in papers footnotes; do
+for table in papers footnotes leads; do
   mkdir "$table"
   cp "$example"/* "$table"
   ln -sf gone.csv "$table/$table.csv"
