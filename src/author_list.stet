@@ -1,5 +1,6 @@
 // A paper's authors in order, and their numbered institutes. Every output is made from this.
 import ./decisions { Paper, affiliations, decide, should_sign, should_sign_for }
+import ./leads { Leads }
 import ./names { Name, SortKey }
 import ./people { Person }
 import ./rules { Rules }
@@ -7,7 +8,12 @@ import ./rules { Rules }
 pub data Author { id: Text, name: Name, orcid: Text?, sort_key: SortKey, institutes: List<Text> }
 
 // An institute's number is its position in `institutes`, from 1, so there can be no gap.
-pub type AuthorList { pub readonly authors: List<Author>, pub readonly institutes: List<Text> }
+pub type AuthorList {
+  pub readonly authors: List<Author>,
+  pub readonly lead_count: Size,  // the leads are the first of the authors
+  pub readonly institutes: List<Text>,
+}
+  claim @lead_count <= @authors.size
   claim every author in @authors {
     every id in author.institutes { @institutes.has(id) }
   }
@@ -25,9 +31,14 @@ pub spec fn is_in_order_of_appearance(ids: [Text], mentions: [Text]) -> Bool {
   }
 }
 
-pub fn AuthorList.new(everyone: [Person], rules: Rules, paper: Paper) -> AuthorList {
+pub fn AuthorList.new(
+  everyone: [Person],
+  rules: Rules,
+  paper: Paper,
+  leads: Leads = Map(),
+) -> AuthorList {
   claim is_permutation(result.authors, signers(everyone, rules, paper))
-  claim every at in 1..result.authors.size {
+  claim every at in result.lead_count + 1..result.authors.size {
     result.authors[at - 1].sort_key <= result.authors[at].sort_key
   }
 
@@ -49,9 +60,14 @@ pub fn AuthorList.new(everyone: [Person], rules: Rules, paper: Paper) -> AuthorL
     result.authors.all_distinct(author => author.id)
   }
 
-  authors = signers(everyone, rules, paper).sorted_by(author => (author.sort_key, author.id))
+  alphabetical = signers(everyone, rules, paper).sorted_by(author => (author.sort_key, author.id))
+  leading = alphabetical
+    .filter(author => leads.has(author.id))
+    .sorted_by(author => leads[author.id].position)
+  authors = leading + alphabetical.filter(author => not leads.has(author.id))
   AuthorList {
     authors,
+    lead_count: leading.size,
     institutes: first_appearances(authors.flat_map(author => author.institutes)),
   }
 }

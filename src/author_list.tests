@@ -1,3 +1,4 @@
+import ./leads { Lead }
 import ./people { Exception }
 import ./samples { at, member, paper_on, short_rules }
 
@@ -26,4 +27,18 @@ test "an institute whose people don't sign takes no number" {
   ])
   expect list.institutes == ["C"]
   expect list_of([]).institutes.is_empty()
+}
+
+test "leads come first by position, without their namesakes, and take the first numbers" {
+  everyone = [
+    member([at("A", 1)], "Wang", "1"),
+    member([at("B", 1)], "Wang", "2"),
+    member([at("C", 1)], "Zhou", "3"),
+    member([at("D", 1)], "Abel", "4"),
+  ]
+  leads: Leads =
+    Map.of_pairs([("2", Lead { position: 10, line: 2 }), ("3", Lead { position: 9, line: 3 })])
+  list = AuthorList(everyone, short_rules(), paper_on(50), leads)
+  expect list.authors.map(author => author.id) == ["3", "2", "4", "1"] and list.lead_count == 2
+  expect list.institutes == ["C", "B", "D", "A"]
 }

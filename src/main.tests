@@ -820,3 +820,55 @@ test "a leads.csv that's empty or unreadable isn't taken for a missing one" with
     expect outcome.exit_code == 2 and outcome.stderr.contains("leads.csv")
   })
 }
+
+const four_authors = "4 authors from 1 institute; 0 exceptions name this paper"
+
+test "this paper's leads open the LaTeX and the journal's file" with scenarios {
+  with_leads("P-1,10,2\nP-1,9,4\nP-2,9,3\n", () => {
+    expect_summary("{four_authors}; 2 lead authors")
+    expect contents("paper/authors.tex").lines()[4..8] == [
+      `D.~Diaz\textsuperscript{1},`,
+      `B.~Berg\textsuperscript{1},`,
+      `A.~Abel\textsuperscript{1},`,
+      `C.~Chen\textsuperscript{1}\par`,
+    ]
+    expect contents("paper/authors.xml")
+        .lines()
+        .filter_map(line => line.trim().strip_prefix("<foaf:familyName>")?.cut('<').0)
+      == ["Diaz", "Berg", "Abel", "Chen"]
+  })
+}
+
+test "the summary counts leads after footnotes" with scenarios {
+  with_leads("p-1,1,3\n", () => {
+    write_file("example/papers.csv", "id\nP-1\n")
+    write_file(
+      "example/footnotes.csv",
+      "person,kind,institute,text,paper,from,to\n3,note,,Corresponding author,P-1,,\n",
+    )
+    expect_summary("{four_authors}; 1 footnote; 1 lead author")
+  })
+}
+
+test "a lead's institutes and footnotes are the first to appear" with scenarios {
+  with_footnotes("1,note,,Built,,,\n3,note,,Led,,,\n", () => {
+    write_file("example/leads.csv", "paper,position,person\nP-1,1,3\n")
+    expect run_command(small_paper).exit_code == 0
+    expect contents("paper/authors.tex").lines()[4..7] == [
+      `W.~Chen\textsuperscript{1,a},`,
+      `J.~Aubert\textsuperscript{2,b},`,
+      `M.~Berg\textsuperscript{1}\par`,
+    ]
+    expect contents("paper/sheets/fjord.txt").contains("This is institute 1 on the paper.")
+  })
+}
+
+test "without a lead for this paper, every file is as it is without leads.csv" with scenarios {
+  with_leads(each("P-2,1,4\nP-2,2,3\n", "P-10,1,4\n", ""), () => {
+    names = ["authors.tex", "authors.xml", "acknowledgments.tex", "sheets/a.txt"]
+    expect_summary(four_authors)
+    remove_file("example/leads.csv")
+    expect run_command(small_paper.replace("--out paper", "--out plain")).exit_code == 0
+    for name in names { expect contents("paper/{name}") == contents("plain/{name}") }
+  })
+}

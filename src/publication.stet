@@ -21,7 +21,7 @@ pub const mark_within_bytes = 100
 pub fn sheet_label(path: Str) -> Text { "This is {path}.\n" }
 
 pub fn prepare(records: Records, paper: Paper) -> Publication {
-  spec due = AuthorList(records.people, records.rules, paper)
+  spec due = AuthorList(records.people, records.rules, paper, records.leads_of(paper))
   spec due_footnotes = FootnoteList(due.authors, records, paper)
 
   // A paper is refused only if it has no author, or an author has no institute.
@@ -204,9 +204,10 @@ fn summary(list: AuthorList, footnotes: FootnoteList, records: Records, paper: P
   exceptions = records.people
     .sum(person => person.exceptions.count(exception => names_paper(exception, paper)))
     .with_noun("exception names", "exceptions name")
-  line = "{paper.id} as of {paper.date}: {authors} from {institutes}; {exceptions} this paper"
-  if footnotes.words.is_empty() { return line }
-  "{line}; {footnotes.words.size.with_noun("footnote")}"
+  var line = "{paper.id} as of {paper.date}: {authors} from {institutes}; {exceptions} this paper"
+  if not footnotes.words.is_empty() { line.add("; {footnotes.words.size.with_noun("footnote")}") }
+  if list.lead_count > 0 { line.add("; {list.lead_count.with_noun("lead author")}") }
+  line
 }
 
 // No institute would notice that these people are missing.
@@ -244,7 +245,7 @@ fn ignored_warning(person: Str, kind: Str, paper: Paper) -> Text {
 }
 
 fn publishable_list(records: Records, paper: Paper) -> AuthorList {
-  list = AuthorList(records.people, records.rules, paper)
+  list = AuthorList(records.people, records.rules, paper, records.leads_of(paper))
   if list.authors.is_empty() {
     fail Invalid { problems: ["nobody is an author on {paper.date}"] }
   }

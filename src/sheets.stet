@@ -58,7 +58,7 @@ pub fn by_institute(
 
 pub spec fn names(text: [u8], person: Text) -> Bool { text.contains(" (id " + person + ", ") }
 
-// In the order of the author list.
+// In alphabetical order, whoever leads the paper.
 fn entries_for(
   list: AuthorList,
   footnotes: FootnoteList,
