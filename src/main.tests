@@ -872,3 +872,25 @@ test "without a lead for this paper, every file is as it is without leads.csv" w
     for name in names { expect contents("paper/{name}") == contents("plain/{name}") }
   })
 }
+
+test "a lead who doesn't sign stops their own paper, and no other" with scenarios {
+  (person, exception, reason) = each(
+    (2, "2,opt_out,P-1,,,\n2,include,P-1,,,\n", "have opted out"),
+    (2, "2,exclude,,,,\n", "are excluded by an exception"),
+    (4, "", "aren't eligible on 2026-06-01"),
+  )
+  with_four_people(exception, () => {
+    write_file("example/leads.csv", "paper,position,person\nP-1,1,3\np-1,2,{person}\n")
+    expect_refusal("leads.csv:3: person {person} can't be a lead author, since they {reason}")
+
+    other = run_command(small_paper.replace("P-1", "P-2"))
+    expect other.exit_code == 0 and other.stderr == ""
+  })
+}
+
+test "an inclusion lets someone lead who isn't eligible" with scenarios {
+  with_four_people("4,include,P-1,,,\n", () => {
+    write_file("example/leads.csv", "paper,position,person\nP-1,1,4\n")
+    expect_summary("4 authors from 3 institutes; 1 exception names this paper; 1 lead author")
+  })
+}

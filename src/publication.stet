@@ -1,6 +1,6 @@
 // Makes all of one paper's files from the records, without touching the disk.
 import ./author_list { Author, AuthorList, stands_for }
-import ./decisions { Paper, applies, names_paper, should_sign, should_sign_for }
+import ./decisions { Paper, applies, decide, names_paper, should_sign, should_sign_for }
 import ./footnote_list { FootnoteList, are_marks_of }
 import ./funding
 import ./journal
@@ -24,9 +24,14 @@ pub fn prepare(records: Records, paper: Paper) -> Publication {
   spec due = AuthorList(records.people, records.rules, paper, records.leads_of(paper))
   spec due_footnotes = FootnoteList(due.authors, records, paper)
 
-  // A paper is refused only if it has no author, or an author has no institute.
+  // A paper is refused only if it has no author, an author has no institute, or a lead doesn't
+  // sign.
   claim fails
-    == (due.authors.is_empty() or any author in due.authors { author.institutes.is_empty() })
+    == (due.authors.is_empty()
+      or (any author in due.authors { author.institutes.is_empty() })
+      or any person in records.people {
+        records.leads_of(paper).has(person.id) and not should_sign(person, records.rules, paper)
+      })
 
   // Whoever should sign is on the list once, and nobody else is.
   claim every person in records.people {
@@ -250,11 +255,28 @@ fn publishable_list(records: Records, paper: Paper) -> AuthorList {
     fail Invalid { problems: ["nobody is an author on {paper.date}"] }
   }
 
-  problems = list.authors.filter(author => author.institutes.is_empty()).map(author => {
+  unplaced = list.authors.filter(author => author.institutes.is_empty()).map(author => {
     "exceptions.csv: name an institute for person {author.id}, who hadn't joined by {paper.date}"
   })
 
+  problems = unplaced + absent_leads(records, paper)
   if not problems.is_empty() { fail Invalid { problems } }
 
   list
+}
+
+// Being a lead makes nobody an author, and to pass over the row would hide their absence.
+fn absent_leads(records: Records, paper: Paper) -> List<Text> {
+  leads = records.leads_of(paper)
+  records.people.filter_map(person => {
+    lead = try leads.get(person.id)
+    reason: Text = match decide(person, records.rules, paper) {
+      :signs => return none
+      :opted_out => "have opted out"
+      :excluded => "are excluded by an exception"
+      :not_eligible => "aren't eligible on {paper.date}"
+    }
+
+    "leads.csv:{lead.line}: person {person.id} can't be a lead author, since they {reason}"
+  })
 }
