@@ -83,6 +83,13 @@ pub spec fn stands_for(author: Author, person: Person, rules: Rules, paper: Pape
     }
 }
 
+// Each lead's place among the leads, from 1, by their id.
+pub fn AuthorList.lead_places(self) -> Map<Text, Int> {
+  var places = Map<Text, Int>()
+  for at in 0..@lead_count { places[@authors[at].id] = at + 1 }
+  places
+}
+
 // The numbers that follow an author's name.
 pub fn AuthorList.numbers_of(self, author: Author) -> List<Int> {
   claim result == @numbers_due(author)

@@ -3,6 +3,7 @@ import time
 import unicode
 import ./decisions { Paper }
 import ./footnotes { Footnote }
+import ./leads { Lead }
 import ./names { Name }
 import ./people { Membership, Person }
 import ./periods { Day, Period, latest_day }
@@ -29,16 +30,27 @@ pub fn also_at(institute: Str) -> Footnote {
   Footnote { kind: :also_at, words: "Also at {institute}, Here", institute }
 }
 
-// Has the institutes A and B.
+// Has the institutes A and B. The leads are those of P-1.
 pub fn records_of(
   everyone: [Person],
   footnotes: [(Text, List<Footnote>)] = [],
   deaths: [(Text, Day)] = [],
+  leads: [(Text, Lead)] = [],
 ) -> Records {
   var institutes = Map<Text, Institute>()
   for id in ["A", "B"] { institutes[id] = Institute { name: id, address: "Here" } }
   people = Map.of(everyone, person => (person.id, person))
-  Records(short_rules(), institutes, people, [], Map.of_pairs(footnotes), Map.of_pairs(deaths))
+  var by_paper = Map<Text, Map<Text, Lead>>()
+  by_paper["p-1"] = Map.of_pairs(leads)
+  Records(
+    short_rules(),
+    institutes,
+    people,
+    [],
+    Map.of_pairs(footnotes),
+    Map.of_pairs(deaths),
+    by_paper,
+  )
 }
 
 // Every way to retype `text` with one change that a reader would overlook.

@@ -73,8 +73,18 @@ fn entries_for(
     printed_counts.increment(spelling.key(author.name.printed()))
   }
 
+  lead_places = list.lead_places()
   records.people
-    .map(person => entry_for(person, footnotes.of(person.id), records.rules, paper, printed_counts))
+    .map(
+      person => entry_for(
+        person,
+        footnotes.of(person.id),
+        records.rules,
+        paper,
+        printed_counts,
+        lead_places,
+      )
+    )
     .sorted_by(entry => (entry.author.sort_key, entry.author.id))
 }
 
@@ -240,11 +250,14 @@ pub proof fn exceptions_change_no_history(
   rules: Rules,
   paper: Paper,
   printed_counts: Map<Text, Int>,
+  lead_places: Map<Text, Int>,
   institute: Text,
 ) {
   spec without_exceptions = Person { ..person, exceptions: [] }
-  claim if entry_for(person, marks, rules, paper, printed_counts) returns entry
-      and entry_for(without_exceptions, other_marks, rules, paper, printed_counts) returns plain {
+  claim if entry_for(person, marks, rules, paper, printed_counts, lead_places) returns entry
+      and entry_for(
+        without_exceptions, other_marks, rules, paper, printed_counts, lead_places,
+      ) returns plain {
     entry.history(institute) == plain.history(institute)
   }
 }
@@ -255,6 +268,7 @@ fn entry_for(
   rules: Rules,
   paper: Paper,
   printed_counts: Map<Text, Int>,
+  lead_places: Map<Text, Int>,
 ) -> Entry {
   claim result.person == person and result.is_right(rules, paper)
 
@@ -262,6 +276,10 @@ fn entry_for(
   decision = decide(person, rules, paper)
   var remarks = List<Text>()
   if decision == :signs {
+    if lead_places.get(person.id) is some(rank) {
+      remarks.push("Lead author {rank} of {lead_places.size}.")
+    }
+
     printed = author.name.printed()
     has_namesake = printed_counts[spelling.key(printed)] > 1
     namesake = if has_namesake { ", and so is someone else" } else { "" }

@@ -1,10 +1,11 @@
+import ./leads { Lead }
 import ./people { Exception, Leave }
 import ./samples { also_at, at, awkward_name, member, note, paper_on, records_of, respellings }
 
 fn sheets_for(everyone: [Person]) -> Map<Text, Text> { sheets_from(records_of(everyone)) }
 
 fn sheets_from(records: Records) -> Map<Text, Text> {
-  list = AuthorList(records.people, records.rules, paper_on(50))
+  list = AuthorList(records.people, records.rules, paper_on(50), records.leads_of(paper_on(50)))
   by_institute(list, FootnoteList(list.authors, records, paper_on(50)), records, paper_on(50))
 }
 
@@ -108,4 +109,26 @@ test "being also at an institute brings no place on its sheet" {
   everyone = [member([at("A", 1)])]
   expect sheets_from(records_of(everyone, [("1", [also_at("B")])]))["B"]
     == sheets_for(everyone)["B"]
+}
+
+test "every sheet that lists a lead gives their place, and stays alphabetical" {
+  everyone = [("Cole", "1"), ("Berg", "2"), ("Abel", "3")].map(
+    ((family, id)) => member([at("B", 1, 9), at("A", 10)], family, id)
+  )
+  leads: List<(Text, Lead)> = [
+    ("2", Lead { position: 10, line: 2 }),
+    ("1", Lead { position: 9, line: 3 }),
+  ]
+  sheet = sheets_from(records_of(everyone, leads: leads))[each("A", "B")]
+  expect sheet.lines().filter(line => ["(id ", "Lead", "Printed"].any(word => line.contains(word)))
+    == [
+      "Ann Abel (id 3, no ORCID)",
+      `  Printed as "A. Abel".`,
+      "Ann Berg (id 2, no ORCID)",
+      "  Lead author 2 of 2.",
+      `  Printed as "A. Berg".`,
+      "Ann Cole (id 1, no ORCID)",
+      "  Lead author 1 of 2.",
+      `  Printed as "A. Cole".`,
+    ]
 }
