@@ -46,7 +46,15 @@ data Grant {
 }
 
 data Held { site: Site, is_guest: Bool, since: Int }
-data Signer { id: Text, family: Family, sites: List<Site>, topics: List<Topic>, is_dead: Bool }
+
+data Signer {
+  id: Text,
+  family: Family,
+  sites: List<Site>,
+  topics: List<Topic>,
+  is_dead: Bool,
+  is_lead: Bool,
+}
 
 data History {
   family: Family,
@@ -57,6 +65,8 @@ data History {
   rulings: List<Ruling>,
   asides: List<Aside>,
   dies_after: Length?,  // this many days after the first stay begins
+  lead: Length?,        // the lowest comes first on this paper
+  other_lead: Length?,
 }
 
 data Policy { qualifying: Length, grace: Length, restart_beyond_grace: Length? }
@@ -223,18 +233,39 @@ fn Signer.notes(self, signers: [Signer]) -> List<Text> {
 
 fn id_of(at: Int) -> Text { at.zero_pad(5) }
 
-// The histories' positions, in the order of the author list.
+// The histories' positions, in alphabetical order.
 fn in_order(histories: [History]) -> List<Int> {
   List.filled_by(histories.size, at => at).sorted_by(at => Int(histories[at].family))
 }
 
+// No two histories get the same one.
+fn lead_position(lead: Length, at: Int, people: Int) -> Int { lead * people + at + 1 }
+
+fn leads_first(histories: [History]) -> List<Int> {
+  var leads = List<Int>()
+  for lead in 0..=6 {
+    for at, history in histories {
+      if history.lead == lead { leads.push(at) }
+    }
+  }
+
+  leads + in_order(histories).filter(at => histories[at].lead is none)
+}
+
 fn expected_signers(histories: [History], policy: Policy, date: Date) -> List<Signer> {
-  in_order(histories).filter_map(at => {
+  leads_first(histories).filter_map(at => {
     history = histories[at]
     sites = try history.signs_for(policy, date)
     topics = history.topics_on(date, sites)
     is_dead = history.dies_after is not none
-    Signer { id: id_of(at), family: history.family, sites, topics, is_dead }
+    Signer {
+      id: id_of(at),
+      family: history.family,
+      sites,
+      topics,
+      is_dead,
+      is_lead: history.lead is not none,
+    }
   })
 }
 
@@ -301,6 +332,11 @@ fn expected_sheet(site: Site, histories: [History], signers: [Signer], date: Dat
   for at in in_order(histories) {
     var line = "{histories[at].family.name} (id {id_of(at)}, no ORCID)"
     signer = signers.first_where(signer => signer.id == id_of(at))
+    leads = signers.filter(other => other.is_lead).map(other => other.id)
+    if leads.find(id_of(at)) is some(place) {
+      line.add("\nLead author {place + 1} of {leads.size}.")
+    }
+
     for (_, words) in signer?.footnotes(signers) else [] { line.add("\nFootnote: \"{words}\".") }
     if signer is some(found) and found.sites.has(site) {
       here.push(line)
@@ -380,11 +416,20 @@ fn footnote_rows(id: Str, history: History) -> Text {
 
 fn spreadsheets(histories: [History], grants: [Grant], policy: Policy) -> Map<Text, Text> {
   var people = "", memberships = "", moves = "", leaves = "", exceptions = "", funds = ""
-  var asides = ""
+  var asides = "", leads = ""
   for at, history in reverse histories {
     id = id_of(at)
     people.add("{id},,{history.family.name},\n")
     asides.add(footnote_rows(id, history))
+    for (paper, lead) in [
+      (if at % 2 == 0 { "P" } else { "p" }, history.lead),
+      ("Q", history.other_lead),
+    ] {
+      if lead is some(rank) {
+        leads.add("{paper},{lead_position(rank, at, histories.size)},{id}\n")
+      }
+    }
+
     for stay in [history.first] + history.more {
       if not history.is_alive_on(stay.from) { continue }  // It would be refused.
       role = if stay.is_guest { "guest" } else { "staff" }
@@ -434,6 +479,8 @@ fn spreadsheets(histories: [History], grants: [Grant], policy: Policy) -> Map<Te
     files["footnotes.csv"] = "person,kind,institute,text,paper,from,to\n{asides}"
   }
 
+  if not leads.is_empty() { files["leads.csv"] = "paper,position,person\n{leads}" }
+
   files
 }
 
@@ -475,6 +522,24 @@ fn compare(histories: [History], grants: [Grant], policy: Policy, day: Date) {
     return
   }
 
+  // A lead who doesn't sign stops the paper, so go on without their rows.
+  lead_count = signers.count(signer => signer.is_lead)
+  absent = histories.count(history => history.lead is not none) - lead_count
+  if absent > 0 {
+    var problems = List<Text>()
+    _ = prepare(records, paper) catch e { problems = e.problems }
+    expect problems.size == absent and problems.all(problem => problem.starts_with("leads.csv:"))
+    corrected = histories.map(history => {
+      if history.signs_for(policy, day) is none {
+        History { ..history, lead: none }
+      } else {
+        history
+      }
+    })
+
+    return compare(corrected, grants, policy, day)
+  }
+
   prepared = prepare(records, paper)
   for at, history in histories {
     // A ruling that names this paper is either followed or warned of.
@@ -488,11 +553,19 @@ fn compare(histories: [History], grants: [Grant], policy: Policy, day: Date) {
     expect prepared.warnings.count(warning => warning.contains(id_of(at))) == ignored + missed
   }
 
-  expect prepared.summary.ends_with(match footnotes_of(signers).size {
+  footnote_count: Text = match footnotes_of(signers).size {
     0 => " this paper"
     1 => " this paper; 1 footnote"
     count => " this paper; {count} footnotes"
-  })
+  }
+
+  expect prepared.summary.ends_with(
+    footnote_count + match lead_count {
+      0 => ""
+      1 => "; 1 lead author"
+      count => "; {count} lead authors"
+    }
+  )
 
   files = prepared.files
   expect files.size == 3 + Site.all.size
@@ -507,7 +580,7 @@ fn compare(histories: [History], grants: [Grant], policy: Policy, day: Date) {
     == expected_thanks(grants, histories.size, signers, day)
   for site in Site.all {
     sheet = files["sheets/{site.name}.txt"]
-    expect lines_with(sheet, ["n the paper", "(id ", "Footnote"]).join("\n")
+    expect lines_with(sheet, ["n the paper", "(id ", "Lead", "Footnote"]).join("\n")
       == expected_sheet(site, histories, signers, day).join("\n")
     for at, history in histories {
       is_home = history.home_sites(policy, day).has(site)
@@ -525,6 +598,10 @@ fn compare_every_date(histories: [History], grants: [Grant], policy: Policy) {
       histories.filter(history => not (history.signs_for(policy, day)?.is_empty() else false))
     if placed.size < histories.size { compare(placed, grants, policy, day) }
   }
+}
+
+fn without_leads(histories: [History]) -> List<History> {
+  histories.map(history => History { ..history, lead: none, other_lead: none })
 }
 
 // Checks that each note with a death's words is refused, and then takes them out.
@@ -545,7 +622,8 @@ test "every file matches the model on every date" (
   grants: List<Grant>,
   policy: Policy,
 ) {
-  plain = histories.map(history => History { ..history, asides: [], dies_after: none })
+  plain =
+    without_leads(histories).map(history => History { ..history, asides: [], dies_after: none })
   compare_every_date(plain, grants, policy)
 }
 
@@ -554,5 +632,9 @@ test "so does every file with footnotes and deaths" (
   grants: List<Grant>,
   policy: Policy,
 ) {
+  compare_every_date(without_false_deaths(without_leads(histories), grants, policy), grants, policy)
+}
+
+test "and with leads" (histories: List<History>, grants: List<Grant>, policy: Policy) {
   compare_every_date(without_false_deaths(histories, grants, policy), grants, policy)
 }
