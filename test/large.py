@@ -25,6 +25,7 @@ HEADERS = {
     "exceptions": "person,action,paper,from,to,institute",
     "funding": "agency,country,grant,institute,person,from,to",
     "footnotes": "person,kind,institute,text,paper,from,to",
+    "leads": "paper,position,person",
 }
 RULES = {"collaboration": "Large", "qualifying_days": 365, "grace_days": 365,
          "roles": {"staff": "author"}, "leaves": {"unpaid": "pauses"}}
@@ -37,7 +38,7 @@ def day(offset):
 
 def invent():
     """Returns the rows of each file, and the institutes of each person who should sign."""
-    rows, signers = {name: [] for name in HEADERS if name != "footnotes"}, {}
+    rows, signers = {name: [] for name in HEADERS if name not in ("footnotes", "leads")}, {}
     sites = [f"site{n}" for n in range(INSTITUTES)]
     for site in sites + ["deserted"]:
         rows["institutes"].append([site, site, "Town"])
@@ -162,3 +163,34 @@ for site, _, _ in rows["institutes"]:
     assert [person for person, _ in paragraphs] == listed
     for person, remarks in paragraphs:
         assert re.findall(r'Footnote: "(.*)"\.', remarks) == ordered.get(person, [])
+
+# Everyone leading another paper changes nothing in this one's files.
+rows["leads"] = [["Q", PEOPLE - person, person] for person in range(PEOPLE)]
+assert marked == run(rows, "other-leads"), "another paper's leads changed the output"
+
+# Half of the authors lead this one, and the numbers and letters follow the new order.
+leads = rng.sample(sorted(signers), len(signers) // 2)
+rows["leads"] += [["p", 7 * at + 2, person] for at, person in enumerate(leads)]
+led = run(rows, "led")
+assert led["acknowledgments.tex"] == files["acknowledgments.tex"]
+
+ranks = {person: f"{at + 1} of {len(leads)}" for at, person in enumerate(leads)}
+order = leads + [person for person, _ in authors if person not in ranks]
+root = ElementTree.fromstring(led["authors.xml"])
+assert [person.findtext(".//{*}authorid") for person in root.findall(".//{*}Person")] == order
+
+lines = re.findall(r"superscript\{(.*?)\}(.*)", led["authors.tex"])
+raised = [signs.split(",") for signs, _ in lines[:len(order)]]
+legend = {sign: text.removesuffix(r"\par") for sign, text in lines[len(order):]}
+for person, signs in zip(order, raised):
+    due = {f"{site}, Town" for site in signers[person]} | words[person]
+    assert sorted(map(legend.get, signs)) == sorted(due)
+seen = list(dict.fromkeys(sign for signs in raised for sign in signs))
+assert [sign for sign in seen if sign.isdigit()] == list(map(str, all_numbers))
+assert [sign for sign in seen if sign.isalpha()] == list(marks.values())[:-1]
+
+for site, _, _ in rows["institutes"]:
+    listed = re.findall(r"\(id (\d+),", files[f"sheets/{site}.txt"])
+    found = re.findall(r"\(id (\d+),.*(?:\n  Lead author (.*)\.\n  Printed as)?",
+                       led[f"sheets/{site}.txt"])
+    assert found == [(person, ranks.get(person, "")) for person in listed]
