@@ -38,9 +38,21 @@ pub fn AuthorList.new(
   leads: Leads = Map(),
 ) -> AuthorList {
   claim is_permutation(result.authors, signers(everyone, rules, paper))
+
+  // The leads open the list, lowest position first, and the others follow alphabetically.
+  claim every at, author in result.authors { (at < result.lead_count) == leads.has(author.id) }
+  claim every at in 1..result.lead_count {
+    leads.get(result.authors[at - 1].id) is some(earlier)
+      and leads.get(result.authors[at].id) is some(later)
+      and earlier.position <= later.position
+  }
+
   claim every at in result.lead_count + 1..result.authors.size {
     result.authors[at - 1].sort_key <= result.authors[at].sort_key
   }
+
+  claim result.authors[result.lead_count..]
+    == alphabetical(everyone, rules, paper).filter(author => not leads.has(author.id))
 
   claim every author in result.authors {
     any person in everyone {
@@ -60,15 +72,19 @@ pub fn AuthorList.new(
     result.authors.all_distinct(author => author.id)
   }
 
-  alphabetical = signers(everyone, rules, paper).sorted_by(author => (author.sort_key, author.id))
-  leading = alphabetical
-    .filter(author => leads.has(author.id))
-    .sorted_by(author => leads[author.id].position)
-  authors = leading + alphabetical.filter(author => not leads.has(author.id))
+  (authors, lead_count) = leads_first(alphabetical(everyone, rules, paper), leads)
   AuthorList {
     authors,
-    lead_count: leading.size,
+    lead_count,
     institutes: first_appearances(authors.flat_map(author => author.institutes)),
+  }
+}
+
+// Those who don't lead keep the order that they'd have with no leads, even if they're namesakes.
+pub proof fn others_keep_their_order(everyone: [Person], rules: Rules, paper: Paper, leads: Leads) {
+  claim if AuthorList(everyone, rules, paper, leads) returns led
+      and AuthorList(everyone, rules, paper) returns plain {
+    led.authors[led.lead_count..] == plain.authors.filter(author => not leads.has(author.id))
   }
 }
 
@@ -85,6 +101,15 @@ pub spec fn stands_for(author: Author, person: Person, rules: Rules, paper: Pape
 
 // Each lead's place among the leads, from 1, by their id.
 pub fn AuthorList.lead_places(self) -> Map<Text, Int> {
+  claim every id: Text {
+    result.has(id) == any author in @authors[..@lead_count] { author.id == id }
+  }
+
+  claim if @authors.all_distinct(author => author.id) {
+    result.size == @lead_count
+      and every at in 0..@lead_count { result.get(@authors[at].id) == at + 1 }
+  }
+
   var places = Map<Text, Int>()
   for at in 0..@lead_count { places[@authors[at].id] = at + 1 }
   places
@@ -111,6 +136,41 @@ pub fn AuthorList.numbers_of(self, author: Author) -> List<Int> {
 pub spec fn AuthorList.numbers_due(self, author: Author) -> [Int] {
   range_list(1, @institutes.size + 1)
     .filter(number => author.institutes.has(@institutes[number - 1]))
+}
+
+// Also returns the number of leads.
+fn leads_first(authors: [Author], leads: Leads) -> (List<Author>, Size) {
+  spec ordered = result.0
+  spec count = result.1
+  claim is_permutation(ordered, authors) and count <= ordered.size
+  claim every at, author in ordered { (at < count) == leads.has(author.id) }
+  claim every at in 1..count {
+    leads.get(ordered[at - 1].id) is some(earlier)
+      and leads.get(ordered[at].id) is some(later)
+      and earlier.position <= later.position
+  }
+
+  claim ordered[count..] == authors.filter(author => not leads.has(author.id))
+  claim if authors.sorted((a, b) => a.sort_key < b.sort_key) {
+    every at in count + 1..ordered.size { ordered[at - 1].sort_key <= ordered[at].sort_key }
+  }
+
+  leading =
+    authors.filter(author => leads.has(author.id)).sorted_by(author => leads[author.id].position)
+  others = authors.filter(author => not leads.has(author.id))
+  proof permutation_partition(
+    authors,
+    author => leads.has(author.id),
+    author => not leads.has(author.id),
+  )
+  (leading + others, leading.size)
+}
+
+fn alphabetical(everyone: [Person], rules: Rules, paper: Paper) -> List<Author> {
+  claim is_permutation(result, signers(everyone, rules, paper))
+  claim result.sorted((a, b) => a.sort_key < b.sort_key)
+
+  signers(everyone, rules, paper).sorted_by(author => (author.sort_key, author.id))
 }
 
 fn signers(everyone: [Person], rules: Rules, paper: Paper) -> List<Author> {

@@ -366,6 +366,12 @@ fn Draft.check_country(edit self, funder: Funder) {
 }
 
 fn Draft.add_lead(edit self, row: LeadRow, line: Int) {
+  // A row changes only the leads of its own paper.
+  claim identical(self, Draft { ..old self, leads: @leads, lead_positions: @lead_positions })
+  claim every other: Text {
+    other == row.paper.lower_ascii() or identical(@leads.get(other), (old @leads).get(other))
+  }
+
   @check_person(row.person)
   if @is_unlisted(row.paper) { fail unknown("paper", row.paper, papers_file) }
 

@@ -39,6 +39,14 @@ pub fn prepare(records: Records, paper: Paper) -> Publication {
       == Int(should_sign(person, records.rules, paper))
   }
 
+  // The list opens with every one of this paper's leads, and nobody else is among them.
+  claim if succeeds {
+    every person in records.people {
+      records.leads_of(paper).has(person.id)
+        == any author in due.authors[..due.lead_count] { author.id == person.id }
+    }
+  }
+
   // Each author has the marks of just their own footnotes.
   claim if succeeds {
     every author in due.authors {
@@ -47,7 +55,10 @@ pub fn prepare(records: Records, paper: Paper) -> Publication {
   }
 
   claim if succeeds {
-    identical(result.files, files_for(due, due_footnotes, records, paper))
+    AuthorList(records.people, records.rules, paper, records.leads_of(paper)) returns _
+      and FootnoteList(due.authors, records, paper) returns _
+      and files_for(due, due_footnotes, records, paper) returns _
+      and identical(result.files, files_for(due, due_footnotes, records, paper))
   }
 
   list = publishable_list(records, paper)
@@ -57,6 +68,45 @@ pub fn prepare(records: Records, paper: Paper) -> Publication {
     + ignored_exceptions(records, paper)
     + ignored_footnotes(records, paper)
   Publication { files, summary: summary(list, footnotes, records, paper), warnings }
+}
+
+// Records that differ only in the leads of other papers give this one the same files.
+pub proof fn other_leads_change_nothing(a: Records, b: Records, paper: Paper) {
+  require identical(a.rules, b.rules), identical(a.institutes, b.institutes)
+  require identical(a.people, b.people), identical(a.grants, b.grants)
+  require identical(a.footnotes, b.footnotes), identical(a.deaths, b.deaths)
+  require identical(a.leads.get(paper.id.lower_ascii()), b.leads.get(paper.id.lower_ascii()))
+  claim if prepare(a, paper) returns first and prepare(b, paper) returns second {
+    identical(first.files, second.files)
+  }
+
+  if AuthorList(a.people, a.rules, paper, a.leads_of(paper)) returns list
+      and FootnoteList(list.authors, a, paper) returns footnotes {
+    prove if AuthorList(b.people, b.rules, paper, b.leads_of(paper)) returns other {
+      identical(list, other)
+    }
+
+    prove if latex.author_page(list, footnotes, a) returns x
+        and latex.author_page(list, footnotes, b) returns y {
+      x == y
+    }
+
+    prove if journal.author_xml(list, footnotes, a, paper) returns x
+        and journal.author_xml(list, footnotes, b, paper) returns y {
+      x == y
+    }
+
+    prove if FootnoteList(list.authors, b, paper) returns other { identical(footnotes, other) }
+    prove if sheets.by_institute(list, footnotes, a, paper) returns x
+        and sheets.by_institute(list, footnotes, b, paper) returns y {
+      identical(x, y)
+    }
+
+    prove if files_for(list, footnotes, a, paper) returns x
+        and files_for(list, footnotes, b, paper) returns y {
+      identical(x, y)
+    }
+  }
 }
 
 fn files_for(
@@ -259,7 +309,13 @@ fn publishable_list(records: Records, paper: Paper) -> AuthorList {
     "exceptions.csv: name an institute for person {author.id}, who hadn't joined by {paper.date}"
   })
 
-  problems = unplaced + absent_leads(records, paper)
+  absent = absent_leads(records, paper)
+  prove absent.is_empty() != any person in records.people {
+    records.leads_of(paper).has(person.id) and not should_sign(person, records.rules, paper)
+  }
+
+  prove unplaced.is_empty() != any author in list.authors { author.institutes.is_empty() }
+  problems = unplaced + absent
   if not problems.is_empty() { fail Invalid { problems } }
 
   list
@@ -267,6 +323,10 @@ fn publishable_list(records: Records, paper: Paper) -> AuthorList {
 
 // Being a lead makes nobody an author, and to pass over the row would hide their absence.
 fn absent_leads(records: Records, paper: Paper) -> List<Text> {
+  claim result.is_empty() == every person in records.people {
+    if records.leads_of(paper).has(person.id) { should_sign(person, records.rules, paper) }
+  }
+
   leads = records.leads_of(paper)
   records.people.filter_map(person => {
     lead = try leads.get(person.id)

@@ -17,7 +17,7 @@ pub type Records {
   pub readonly grants: List<Grant>,
   pub readonly footnotes: Map<Text, List<Footnote>>,  // by person, and without the deaths
   pub readonly deaths: Map<Text, Day>,
-  leads: Map<Text, Leads>,  // by the paper's id in lower case
+  pub readonly leads: Map<Text, Leads>,  // by the paper's id in lower case
 }
   claim @people.all_distinct(person => person.id)
   claim every person in @people { is_placed_in(person, @institutes) }
@@ -45,6 +45,7 @@ pub fn Records.new(
   }
 
   claim identical(result.footnotes, footnotes) and identical(result.deaths, deaths)
+  claim identical(result.leads, leads)
 
   var everyone = people.values()
   for edit person in everyone {
@@ -55,6 +56,10 @@ pub fn Records.new(
 }
 
 pub fn Records.leads_of(self, paper: Paper) -> Leads {
+  claim every person: Text {
+    result.get(person) == @leads.get(paper.id.lower_ascii())?.get(person)
+  }
+
   @leads.get(paper.id.lower_ascii()) else Map()
 }
 
