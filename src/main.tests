@@ -16,10 +16,11 @@ fn with_whole_example(scene: fn()) {
   })
 }
 
-// Leaves out footnotes.csv, which is optional.
+// Leaves out footnotes.csv and leads.csv, which are optional.
 fn with_example(scene: fn()) {
   with_whole_example(() => {
     remove_file("example/footnotes.csv")
+    remove_file("example/leads.csv")
     scene()
   })
 }
@@ -892,5 +893,16 @@ test "an inclusion lets someone lead who isn't eligible" with scenarios {
   with_four_people("4,include,P-1,,,\n", () => {
     write_file("example/leads.csv", "paper,position,person\nP-1,1,4\n")
     expect_summary("4 authors from 3 institutes; 1 exception names this paper; 1 lead author")
+  })
+}
+
+test "the example's second paper has leads" with scenarios {
+  with_whole_example(() => {
+    expect run_command(second_paper).stdout.ends_with(" footnote; 2 lead authors\n")
+    expect contents("paper/authors.tex").lines()[4..7] == [
+      `I.~Ødegård\textsuperscript{1,a},`,
+      `H.~Miller-Reyes\textsuperscript{2},`,
+      `M.~van~den~Berg\textsuperscript{1},`,
+    ]
   })
 }
