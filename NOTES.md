@@ -42,8 +42,8 @@
 - A footnote that names the paper but misses its date gets a warning even if the person doesn't sign.
 - A note with just the words of an `also_at` or a `now_at` shares its letter. If one author has both, the journal gets only the affiliation.
 - A note that reads just "Deceased" is refused in any of the spellings above, so "The deceased" is too. One with anything more, even a full stop, is an ordinary note.
-- First appearance goes by the list as it's printed, so the leads' institutes and footnotes get the first numbers and letters.
-- One person twice among a paper's leads is refused at the later row, whichever paper is being run.
+- A lead's position is just digits, so `01` is 1, but `1.0` and `+1` are refused. So is one that doesn't fit in 63 bits.
+- One person twice among a paper's leads is refused at the later row.
 - An institute that's only in footnotes is still told by its sheet that it isn't on the paper.
 - Sheets never show the kind of a leave, or the reason for an exception.
 - A sheet gives its own path, and `--replace` removes the sheet of an institute that's no longer in the records only if that line is intact.

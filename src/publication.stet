@@ -80,6 +80,7 @@ pub proof fn other_leads_change_nothing(a: Records, b: Records, paper: Paper) {
     identical(first.files, second.files)
   }
 
+  // The two runs agree at each stage.
   if AuthorList(a.people, a.rules, paper, a.leads_of(paper)) returns list
       and FootnoteList(list.authors, a, paper) returns footnotes {
     prove if AuthorList(b.people, b.rules, paper, b.leads_of(paper)) returns other {
