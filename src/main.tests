@@ -906,3 +906,33 @@ test "the example's second paper has leads" with scenarios {
     ]
   })
 }
+
+fn rename_table(from: Str, to: Str) {
+  write_file("example/{to}", contents("example/{from}"))
+  remove_file("example/{from}")
+}
+
+test "a death isn't lost in a table that's misnamed" with scenarios {
+  with_whole_example(() => {
+    late = second_paper.replace("2027-06-01", "2026-12-01")
+    expect run_command(late.replace("--out paper", "--out right")).stdout.contains(": 7 authors")
+
+    rename_table("footnotes.csv", "Footnotes.csv")
+    expect run_command(late) == CommandResult {
+      exit_code: 1,
+      stderr: "authorlist: Footnotes.csv: differs from footnotes.csv only in capitals\n",
+    }
+
+    expect read_file("paper/authors.tex") is none
+  })
+}
+
+test "a spreadsheet that's no table gets a warning" with scenarios {
+  with_leads("P-1,1,2\n", () => {
+    rename_table("leads.csv", "lead.csv")
+    expect run_command(small_paper) == CommandResult {
+      stdout: "P-1 as of 2026-06-01: {four_authors}\n",
+      stderr: "authorlist: warning: lead.csv is ignored, since no table has that name\n",
+    }
+  })
+}
