@@ -936,3 +936,28 @@ test "a spreadsheet that's no table gets a warning" with scenarios {
     }
   })
 }
+
+// Each file holds what no table may, so a run that reads it is refused.
+test "every visible spreadsheet in the records is read or named, and no other file is"
+    with scenarios {
+  stem = each("papers", "Papers", "footNotes", "LEADS", "leads", "People", "leads 2", "é", ".leads")
+  name = stem + each(".csv", ".CSV", ".csv.Csv", ".csv.bak", ".txt", "csv")
+  has_optional_tables = each(false, true)
+  with_whole_example(() => {
+    optional: List<Text> = ["papers.csv", "footnotes.csv", "leads.csv"]
+    if not has_optional_tables {
+      for table in optional { remove_file("example/{table}") }
+    }
+
+    write_file("example/{name}", "no header\n")
+    outcome = run_command(first_paper)
+    is_refused = optional.has(name.lower_ascii())
+    expect outcome.exit_code == Int(is_refused)
+    expect (read_file("paper/authors.tex") is none) == is_refused
+    if name.lower_ascii().ends_with(".csv") and not name.starts_with(".") {
+      expect outcome.stderr.lines().size == 1 and outcome.stderr.contains(name)
+    } else {
+      expect outcome.stderr == ""
+    }
+  })
+}
