@@ -19,6 +19,7 @@
 13. No day after my death counts as service.
 14. A paper's lead authors open its list in the order of their positions, and the others keep their order among themselves.
 15. One paper's leads change nothing in another paper's files.
+16. No visible `.csv` file among the records is passed over in silence.
 
 ## Other rules that a user would notice
 - One set of rules covers the whole history.

@@ -25,6 +25,7 @@ pub const file_names: List<Text> = [
 pub const papers_file = "papers.csv"
 pub const footnotes_file = "footnotes.csv"
 pub const leads_file = "leads.csv"
+const optional_files: List<Text> = [papers_file, footnotes_file, leads_file]
 
 data PaperRow is Csv { id: Code }
 data InstituteRow is Csv { id: Code, name: Words, address: Words }
@@ -100,6 +101,26 @@ type Draft {
   claim every _, own_moves in @moves_by_person {
     every move in own_moves { @institutes.has(move.to) }
   }
+
+// `present` has the names in the records' folder.
+pub fn files_to_read(present: [Text]) -> List<Text> {
+  problems = present.filter_map(name => {
+    table = try optional_files.first_where(table => table.equals_no_case_ascii(name))
+    if name == table { return none }
+    "{name}: differs from {table} only in capitals"
+  })
+
+  if not problems.is_empty() { fail Invalid { problems } }
+  file_names + optional_files.filter(name => present.has(name))
+}
+
+// Whether it's a spreadsheet that's neither read nor refused. It may be a misnamed table.
+pub fn is_stray(name: Str) -> Bool {
+  name.lower_ascii().ends_with(".csv")
+    and not name.starts_with(".")
+    and not file_names.has(name)
+    and not optional_files.has(name.lower_ascii())
+}
 
 // `files` has the text of each file by its name, and `paper` is the id of the one being run.
 pub fn load(take files: Map<Text, Text>, paper: Str) -> Records {

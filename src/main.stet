@@ -34,20 +34,22 @@ fn run(options: Options) {
   records = loading.load(read_files(options.records.path()), options.paper)
   prepared = publication.prepare(records, Paper { id: options.paper, date: options.date })
   output.save(options.out.path(), prepared.files, options.replace)
-  for warning in prepared.warnings { io.print_error("authorlist: warning: {warning}") }
+  for warning in prepared.warnings { warn(warning) }
   Console.print(prepared.summary)
 }
 
 fn read_files(folder: Path) -> Map<Text, Text> {
-  var names = loading.file_names
-
-  // A broken link exists too, and mustn't pass for a file that was left out.
-  for name in [loading.papers_file, loading.footnotes_file, loading.leads_file] {
-    if io.exists("{folder}/{name}") { names.push(name) }
+  // A broken link is listed too, so it can't pass for a file that was left out. If there's no
+  // folder, reading the first file says so.
+  present = io.list_names(folder) catch io.Error { reason: :missing | :not_folder, .. } { [] }
+  for name in present {
+    if loading.is_stray(name) { warn("{name} is ignored, since no table has that name") }
   }
 
-  Map.of(names, name => (name, io.read_text("{folder}/{name}")))
+  Map.of(loading.files_to_read(present), name => (name, io.read_text("{folder}/{name}")))
 }
+
+fn warn(warning: Str) { io.print_error("authorlist: warning: {warning}") }
 
 fn report(exit_code: u8, messages: [Text]) -> u8 {
   for message in messages { io.print_error("authorlist: {message}") }
