@@ -1,7 +1,8 @@
 // These tests run the real main on a simulated machine, with the records in example/.
+import sim
 import server/scenarios {
-  CommandResult, check_all_or_nothing, check_concurrent, read_file, remove_file, run_command,
-  write_file,
+  CommandResult, check_all_or_nothing, check_concurrent, main_host, read_file, remove_file,
+  run_command, write_file,
 }
 
 const example = embed "../example/"
@@ -494,6 +495,46 @@ test "whichever file the user keeps under another path, it survives" with scenar
     write_file(kept, text)
     expect run_command("{first_paper} --replace").exit_code == 3
     expect contents(kept) == text
+  })
+}
+
+// Every file that's neither among the records nor in the paper's folder.
+fn files_elsewhere() -> List<Text> {
+  main_host()
+    .edit_disk(disk => disk.files.keys())
+    .filter(path => not path.starts_with("example/") and not path.starts_with("paper/"))
+}
+
+test "a file that's saved just after the run starts writing is refused like any other"
+    with scenarios {
+  with_example(() => {
+    expect run_command(first_paper).exit_code == 0
+    var operation = 1
+    loop {
+      (outcome, is_saved) = sim.pause_at_file_operation(
+        operation,
+        1m,
+        () => run_command("{second_paper} --replace"),
+        _ => {
+          is_writing = not files_elsewhere().is_empty()
+          if is_writing { write_file("paper/reply.txt", "mine") }
+          is_writing
+        },
+      )
+
+      if is_saved else panic("the run never wrote") {
+        expect read_file("paper/reply.txt") == "mine"
+        expect outcome == CommandResult {
+          exit_code: 3,
+          stderr: "authorlist: won't replace a folder that holds reply.txt, which it didn't write\n",
+        }
+
+        expect files_elsewhere().is_empty()
+        return
+      }
+
+      operation += 1
+    }
   })
 }
 
