@@ -9,6 +9,7 @@ const example = embed "../example/"
 const first_paper = "example --paper HLX-2026-01 --date 2026-06-01 --out paper"
 const second_paper = "example --paper HLX-2027-01 --date 2027-06-01 --out paper"
 const small_paper = "example --paper P-1 --date 2026-06-01 --out paper"
+const max_operations = 400  // more than the file operations of a small run
 
 fn with_whole_example(scene: fn()) {
   scenarios.run(main, autostart: false, scene: () => {
@@ -535,6 +536,53 @@ test "a file that's saved just after the run starts writing is refused like any 
 
       operation += 1
     }
+  })
+}
+
+fn paths_holding(text: Str) -> List<Text> {
+  main_host().edit_disk(disk => disk.files.keys()).filter(path => read_file(path) == text)
+}
+
+test "whenever a file is saved in the folder, it's still there or the run says where it is"
+    with scenarios {
+  set_time_limit(120s)
+  (mine, supports_swaps) = each(
+    ("paper/reply.txt", true),
+    ("paper/authors.tex", true),
+    ("paper/sheets/new/notes.txt", true),
+    ("paper/sheets/notes.txt", false),
+  )
+  operation = each(1..=max_operations)
+  with_four_people("", () => {
+    main_host().edit_disk(disk => { disk.supports_swaps = supports_swaps })
+    expect run_command(small_paper).exit_code == 0
+    (outcome, is_saved) = sim.pause_at_file_operation(
+      operation,
+      1m,
+      () => run_command("{small_paper.replace("P-1", "P-2")} --replace"),
+      _ => {
+        // Without swaps, there's a moment with no folder to save in.
+        has_folder = supports_swaps or read_file("paper/authors.xml") is not none
+        if has_folder { write_file(mine, "mine") }
+        has_folder
+      },
+    )
+
+    if operation == max_operations { expect is_saved is none }  // So none was left out.
+    expect outcome.exit_code is 0 | 3
+    paper = if outcome.exit_code == 0 { "P-2" } else { "P-1" }
+    for name in ["authors.xml", "acknowledgments.tex", "sheets/a.txt", "sheets/c.txt"] {
+      expect contents("paper/{name}").contains(paper)
+    }
+
+    if is_saved != true { return }
+    [place] = paths_holding("mine") else panic("the file is gone")
+    expect place == mine or outcome.stderr.contains(place)
+    expect files_elsewhere().all(path => path == place)
+
+    // Nor is it lost to the next run, which clears away what an earlier one left.
+    expect run_command("{small_paper} --replace").exit_code == 3
+    expect paths_holding("mine") == [place]
   })
 }
 
