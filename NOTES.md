@@ -20,6 +20,7 @@
 14. A paper's lead authors open its list in the order of their positions, and the others keep their order among themselves.
 15. One paper's leads change nothing in another paper's files.
 16. No visible `.csv` file among the records is passed over in silence.
+17. `--replace` never deletes a file that the program didn't write.
 
 ## Other rules that a user would notice
 - One set of rules covers the whole history.
@@ -48,4 +49,5 @@
 - An institute that's only in footnotes is still told by its sheet that it isn't on the paper.
 - Sheets never show the kind of a leave, or the reason for an exception.
 - A sheet gives its own path, and `--replace` removes the sheet of an institute that's no longer in the records only if that line is intact.
+- `--replace` refuses a link, or another user's folder, and waits for any other `--replace` of a folder that has the same parent.
 - The same records, paper and date give the same files, in any order of rows. So the XML's creation date is the paper's date.

@@ -3,5 +3,7 @@ stet 55 sha384:26ddffcae810c9e652173bd82c143449b901fbec22662ef3d37be99e9c436ea6b
 // All that this program may access. If its code needs more, stet check says what to add.
 limits src/main.stet
   may read $1
-  may edit $--out
+  // --replace moves the old folder aside, into its parent. Check warns that it can't trace that
+  // path, so test/run.sh tries it.
+  may edit $--out, $--out/..
   only src/main, src/output may use files

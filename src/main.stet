@@ -33,8 +33,8 @@ fn run(options: Options) {
 
   records = loading.load(read_files(options.records.path()), options.paper)
   prepared = publication.prepare(records, Paper { id: options.paper, date: options.date })
-  output.save(options.out.path(), prepared.files, options.replace)
-  for warning in prepared.warnings { warn(warning) }
+  save_warnings = output.save(options.out.path(), prepared.files, options.replace)
+  for warning in prepared.warnings + save_warnings { warn(warning) }
   Console.print(prepared.summary)
 }
 

@@ -1,4 +1,5 @@
 // These tests run the real main on a simulated machine, with the records in example/.
+import file_details
 import sim
 import server/scenarios {
   CommandResult, check_all_or_nothing, check_concurrent, main_host, read_file, remove_file,
@@ -583,6 +584,33 @@ test "whenever a file is saved in the folder, it's still there or the run says w
     // Nor is it lost to the next run, which clears away what an earlier one left.
     expect run_command("{small_paper} --replace").exit_code == 3
     expect paths_holding("mine") == [place]
+  })
+}
+
+test "wherever a replacement is killed, the next one clears away what it left" with scenarios {
+  set_time_limit(120s)
+  operation = each(1..=max_operations)
+  with_four_people("", () => {
+    expect run_command(small_paper).exit_code == 0
+    _ = sim.pause_at_file_operation(
+      operation,
+      1m,
+      () => run_command("{small_paper} --replace"),
+      process => sim.kill(process),
+    )
+
+    outcome = run_command("{small_paper} --replace")
+    expect outcome.exit_code == 0 and outcome.stderr == ""
+    expect files_elsewhere().is_empty()
+  })
+}
+
+test "another user's folder isn't replaced" with scenarios {
+  with_example(() => {
+    expect run_command(first_paper).exit_code == 0
+    file_details.chown("paper", user: 1000, group: none)
+    expect run_command("{second_paper} --replace")
+      == CommandResult { exit_code: 3, stderr: "authorlist: paper: it belongs to another user\n" }
   })
 }
 
