@@ -645,6 +645,7 @@ fn with_footnotes(footnotes: Str, scene: fn()) {
         alpine,Alpine Laboratory,"Meyrin, Switzerland"
         fjord,Fjord University,"Tromsø, Norway"
         pampa,Pampa University,"Córdoba, Argentina"
+
         """,
     )
     add_rows("people.csv", "1,Jean,Aubert,\n2,Marieke,Berg,\n3,Wei,Chen,\n")
@@ -1076,5 +1077,57 @@ test "every visible spreadsheet in the records is read or named, and no other fi
     } else {
       expect outcome.stderr == ""
     }
+  })
+}
+
+test "a second spelling is refused with its file and line" with scenarios {
+  (file, rows, problem) = each(
+    (
+      "funding.csv",
+      "TÜBİTAK,Türkiye,,alpine,,,\nTübitak,Türkiye,,fjord,,,",
+      "3: an earlier row spells this funder differently",
+    ),
+    (
+      "funding.csv",
+      "NWO,The Netherlands,,,,,\nFOM,Netherlands,,,,,2021-12-31",
+      "3: an earlier row spells this country differently",
+    ),
+    (
+      "institutes.csv",
+      "a,Wisconsin–Madison,\"Madison, USA\"\nb,Wisconsin--Madison,\"Madison, USA\"",
+      "6: another institute has this name and address",
+    ),
+    (
+      "footnotes.csv",
+      "2,note,,\"Also at Pampa University,\u{a0}Córdoba, Argentina\",,,\n1,also_at,pampa,,,,",
+      "2: an also_at or a now_at spells these words differently",
+    ),
+    (
+      "footnotes.csv",
+      "2,note,,{each("Deceased.", "(Deceased.)")},,,",
+      `2: a note can't be just "Deceased", so use the kind deceased`,
+    ),
+  )
+  with_footnotes("", () => {
+    add_rows(file, "{rows}\n")
+    expect_refusal("{file}:{problem}")
+  })
+}
+
+test "names that differ in a digit or a Chinese letter are different, and so are 1.23 and 12.3"
+    with scenarios {
+  with_footnotes("1,also_at,b,,,,\n3,note,,\"Also at Université Paris 7, Paris\",,,\n", () => {
+    add_rows("institutes.csv", "a,Université Paris 6,Paris\nb,Université Paris 7,Paris\n")
+    add_rows("institutes.csv", "c,清华大学,Beijing\nd,北京大学,Beijing\n")
+    for held in ["1,a", "2,b", "3,c", "3,d"] {
+      add_rows("memberships.csv", "{held},physicist,2020-01-01,\n")
+    }
+
+    for grant in ["Peru,1.23", "Peru,12.3", "Norway,"] {
+      add_rows("funding.csv", "the Ministry of Science,{grant},,,,\n")
+    }
+
+    expect_summary("3 authors from 6 institutes; 0 exceptions name this paper; 1 footnote")
+    expect contents("paper/acknowledgments.tex").contains("(grants 1.23 and 12.3), Peru")
   })
 }
