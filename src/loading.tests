@@ -484,3 +484,98 @@ test "a lead isn't lost in the header" {
   files["leads.csv"] = "paper,position,person,name,reason,asked by\n"
   expect load(files, "P-1") succeeds
 }
+
+// Each line is one name, in four spellings.
+const spellings: List<List<Text>> = [
+  ["Işık TÜBİTAK", "IŞIK Tübitak", "Isik, T.U.B.I.T.A.K.", "Is\u{327}ık\u{a0}Tu\u{308}bitak"],
+  ["“Cœur” Iași–6", "``Coeur'' Iaşi--6", "(COEUR IASI 6)", "Cœur/Iași ６."],
+  ["“Cœur” Iași–7", "``Coeur'' Iaşi--7", "(COEUR IASI 7)", "Cœur/Iași ７."],
+  ["清华大学", "清华 大学", "「清华大学」", "清华\u{200b}大学"],
+]
+
+type Choice = Int where 0 <= it <= 3
+data Typed { name: Choice, spelling: Choice, has_article: Bool }
+
+fn Typed.bare(self) -> Text { spellings[@name][@spelling] }
+
+fn Typed.text(self) -> Text {
+  if @has_article { "The {@bare()}" } else { @bare() }
+}
+
+fn Typed.respells(self, other: Typed) -> Bool { @name == other.name and self != other }
+
+fn refused_lines(files: Map<Text, Text>) -> List<Int> {
+  _ = load(files, "P-1") catch e {
+    return e.problems.map(problem => problem.split(':').get(1)?.to_int() else panic("no line"))
+  }
+
+  []
+}
+
+test "an institute is refused just when an earlier one has its name and address" (
+  rows: List<(Typed, Typed)>,
+) {
+  var files = valid_files(), due = List<Int>()
+  for at, (name, address) in rows {
+    files["institutes.csv"].add("i{at},{quoted(name.text())},{quoted(address.bare())}\n")
+    if rows[..at].any(other => other.0.name == name.name and other.1.name == address.name) {
+      due.push(at + 4)
+    }
+  }
+
+  expect refused_lines(files) == due
+}
+
+test "funding is refused just when it respells a country, or an agency of that country" (
+  rows: List<(Typed, Typed)>,
+) {
+  var files = valid_files(), accepted = List<(Typed, Typed)>()
+  for (agency, country) in rows {
+    var longer = files
+    longer["funding.csv"].add("{quoted(agency.text())},{quoted(country.text())},,,,,1960-01-01\n")
+    if accepted.any(
+      other => country.respells(other.1) or (country == other.1 and agency.respells(other.0))
+    ) {
+      expect refused_lines(longer) == [accepted.size + 3]
+    } else {
+      expect refused_lines(longer) == []
+      files = longer
+      accepted.push((agency, country))
+    }
+  }
+}
+
+// A note has the words that the institute would give, but for their spelling.
+data Aside { is_note: Bool, is_now: Bool, words: Typed }
+
+test "a note is refused just when it respells an affiliation, or else an earlier note" (
+  rows: List<Aside>,
+) {
+  var files = valid_files(), due = List<Int>()
+  for at, name in spellings {
+    files["institutes.csv"].add("i{at},{quoted(name[0])},Town\n")
+  }
+
+  for at, row in rows {
+    kind: Kind = if row.is_now { :now_at } else { :also_at }
+    if not row.is_note {
+      files["footnotes.csv"].add("1,{kind.name},i{row.words.name},,P-2,,\n")
+      continue
+    }
+
+    article = if row.words.has_article { "the " } else { "" }
+    text = "{article}{kind.opening} {row.words.bare()}, Town"
+    files["footnotes.csv"].add("1,note,,{quoted(text)},P-2,,\n")
+
+    alike = rows.filter(other => other.is_now == row.is_now and other.words.name == row.words.name)
+    right = if alike.all(other => other.is_note) {
+      alike[0].words
+    } else {
+      Typed { name: row.words.name, spelling: 0, has_article: false }
+    }
+
+    if row.words != right { due.push(at + 2) }
+  }
+
+  expect refused_lines(files) == due
+}
