@@ -1,7 +1,7 @@
 # Notes
 
 ## Open questions
-- Should a lead who doesn't sign the paper stop the run, or only get a warning? Rules 3 and 9 keep them off the list, so for now theirs is a row that can't be used. It's refused, with the reason, but only when that paper is run. To go on, delete the row, or include them if they're just not eligible.
+- Must an agency have one spelling across countries, as a country must across agencies? For now it needn't: "the Ministry of Science" in Peru and "Ministry of science" in Norway are two funders, and neither is thanked twice.
 
 ## Rules that must always hold
 1. No day counts twice toward qualifying, however my memberships overlap, and no day that I served is missed.
@@ -21,6 +21,7 @@
 15. One paper's leads change nothing in another paper's files.
 16. No visible `.csv` file among the records is passed over in silence.
 17. `--replace` never deletes a file that the program didn't write.
+18. No institute, funder or footnote is listed twice in two spellings.
 
 ## Other rules that a user would notice
 - One set of rules covers the whole history.
@@ -36,14 +37,16 @@
 - Namesakes are printed alike, and their sheets say so, even if they're two spellings of one name. Native names go in the journal's file and the sheets, but not the LaTeX.
 - A change of given or family name drops the printed, sorted and native forms of the old one.
 - A move leaves alone any membership at the old institute that begins after it. A move from an institute where the person isn't a member that day is refused.
-- Also refused: two people with one ORCID, two institutes with one name and address in any spelling, a second spelling of a funder, of one of its grant numbers or of a note, an author with no institute, and a paper with no author.
-- Two texts are spellings of one name if they differ only in capitals, spaces or invisible characters, or in how an accent, a ligature, a dash or a quotation mark was typed. The leading "the" of a funder or a note doesn't count either.
+- Also refused: two people with one ORCID, a second spelling of one of a funder's grant numbers, an author with no institute, and a paper with no author.
+- Grant numbers and namesakes have a narrower rule for spellings than README.md gives. Two are alike if they differ only in capitals, spaces or invisible characters, or in how an accent, a ligature, a dash or a quotation mark was typed. So grants 1.23 and 12.3 are different.
+- Since spaces never count in a spelling, a leading "the" is dropped even from a longer word, so "Theta" and "TA" are one name. So are any two texts that have no letter or digit.
+- An agency with no country, such as "Fund, Peru", is a spelling of "Fund" in Peru.
 - A person who has no membership and doesn't sign gets a warning, since no institute would miss them.
 - Funders are sorted by country and then agency, ignoring a leading "the". Those with no country come first.
 - A death shortens only memberships. Leaves, exceptions and grants keep their dates, and may begin after it.
 - A footnote that names the paper but misses its date gets a warning even if the person doesn't sign.
 - A note with just the words of an `also_at` or a `now_at` shares its letter. If one author has both, the journal gets only the affiliation.
-- A note that reads just "Deceased" is refused in any of the spellings above, so "The deceased" is too. One with anything more, even a full stop, is an ordinary note.
+- A note with more words than "Deceased", such as "Deceased in May", is an ordinary note.
 - A lead's position is just digits, so `01` is 1, but `1.0` and `+1` are refused. So is one that doesn't fit in 63 bits.
 - One person twice among a paper's leads is refused at the later row.
 - An institute that's only in footnotes is still told by its sheet that it isn't on the paper.

@@ -7,7 +7,7 @@ import ./footnotes { Footnote, Kind }
 import ./funding { Funder, Grant }
 import ./leads { Lead, Leads }
 import ./moves { Move }
-import ./names { Name, Preference }
+import ./names { Name, Preference, alphabetized }
 import ./people { Action, Exception, Leave, Membership, Person }
 import ./periods { Day, Period, earliest_day, latest_day }
 import ./records { Institute, Records, is_placed_in }
@@ -77,6 +77,8 @@ data LeadRow is Csv { paper: Code, position: Words, person: Words }
 
 type Orcid = Text where is_orcid(it), "must be a valid ORCID, such as 0000-0002-1825-0097"
 
+data Note { words: Text, key: Text, line: Int }
+
 // The records that have been read so far.
 type Draft {
   rules: Rules,
@@ -92,9 +94,10 @@ type Draft {
   institute_keys: Set<Text> = Set(),
   paper_keys: Set<Text> = Set(),
   funders_by_key: Map<Text, Funder> = Map(),
+  countries_by_key: Map<Text, Text> = Map(),
   has_country_by_agency: Map<Text, Bool> = Map(),
   grant_numbers_by_key: Map<(Funder, Text), Text> = Map(),
-  notes_by_key: Map<Text, Text> = Map(),
+  notes: List<Note> = [],
   lead_positions: Set<(Text, Int)> = Set(),
 }
   claim every id, person in @people { person.id == id and is_placed_in(person, @institutes) }
@@ -142,7 +145,8 @@ pub fn load(take files: Map<Text, Text>, paper: Str) -> Records {
 
   // The deaths come first, since memberships and moves are checked against them.
   if has_footnotes {
-    tables.each_row<FootnoteRow>(footnotes_file, (row, _) => draft.add_footnote(row))
+    tables.each_row<FootnoteRow>(footnotes_file, (row, line) => draft.add_footnote(row, line))
+    draft.refuse_respelled_notes(edit tables)
   }
 
   tables.each_row<MembershipRow>("memberships.csv", (row, _) => draft.add_membership(row))
@@ -183,7 +187,7 @@ fn Draft.add_institute(edit self, row: InstituteRow) {
     fail BadRow { reason: "the id {row.id} is already in use" }
   }
 
-  if not @institute_keys.add(spelling.key("{row.name}, {row.address}")) {
+  if not @institute_keys.add(name_key("{row.name}, {row.address}")) {
     fail BadRow { reason: "another institute has this name and address" }
   }
 
@@ -207,7 +211,7 @@ fn Draft.add_paper(edit self, row: PaperRow) {
   }
 }
 
-fn Draft.add_footnote(edit self, row: FootnoteRow) {
+fn Draft.add_footnote(edit self, row: FootnoteRow, line: Int) {
   // Only a death can change anything that decides who signs, for where, or who is thanked.
   claim identical(@people, old @people) and identical(@grants, old @grants)
   claim identical(@moves_by_person, old @moves_by_person)
@@ -216,7 +220,7 @@ fn Draft.add_footnote(edit self, row: FootnoteRow) {
   @check_person(row.person)
   words = match row.kind {
     :also_at | :now_at => @affiliation_words(row)
-    :note => @note_words(row)
+    :note => @note_words(row, line)
     :deceased => return @add_death(row)
   }
 
@@ -237,22 +241,40 @@ fn Draft.affiliation_words(self, row: FootnoteRow) -> Text {
   "{row.kind.opening} {institute.name}, {institute.address}"
 }
 
-fn Draft.note_words(edit self, row: FootnoteRow) -> Text {
+fn Draft.note_words(edit self, row: FootnoteRow, line: Int) -> Text {
   text = row.text else fail row.lacks("text")
   if row.institute is not none { fail row.has_unused("institute") }
 
   // This would read as a death, but end no membership.
-  key = key_without_article(text)
-  if key == key_without_article(footnotes.death.words) {
+  key = name_key(text)
+  if key == name_key(footnotes.death.words) {
     fail BadRow { reason: "a note can't be just \"Deceased\", so use the kind deceased" }
   }
 
-  // A note that's spelled in two ways would take two letters.
-  if @notes_by_key.get_or_insert(key, text) != text {
-    fail BadRow { reason: "an earlier row spells this note differently" }
-  }
-
+  @notes.push(Note { words: text, key, line })
   text
+}
+
+// A footnote that's spelled in two ways would take two letters. The words of an also_at or a now_at
+// come from institutes.csv, so they stand even against an earlier note.
+fn Draft.refuse_respelled_notes(self, edit tables: Tables) {
+  affiliations = Set.of(
+    @footnotes.values().flat_map(own => own.filter(one => one.kind != :note).map(one => one.words))
+  )
+  var words_by_key = Map.of(affiliations.keys(), words => (name_key(words), words))
+  for note in @notes {
+    right = words_by_key.get_or_insert(note.key, note.words)
+    if right == note.words { continue }
+    tables.refuse(
+      footnotes_file,
+      note.line,
+      if affiliations.has(right) {
+        "an also_at or a now_at spells these words differently"
+      } else {
+        "an earlier row spells this note differently"
+      },
+    )
+  }
 }
 
 fn Draft.add_death(edit self, row: FootnoteRow) {
@@ -352,7 +374,12 @@ fn Draft.add_grant(edit self, row: FundingRow) {
   if row.institute is some(id) { @check_institute(id) }
   if row.person is some(id) { @check_person(id) }
 
-  // A funder or a grant that's spelled in two ways would be named twice.
+  // A country, a funder or a grant that's spelled in two ways would be named twice.
+  if row.country is some(country)
+      and @countries_by_key.get_or_insert(name_key(country), country) != country {
+    fail BadRow { reason: "an earlier row spells this country differently" }
+  }
+
   funder = Funder { agency: row.agency, country: row.country }
   if @funders_by_key.get_or_insert(spelling_of(funder), funder) != funder {
     fail BadRow { reason: "an earlier row spells this funder differently" }
@@ -432,13 +459,13 @@ fn Draft.is_unlisted(self, paper: Str) -> Bool {
 }
 
 fn spelling_of(funder: Funder) -> Text {
-  key_without_article(funder.agency + (funder.country.map(country => ", {country}") else ""))
+  name_key(funder.agency + (funder.country.map(country => ", {country}") else ""))
 }
 
-// A leading "the" doesn't make another funder or note. The key has no spaces, so "Thessaly" loses
-// one too.
-fn key_without_article(text: Str) -> Text {
-  var key = spelling.key(text)
+// Is the same for every spelling of an institute, an agency, a country or a footnote. A leading
+// "the" doesn't count, and nor do spaces, so "Thessaly" loses one too.
+fn name_key(text: Str) -> Text {
+  var key = alphabetized(text)
   while key.starts_with("the") { key = key.trim_prefix("the") }
   key
 }

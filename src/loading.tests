@@ -137,10 +137,10 @@ test "a second spelling can't thank a funder twice" {
     ("Alpha Lab", "AlphaLab"),
     ("Genève", "Gene\u{300}ve"),
   )
-  expect problems_with(
-    "funding.csv",
-    each("{first},Peru,,,,,\n{second},Peru,,,,,", "X,{first},,,,,\nX,{second},,,,,"),
-  ) == "4: an earlier row spells this funder differently"
+  expect problems_with("funding.csv", "{first},Peru,,,,,\n{second},Peru,,,,,")
+    == "4: an earlier row spells this funder differently"
+  expect problems_with("funding.csv", "X,{first},,,,,\nX,{second},,,,,")
+    == "4: an earlier row spells this country differently"
 }
 
 test "a second spelling can't list an institute twice" {
@@ -150,7 +150,9 @@ test "a second spelling can't list an institute twice" {
 }
 
 test "institutes may share a name or an address, and funders a name" {
-  expect problems_with("institutes.csv", "C,Alpha,There\nD,Alphå,Here") == ""
+  expect problems_with("institutes.csv", "C,Alpha,There\nD,Gamma,Here") == ""
+  expect problems_with("institutes.csv", "D,Alphå,Here")
+    == "4: another institute has this name and address"
   expect problems_with("funding.csv", "Fund,Chile,,,,,") == ""
 }
 
@@ -277,7 +279,12 @@ test "nor does a funder with and without its article" {
 }
 
 type Agency = arts | science
-type Country = chile | peru
+
+table Country | cell: Str {
+  chile       | "Chile"
+  peru        | "Peru"
+}
+
 data Support { agency: Agency, country: Country?, is_over: Bool }
 
 test "funding is refused from the first row at which an agency both has and lacks a country" (
@@ -286,7 +293,7 @@ test "funding is refused from the first row at which an agency both has and lack
   var text = ""
   for at, row in rows {
     to = if row.is_over { "1960-01-01" } else { "" }
-    text.add("{row.agency.name},{row.country?.name else ""},,,,,{to}\n")
+    text.add("{row.agency.name},{row.country?.cell else ""},,,,,{to}\n")
     own = rows[..at + 1].filter(other => other.agency == row.agency)
     if own.any(other => other.country is none) and own.any(other => other.country is not none) {
       expect problems_with("funding.csv", text).starts_with("{at + 3}: ")
