@@ -1131,3 +1131,12 @@ test "names that differ in a digit or a Chinese letter are different, and so are
     expect contents("paper/acknowledgments.tex").contains("(grants 1.23 and 12.3), Peru")
   })
 }
+
+test "inclusions that name an author's own institutes don't renumber them" with scenarios {
+  with_whole_example(() => {
+    add_rows("exceptions.csv", each("", "101,include,,,,fjord,\n101,include,,,,alpine,\n"))
+    expect run_command(second_paper.replace("2027-06-01", "2026-08-01")).exit_code == 0
+    page = contents("paper/authors.tex")
+    expect page.contains(`{1}Department of Physics, Fjord`) and page.contains(`{2}Alpine`)
+  })
+}
