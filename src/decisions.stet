@@ -90,6 +90,11 @@ pub fn affiliations(person: Person, rules: Rules, paper: Paper) -> List<Text> {
   claim every id: Text { result.has(id) == should_sign_for(person, rules, paper, id) }
   claim result.all_distinct(id => id)
 
+  // Those that they'd sign for anyway come first, in their usual order, and the rest follow by id.
+  spec usual = home_institutes(person, rules, paper).filter(id => result.has(id))
+  claim usual.size <= result.size and result[..usual.size] == usual
+  claim result[usual.size..].is_sorted()
+
   // No institute gets the credit for someone who hadn't joined it, unless an inclusion says so.
   claim every id in result {
     (any held in person.memberships {

@@ -64,3 +64,16 @@ test "an inclusion can choose the institutes" {
   ]
   expect signs_for(Person { ..member([at("A", 1)]), exceptions }, 20) == "B C"
 }
+
+test "whichever institutes are named, the usual ones keep their order and the rest go by id" {
+  person = member([at("C", 1), at("E", 2), at("A", 3), at("B", 1, 5)])
+  var named = List<Text>()
+  for id in ["E", "D", "C", "B", "A"] {
+    if each(false, true) { named.push(id) }
+  }
+
+  if named.is_empty() { return }
+  exceptions = named.map(institute => Exception { action: :include, institute })
+  expect signs_for(Person { ..person, exceptions }, 20)
+    == ["C", "E", "A", "B", "D"].filter(id => named.has(id)).join(" ")
+}

@@ -119,12 +119,15 @@ fn History.is_invited_to(self, site: Site, date: Date) -> Bool {
   @rulings_on(date).any(ruling => ruling.action == :include and ruling.site == site)
 }
 
-// The sites that someone signs for, in order, or none if they don't sign.
+// The sites that someone signs for, in order of first mention, or none if they don't sign.
 fn History.signs_for(self, policy: Policy, date: Date) -> List<Site>? {
   rulings = @rulings_on(date)
   if rulings.any(ruling => ruling.action != :include) { return none }
   chosen = Site.all.filter(site => @is_invited_to(site, date))
-  if not chosen.is_empty() { return chosen }
+  if not chosen.is_empty() {
+    return @home_sites(policy, date).filter(site => chosen.has(site)) + chosen
+  }
+
   if rulings.is_empty() { @earned_sites(policy, date) } else { @home_sites(policy, date) }
 }
 
