@@ -27,7 +27,7 @@
 - One set of rules covers the whole history.
 - Exceptions rank by their action alone, so an exclusion from all papers beats an inclusion that names this one. The sheets show every one that applies.
 - A person signs for every institute where they hold any role on the paper's date. In the grace period, it's those of their last day of service. An included former member signs for their last institutes, unless the inclusion names others. Someone who left while suspended has no grace period, so if they're included, they sign for where they hold a role now, or else last held one.
-- If one author brings in several new institutes, the oldest current membership is numbered first, and ties go by institute id.
+- If one author brings in several new institutes, the oldest current membership is numbered first, and ties go by institute id. Among the institutes that their inclusions name, those that they'd sign for anyway keep that order, and the rest follow by id.
 - Days of grace don't count toward qualifying, and someone who leaves before qualifying gets none.
 - A leave isn't a gap in membership, so it never restarts service or starts the grace period. A suspension lasts just as long as its leave, unless it covers the person's last day in an author's role.
 - Rejoining during a grace period, and then leaving while suspended, loses the rest of it.

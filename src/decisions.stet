@@ -113,16 +113,32 @@ pub fn affiliations(person: Person, rules: Rules, paper: Paper) -> List<Text> {
   named = person.exceptions
     .filter(exception => exception.action == :include and applies(exception, paper))
     .filter_map(exception => exception.institute)
-  if not named.is_empty() { return Set.of(named.sorted()).keys() }
+  homes = home_institutes(person, rules, paper)
+  if not named.is_empty() { return homes_first(named, homes) }
 
   prove every exception in person.exceptions { not chooses_institute(exception, paper) }
-  home_institutes(person, rules, paper)
+  homes
+}
+
+fn homes_first(named: [Text], homes: [Text]) -> List<Text> {
+  claim every id: Text { result.has(id) == named.has(id) }
+  claim result.is_empty() == named.is_empty()
+  claim if homes.all_distinct(id => id) { result.all_distinct(id => id) }
+  spec usual = homes.filter(id => result.has(id))
+  claim usual.size <= result.size and result[..usual.size] == usual
+  claim result[usual.size..].is_sorted()
+
+  others = Set.of(named.filter(id => not homes.has(id))).keys().sorted()
+  homes.filter(id => named.has(id)) + others
 }
 
 // Where someone would sign if no inclusion named an institute.
 pub fn home_institutes(person: Person, rules: Rules, paper: Paper) -> List<Text> {
   claim every id: Text { result.has(id) == is_home(person, rules, paper, id) }
   claim result.all_distinct(id => id)
+  claim if service.standing_on(person, rules, paper.date.day_number()).is_eligible {
+    not result.is_empty()
+  }
 
   day = affiliation_day(person, rules, paper) else return []
   prove every id: Text {
