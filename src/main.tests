@@ -1140,3 +1140,11 @@ test "inclusions that name an author's own institutes don't renumber them" with 
     expect page.contains(`{1}Department of Physics, Fjord`) and page.contains(`{2}Alpine`)
   })
 }
+
+test "the thanks end in one full stop after U.S.A." with scenarios {
+  with_whole_example(() => {
+    write_file("example/funding.csv", contents("example/funding.csv").replace("USA", "U.S.A."))
+    expect run_command(second_paper).exit_code == 0
+    expect contents("paper/acknowledgments.tex").ends_with("(grant OBR-5521), U.S.A.\n")
+  })
+}
