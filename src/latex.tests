@@ -1,3 +1,5 @@
+import ./funding { Funder }
+
 const symbols: List<(Text, Text)> = [
   (`textbackslash{}`, `\`),
   (`textasciitilde{}`, "~"),
@@ -37,4 +39,25 @@ test "so is each ASCII character, in a name and in an address" {
   text = "ø{Char(each(u8(32)..=126))} 王"
   expect typeset(unbroken(text)) == text
   expect typeset(described(Institute { name: text, address: text })) == "{text}, {text}"
+}
+
+test "whatever comes last, the thanks end in just one full stop" {
+  (last, has_stop) = each(
+    ("Inc", false),
+    ("Inc.", true),
+    ("(Inc.)", false),
+    ("Inc.\u{a0}", true),
+    ("Inc.\u{200b}", true),
+    ("Inc．", true),
+    ("基金。", true),
+  )
+  (funder, numbers, words) = each<(Funder, List<Text>, Text)>(
+    (Funder { agency: last }, [], last),
+    (Funder { agency: "Fund", country: last }, [], "Fund, {last}"),
+    (Funder { agency: last }, [last], "{last} (grant {last})"),
+  )
+  earlier = Thanks { funder: Funder { agency: "Co.", country: "U.K." }, numbers: [] }
+  stop = if has_stop and numbers.is_empty() { "" } else { "." }
+  expect acknowledgments([earlier, Thanks { funder, numbers }])
+    == "We acknowledge the support of\nCo., U.K.;\n{words}{stop}\n"
 }
