@@ -43,6 +43,7 @@
 - An agency with no country, such as "Fund, Peru", is a spelling of "Fund" in Peru.
 - A person who has no membership and doesn't sign gets a warning, since no institute would miss them.
 - Funders are sorted by country and then agency, ignoring a leading "the". Those with no country come first.
+- If the last words of the thanks end in a full stop, as "U.S.A." does, no other is added.
 - A death shortens only memberships. Leaves, exceptions and grants keep their dates, and may begin after it.
 - A footnote that names the paper but misses its date gets a warning even if the person doesn't sign.
 - A note with just the words of an `also_at` or a `now_at` shares its letter. If one author has both, the journal gets only the affiliation.

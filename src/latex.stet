@@ -3,6 +3,7 @@ import ./author_list { Author, AuthorList }
 import ./footnote_list { FootnoteList }
 import ./funding { Thanks }
 import ./records { Institute, Records }
+import ./spelling
 
 pub fn author_page(list: AuthorList, footnotes: FootnoteList, records: Records) -> Text {
   // The page has a line for each author, institute and footnote, in order, and no others.
@@ -106,7 +107,8 @@ pub fn acknowledgments(thanks: [Thanks]) -> Text {
     )
   })
 
-  "We acknowledge the support of\n{clauses.join(";\n")}.\n"
+  stop = if spelling.ends_in_full_stop(clauses[clauses.size - 1]) { "" } else { "." }
+  "We acknowledge the support of\n{clauses.join(";\n")}{stop}\n"
 }
 
 fn agency_with_grants(entry: Thanks) -> Text {

@@ -14,6 +14,8 @@ pub fn key(text: Str) -> Text {
 
 pub fn looks_blank(text: Str) -> Bool { not text.char_list().any(is_visible) }
 
+pub fn ends_in_full_stop(text: Str) -> Bool { key(text).char_list().last() is some('.' | '。') }
+
 fn is_visible(char: Char) -> Bool {
   not char.is_space() and not unicode.is_default_ignorable(char)
 }
