@@ -1148,3 +1148,15 @@ test "the thanks end in one full stop after U.S.A." with scenarios {
     expect contents("paper/acknowledgments.tex").ends_with("(grant OBR-5521), U.S.A.\n")
   })
 }
+
+test "stray spaces in a family name reach no file" with scenarios {
+  with_whole_example(() => {
+    expect run_command(second_paper.replace("--out paper", "--out plain")).exit_code == 0
+    replace_row("people.csv", "105,Marieke,van den Berg,", "105,Marieke,\u{a0}van  den Berg\u{a0},")
+    expect run_command(second_paper).exit_code == 0
+    expect contents("paper/authors.tex").contains("\nM.~van~den~Berg\\")
+    for name in ["authors.tex", "authors.xml", "sheets/alpine.txt", "sheets/fjord.txt"] {
+      expect contents("paper/{name}") == contents("plain/{name}")
+    }
+  })
+}
