@@ -586,3 +586,50 @@ test "a note is refused just when it respells an affiliation, or else an earlier
 
   expect refused_lines(files) == due
 }
+
+// The cells are a person's two, and then a preference's five.
+fn person_with_names(cells: [Text]) -> Person? {
+  var files = valid_files()
+  files["people.csv"] = "id,given_name,family_name,orcid\n1,{cells[..2].join(",")},\n"
+  files["names.csv"].add("1,,{cells[2..].join(",")}\n")
+  load(files, "P-1").people[0] catch _ { none }
+}
+
+test "with stray spaces of any kind in any part of a name, it's as if they weren't typed" {
+  at = each(0..7)
+  var plain = List.filled<Text>(7, "de la"), typed = copy plain
+  for code in u32(0)..=0x3000 {
+    space = Char.of(code) else continue
+    if not space.is_space() or space.is_unsafe_to_print() { continue }
+    for (stray, tidy) in [
+      ("{space}de la", "de la"),
+      ("de la{space}", "de la"),
+      ("{space} de{space}{space}la {space}", "de la"),
+      ("de {space}la{space} \u{a0}Cruz", "de la Cruz"),
+      ("{space}de{space}la", "de{space}la"),
+      ("{space}", ""),
+    ] {
+      typed[at] = stray
+      plain[at] = tidy
+      expect person_with_names(typed) == person_with_names(plain)
+
+      // Only a family name in people.csv can't be left out, and a lone space stays as it's typed.
+      person = person_with_names(typed) else {
+        expect at == 1 and tidy.is_empty()
+        continue
+      }
+
+      [wish] = person.preferences else panic("there's one row")
+      parts: List<Text?> = [
+        person.name.given,
+        person.name.family,
+        wish.given,
+        wish.family,
+        wish.printed_as,
+        wish.sorted_as,
+        wish.native,
+      ]
+      expect (parts[at] else "") == tidy
+    }
+  }
+}
