@@ -35,6 +35,7 @@
 - A sheet says that someone has no grace period only on dates when they'd otherwise sign in one. If they're unqualified, still on the leave, or past the days of grace, it gives that reason.
 - Names sort letter by letter, ignoring case, accents, spaces, punctuation and marks such as ʿ: by family name, initials, given names, and then id. A particle is part of the family name.
 - Namesakes are printed alike, and their sheets say so, even if they're two spellings of one name. Native names go in the journal's file and the sheets, but not the LaTeX.
+- A single no-break space inside a name is kept, and a name's cell with only spaces is blank. A zero-width space isn't taken for a space, and a tab inside a name is refused.
 - A change of given or family name drops the printed, sorted and native forms of the old one.
 - A move leaves alone any membership at the old institute that begins after it. A move from an institute where the person isn't a member that day is refused.
 - Also refused: two people with one ORCID, a second spelling of one of a funder's grant numbers, an author with no institute, and a paper with no author.

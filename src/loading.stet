@@ -13,7 +13,7 @@ import ./periods { Day, Period, earliest_day, latest_day }
 import ./records { Institute, Records, is_placed_in }
 import ./rules { Rules }
 import ./spelling
-import ./tables { BadRow, Code, Invalid, Tables, Words }
+import ./tables { BadRow, Code, Invalid, Tables, Words, WordsOrSpaces }
 
 // All are required, so that a misnamed file can't pass for an empty one.
 pub const file_names: List<Text> = [
@@ -29,7 +29,7 @@ const optional_files: List<Text> = [papers_file, footnotes_file, leads_file]
 
 data PaperRow is Csv { id: Code }
 data InstituteRow is Csv { id: Code, name: Words, address: Words }
-data PersonRow is Csv { id: Words, given_name: Words?, family_name: Words, orcid: Orcid? }
+data PersonRow is Csv { id: Words, given_name: WordsOrSpaces?, family_name: Words, orcid: Orcid? }
 data MembershipRow is Csv { person: Words, institute: Words, role: Words, from: Date, to: Date? }
 data MoveRow is Csv { person: Words, date: Date, old_institute: Words, new_institute: Words }
 data LeaveRow is Csv { person: Words, kind: Words, from: Date, to: Date? }
@@ -37,11 +37,11 @@ data LeaveRow is Csv { person: Words, kind: Words, from: Date, to: Date? }
 data NameRow is Csv {
   person: Words,
   from: Date?,
-  given_name: Words?,
-  family_name: Words?,
-  printed_as: Words?,
-  sorted_as: Words?,
-  native_name: Words?,
+  given_name: WordsOrSpaces?,
+  family_name: WordsOrSpaces?,
+  printed_as: WordsOrSpaces?,
+  sorted_as: WordsOrSpaces?,
+  native_name: WordsOrSpaces?,
 }
 
 data ExceptionRow is Csv {
@@ -201,7 +201,11 @@ fn Draft.add_person(edit self, row: PersonRow) {
     if owner != row.id { fail BadRow { reason: "person {owner} has the same ORCID" } }
   }
 
-  name = Name { given: row.given_name else "", family: row.family_name }
+  name = Name {
+    given: name_part(row.given_name) else "",
+    family: spelling.tidy_spaces(row.family_name),
+  }
+
   @people[row.id] = Person { id: row.id, name, orcid: row.orcid }
 }
 
@@ -347,11 +351,11 @@ fn Draft.add_preference(edit self, row: NameRow) {
 
   person.preferences.push(Preference {
     from,
-    given: row.given_name,
-    family: row.family_name,
-    printed_as: row.printed_as,
-    sorted_as: row.sorted_as,
-    native: row.native_name,
+    given: name_part(row.given_name),
+    family: name_part(row.family_name),
+    printed_as: name_part(row.printed_as),
+    sorted_as: name_part(row.sorted_as),
+    native: name_part(row.native_name),
   })
 }
 
@@ -468,6 +472,12 @@ fn name_key(text: Str) -> Text {
   var key = alphabetized(text)
   while key.starts_with("the") { key = key.trim_prefix("the") }
   key
+}
+
+// A cell that has only spaces is a blank one.
+fn name_part(cell: WordsOrSpaces?) -> Text? {
+  part = spelling.tidy_spaces(try cell)
+  if part.is_empty() { none } else { part }
 }
 
 fn unknown(noun: Str, id: Str, file: Str) -> BadRow {

@@ -14,6 +14,20 @@ pub fn key(text: Str) -> Text {
 
 pub fn looks_blank(text: Str) -> Bool { not text.char_list().any(is_visible) }
 
+// Drops the spaces of any kind at either end, and makes one ordinary space of two or more in a row.
+pub fn tidy_spaces(text: Str) -> Text {
+  var tidy = ""
+  for run in unicode.trim(text).char_list().chunks_by(char => char.is_space()) {
+    if run.size > 1 and run[0].is_space() {
+      tidy.push(' ')
+    } else {
+      for char in run { tidy.push_char(char) }
+    }
+  }
+
+  tidy
+}
+
 pub fn ends_in_full_stop(text: Str) -> Bool { key(text).char_list().last() is some('.' | '。') }
 
 fn is_visible(char: Char) -> Bool {

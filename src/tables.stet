@@ -1,10 +1,16 @@
 // Reads the secretary's spreadsheets, and collects every mistake in them with its file and line.
 import csv
 import time
+import unicode
 import ./spelling
 
 pub type Words = Text
   where not spelling.looks_blank(it), "can't be blank",
+    is_one_line(it), "can't have line breaks or control characters"
+
+// For a cell that may be left blank, and whose stray spaces are dropped.
+pub type WordsOrSpaces = Text
+  where unicode.trim(it).is_empty() or not spelling.looks_blank(it), "can't be blank",
     is_one_line(it), "can't have line breaks or control characters"
 
 // The id of a paper or an institute, which has to be typed exactly and may name a file.
