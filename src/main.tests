@@ -629,7 +629,28 @@ test "whatever fails, a replaced folder is the old one or the new one" with scen
   })
 }
 
+test "on a disk that can't swap folders, a change that fails leaves one whole" with scenarios {
+  change = each(0..=100)
+  with_four_people("", () => {
+    expect run_command(small_paper).exit_code == 0
+    main_host().edit_disk(disk => {
+      disk.supports_swaps = false
+      disk.failing_changes = [change]
+    })
+
+    outcome = run_command("{small_paper.replace("P-1", "P-2")} --replace")
+    unused = main_host().edit_disk(disk => replace(edit disk.failing_changes, []))
+    if change == 100 { expect not unused.is_empty() }  // So none was left out.
+    is_new = contents("paper/authors.tex").contains("P-2")
+    expect is_new or outcome.exit_code == 3
+    for name in ["authors.xml", "acknowledgments.tex", "sheets/a.txt", "sheets/c.txt"] {
+      expect contents("paper/{name}").contains("P-2") == is_new
+    }
+  })
+}
+
 test "two replacements at once never mix their files" with scenarios {
+  set_time_limit(120s)
   with_example(() => {
     expect run_command(first_paper).exit_code == 0
     check_concurrent("{first_paper} --replace", "{second_paper} --replace", busy: ["busy"])

@@ -121,7 +121,8 @@ fn replace_folder(folder: Path, files: Map<Text, Text>) -> List<Text> {
 
 // For a disk that can't swap two folders, such as NFS.
 fn swap_in_steps(parent: Folder, draft: Str, name: Str, retired: Str) {
-  parent.rename_new(name, retired)
+  // The next rename syncs this one. A sync that failed here would leave no folder in place.
+  parent.rename_new(name, retired, durable: false)
   parent.rename_new(draft, name) catch e {
     parent.rename_new(retired, name)
     fail e
