@@ -10,22 +10,14 @@ import ./moves { Move }
 import ./names { Name, Preference, alphabetized }
 import ./people { Action, Exception, Leave, Membership, Person }
 import ./periods { Day, Period, earliest_day, latest_day }
+import ./record_files {
+  exceptions_file, footnotes_file, funding_file, institutes_file, leads_file, leaves_file,
+  memberships_file, moves_file, names_file, papers_file, people_file, rules_file,
+}
 import ./records { Institute, Records, is_placed_in }
 import ./rules { Rules }
 import ./spelling
 import ./tables { BadRow, Code, Invalid, Tables, Words, WordsOrSpaces }
-
-// All are required, so that a misnamed file can't pass for an empty one.
-pub const file_names: List<Text> = [
-  "rules.json", "institutes.csv", "people.csv", "memberships.csv", "leaves.csv", "exceptions.csv",
-  "names.csv", "moves.csv", "funding.csv",
-]
-
-// These are optional. Without the first, the ids of papers go unchecked.
-pub const papers_file = "papers.csv"
-pub const footnotes_file = "footnotes.csv"
-pub const leads_file = "leads.csv"
-const optional_files: List<Text> = [papers_file, footnotes_file, leads_file]
 
 data PaperRow is Csv { id: Code }
 data InstituteRow is Csv { id: Code, name: Words, address: Words }
@@ -105,34 +97,14 @@ type Draft {
     every move in own_moves { @institutes.has(move.to) }
   }
 
-// `present` has the names in the records' folder.
-pub fn files_to_read(present: [Text]) -> List<Text> {
-  problems = present.filter_map(name => {
-    table = try optional_files.first_where(table => table.equals_no_case_ascii(name))
-    if name == table { return none }
-    "{name}: differs from {table} only in capitals"
-  })
-
-  if not problems.is_empty() { fail Invalid { problems } }
-  file_names + optional_files.filter(name => present.has(name))
-}
-
-// Whether it's a spreadsheet that's neither read nor refused. It may be a misnamed table.
-pub fn is_stray(name: Str) -> Bool {
-  name.lower_ascii().ends_with(".csv")
-    and not name.starts_with(".")
-    and not file_names.has(name)
-    and not optional_files.has(name.lower_ascii())
-}
-
 // `files` has the text of each file by its name, and `paper` is the id of the one being run.
 pub fn load(take files: Map<Text, Text>, paper: Str) -> Records {
   lists_papers = files.has(papers_file)
   has_footnotes = files.has(footnotes_file)
   has_leads = files.has(leads_file)
   var draft = Draft { rules: read_rules(files), lists_papers }, tables = Tables(files)
-  tables.each_row<InstituteRow>("institutes.csv", (row, _) => draft.add_institute(row))
-  tables.each_row<PersonRow>("people.csv", (row, _) => draft.add_person(row))
+  tables.each_row<InstituteRow>(institutes_file, (row, _) => draft.add_institute(row))
+  tables.each_row<PersonRow>(people_file, (row, _) => draft.add_person(row))
   if lists_papers {
     tables.each_row<PaperRow>(papers_file, (row, _) => draft.add_paper(row))
   }
@@ -149,12 +121,12 @@ pub fn load(take files: Map<Text, Text>, paper: Str) -> Records {
     draft.refuse_respelled_notes(edit tables)
   }
 
-  tables.each_row<MembershipRow>("memberships.csv", (row, _) => draft.add_membership(row))
-  tables.each_row<MoveRow>("moves.csv", (row, line) => draft.add_move(row, line))
-  tables.each_row<LeaveRow>("leaves.csv", (row, _) => draft.add_leave(row))
-  tables.each_row<NameRow>("names.csv", (row, _) => draft.add_preference(row))
-  tables.each_row<ExceptionRow>("exceptions.csv", (row, _) => draft.add_exception(row))
-  tables.each_row<FundingRow>("funding.csv", (row, _) => draft.add_grant(row))
+  tables.each_row<MembershipRow>(memberships_file, (row, _) => draft.add_membership(row))
+  tables.each_row<MoveRow>(moves_file, (row, line) => draft.add_move(row, line))
+  tables.each_row<LeaveRow>(leaves_file, (row, _) => draft.add_leave(row))
+  tables.each_row<NameRow>(names_file, (row, _) => draft.add_preference(row))
+  tables.each_row<ExceptionRow>(exceptions_file, (row, _) => draft.add_exception(row))
+  tables.each_row<FundingRow>(funding_file, (row, _) => draft.add_grant(row))
   if has_leads {
     tables.each_row<LeadRow>(leads_file, (row, line) => draft.add_lead(row, line))
   }
@@ -162,11 +134,7 @@ pub fn load(take files: Map<Text, Text>, paper: Str) -> Records {
   tables.stop_if_invalid()
 
   for move in draft.apply_moves() {
-    tables.refuse(
-      "moves.csv",
-      move.line,
-      "the person has no membership at {move.from} on that date",
-    )
+    tables.refuse(moves_file, move.line, "the person has no membership at {move.from} on that date")
   }
 
   tables.stop_if_invalid()
@@ -177,8 +145,8 @@ pub fn load(take files: Map<Text, Text>, paper: Str) -> Records {
 }
 
 fn read_rules(files: Map<Text, Text>) -> Rules {
-  text = files.get("rules.json") else fail Invalid { problems: ["rules.json: is missing"] }
-  json.decode_strict<Rules>(text) catch e { fail Invalid { problems: ["rules.json: {e}"] } }
+  text = files.get(rules_file) else fail Invalid { problems: ["{rules_file}: is missing"] }
+  json.decode_strict<Rules>(text) catch e { fail Invalid { problems: ["{rules_file}: {e}"] } }
 }
 
 fn Draft.add_institute(edit self, row: InstituteRow) {
@@ -241,7 +209,7 @@ fn Draft.add_footnote(edit self, row: FootnoteRow, line: Int) {
 fn Draft.affiliation_words(self, row: FootnoteRow) -> Text {
   id = row.institute else fail row.lacks("institute")
   if row.text is not none { fail row.has_unused("text") }
-  institute = @institutes.get(id) else fail unknown("institute", id, "institutes.csv")
+  institute = @institutes.get(id) else fail unknown("institute", id, institutes_file)
   "{row.kind.opening} {institute.name}, {institute.address}"
 }
 
@@ -304,7 +272,7 @@ fn FootnoteRow.has_unused(self, column: Str) -> BadRow {
 
 fn Draft.add_membership(edit self, row: MembershipRow) {
   @check_institute(row.institute)
-  effect = @rules.roles.get(row.role) else fail unknown("role", row.role, "rules.json")
+  effect = @rules.roles.get(row.role) else fail unknown("role", row.role, rules_file)
   period = period_of(row.from, row.to)
   @check_alive(row.person, row.from)
   membership = Membership { institute: row.institute, role: row.role, effect, period }
@@ -338,7 +306,7 @@ fn Draft.apply_moves(edit self) -> List<Move> {
 }
 
 fn Draft.add_leave(edit self, row: LeaveRow) {
-  effect = @rules.leaves.get(row.kind) else fail unknown("leave", row.kind, "rules.json")
+  effect = @rules.leaves.get(row.kind) else fail unknown("leave", row.kind, rules_file)
   @person(row.person).leaves.push(Leave { effect, period: period_of(row.from, row.to) })
 }
 
@@ -443,7 +411,7 @@ fn Draft.add_lead(edit self, row: LeadRow, line: Int) {
 }
 
 fn Draft.person(self, id: Str) -> edit Person fails BadRow {
-  @people.get(id) else fail unknown("person", id, "people.csv")
+  @people.get(id) else fail unknown("person", id, people_file)
 }
 
 fn Draft.check_person(self, id: Str) { _ = @person(id) }
@@ -455,7 +423,7 @@ fn Draft.check_alive(self, id: Str, date: Date) {
 }
 
 fn Draft.check_institute(self, id: Str) {
-  if not @institutes.has(id) { fail unknown("institute", id, "institutes.csv") }
+  if not @institutes.has(id) { fail unknown("institute", id, institutes_file) }
 }
 
 fn Draft.is_unlisted(self, paper: Str) -> Bool {

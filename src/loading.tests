@@ -1,4 +1,5 @@
 import ./decisions { Paper }
+import ./record_files { required_files, required_tables }
 import ./samples { awkward_name, respellings }
 
 fn valid_files() -> Map<Text, Text> {
@@ -180,7 +181,7 @@ fn rows_in(records: Records) -> Int {
 }
 
 test "whichever byte of a spreadsheet is mistyped, it's refused or every row is loaded" {
-  file = each(file_names[1..] + [footnotes_file, leads_file])
+  file = each(required_tables + [footnotes_file, leads_file])
   typed = each("\n", "\r", "\"", ",", ";", "#", " ", "x", "2", "")
   var files = full_files()
   files[file] = files[file].replace("\n", each("\n", ",note\n", ",\n"))
@@ -194,14 +195,14 @@ test "whichever byte of a spreadsheet is mistyped, it's refused or every row is 
 }
 
 test "a row that can't be read is refused with its line, in every spreadsheet" {
-  file = each(file_names[1..] + [footnotes_file, leads_file])
+  file = each(required_tables + [footnotes_file, leads_file])
   line = valid_files()[file].lines().size + 1
   row = each("1", "# a comment", "1,2,3,4,5,6,7,8", "\"1,2", "1\r2")
   expect problems_with(file, "{row}\n").starts_with("{line}: ")
 }
 
 test "a missing file is never taken for an empty one" {
-  file = each(file_names)
+  file = each(required_files)
   var files = valid_files()
   _ = files.swap_remove(file)
   expect load(files, "P-1") fails Invalid { problems: ["{file}: is missing"] }

@@ -5,6 +5,7 @@ import ./decisions { Paper }
 import ./loading
 import ./output { NotSaved }
 import ./publication
+import ./record_files
 import ./tables { Code, Invalid }
 
 // Writes a paper's author list from the collaboration's records, which are in the folder RECORDS.
@@ -43,10 +44,10 @@ fn read_files(folder: Path) -> Map<Text, Text> {
   // folder, reading the first file says so.
   present = io.list_names(folder) catch io.Error { reason: :missing | :not_folder, .. } { [] }
   for name in present {
-    if loading.is_stray(name) { warn("{name} is ignored, since no table has that name") }
+    if record_files.is_stray(name) { warn("{name} is ignored, since no table has that name") }
   }
 
-  Map.of(loading.files_to_read(present), name => (name, io.read_text("{folder}/{name}")))
+  Map.of(record_files.files_to_read(present), name => (name, io.read_text("{folder}/{name}")))
 }
 
 fn warn(warning: Str) { io.print_error("authorlist: warning: {warning}") }

@@ -32,7 +32,7 @@ fn with_example(scene: fn()) {
 fn with_empty_records(scene: fn()) {
   with_example(() => {
     remove_file("example/papers.csv")
-    for name in loading.file_names[1..] {
+    for name in record_files.required_tables {
       write_file("example/{name}", "{contents("example/{name}").lines()[0]}\n")
     }
 
@@ -130,7 +130,7 @@ test "every file that's prepared is saved whole" with scenarios {
   with_example(() => {
     expect run_command(first_paper).exit_code == 0
     paper = Paper { id: "HLX-2026-01", date: time.Date { year: 2026, month: 6, day: 1 } }
-    texts = Map.of(loading.file_names, name => (name, contents("example/{name}")))
+    texts = Map.of(record_files.required_files, name => (name, contents("example/{name}")))
     files = publication.prepare(loading.load(texts, paper.id), paper).files
     expect files.size == 8
     for name, text in files { expect contents("paper/{name}") == text }

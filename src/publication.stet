@@ -6,6 +6,7 @@ import ./funding
 import ./journal
 import ./latex
 import ./people { Exception }
+import ./record_files { exceptions_file, leads_file }
 import ./records { Records }
 import ./sheets
 import ./tables { Invalid }
@@ -307,7 +308,7 @@ fn publishable_list(records: Records, paper: Paper) -> AuthorList {
   }
 
   unplaced = list.authors.filter(author => author.institutes.is_empty()).map(author => {
-    "exceptions.csv: name an institute for person {author.id}, who hadn't joined by {paper.date}"
+    "{exceptions_file}: name an institute for person {author.id}, who hadn't joined by {paper.date}"
   })
 
   absent = absent_leads(records, paper)
@@ -338,6 +339,6 @@ fn absent_leads(records: Records, paper: Paper) -> List<Text> {
       :not_eligible => "aren't eligible on {paper.date}"
     }
 
-    "leads.csv:{lead.line}: person {person.id} can't be a lead author, since they {reason}"
+    "{leads_file}:{lead.line}: person {person.id} can't be a lead author, since they {reason}"
   })
 }
