@@ -1,73 +1,26 @@
 // Turns the secretary's files into Records. A row that's in doubt is refused and never skipped,
 // since that could drop an author.
-import csv { Csv }
 import json
 import time { Date }
-import ./footnotes { Footnote, Kind }
+import ./footnotes { Footnote }
 import ./funding { Funder, Grant }
 import ./leads { Lead, Leads }
 import ./moves { Move }
-import ./names { Name, Preference, alphabetized }
-import ./people { Action, Exception, Leave, Membership, Person }
-import ./periods { Day, Period, earliest_day, latest_day }
+import ./names { alphabetized }
+import ./people { Exception, Leave, Membership, Person }
+import ./periods { Day }
 import ./record_files {
   exceptions_file, footnotes_file, funding_file, institutes_file, leads_file, leaves_file,
   memberships_file, moves_file, names_file, papers_file, people_file, rules_file,
 }
 import ./records { Institute, Records, is_placed_in }
+import ./rows {
+  ExceptionRow, FootnoteRow, FundingRow, InstituteRow, LeadRow, LeaveRow, MembershipRow, MoveRow,
+  NameRow, PaperRow, PersonRow, period_of,
+}
 import ./rules { Rules }
 import ./spelling
-import ./tables { BadRow, Code, Invalid, Tables, Words, WordsOrSpaces }
-
-data PaperRow is Csv { id: Code }
-data InstituteRow is Csv { id: Code, name: Words, address: Words }
-data PersonRow is Csv { id: Words, given_name: WordsOrSpaces?, family_name: Words, orcid: Orcid? }
-data MembershipRow is Csv { person: Words, institute: Words, role: Words, from: Date, to: Date? }
-data MoveRow is Csv { person: Words, date: Date, old_institute: Words, new_institute: Words }
-data LeaveRow is Csv { person: Words, kind: Words, from: Date, to: Date? }
-
-data NameRow is Csv {
-  person: Words,
-  from: Date?,
-  given_name: WordsOrSpaces?,
-  family_name: WordsOrSpaces?,
-  printed_as: WordsOrSpaces?,
-  sorted_as: WordsOrSpaces?,
-  native_name: WordsOrSpaces?,
-}
-
-data ExceptionRow is Csv {
-  person: Words,
-  action: Action,
-  paper: Code?,
-  from: Date?,
-  to: Date?,
-  institute: Words?,
-}
-
-data FundingRow is Csv {
-  agency: Words,
-  country: Words?,
-  grant: Words?,
-  institute: Words?,
-  person: Words?,
-  from: Date?,
-  to: Date?,
-}
-
-data FootnoteRow is Csv {
-  person: Words,
-  kind: Kind,
-  institute: Words?,
-  text: Words?,
-  paper: Code?,
-  from: Date?,
-  to: Date?,
-}
-
-data LeadRow is Csv { paper: Code, position: Words, person: Words }
-
-type Orcid = Text where is_orcid(it), "must be a valid ORCID, such as 0000-0002-1825-0097"
+import ./tables { BadRow, Invalid, Tables }
 
 data Note { words: Text, key: Text, line: Int }
 
@@ -169,12 +122,7 @@ fn Draft.add_person(edit self, row: PersonRow) {
     if owner != row.id { fail BadRow { reason: "person {owner} has the same ORCID" } }
   }
 
-  name = Name {
-    given: name_part(row.given_name) else "",
-    family: spelling.tidy_spaces(row.family_name),
-  }
-
-  @people[row.id] = Person { id: row.id, name, orcid: row.orcid }
+  @people[row.id] = Person { id: row.id, name: row.name(), orcid: row.orcid }
 }
 
 fn Draft.add_paper(edit self, row: PaperRow) {
@@ -207,15 +155,13 @@ fn Draft.add_footnote(edit self, row: FootnoteRow, line: Int) {
 }
 
 fn Draft.affiliation_words(self, row: FootnoteRow) -> Text {
-  id = row.institute else fail row.lacks("institute")
-  if row.text is not none { fail row.has_unused("text") }
+  id = row.institute_id()
   institute = @institutes.get(id) else fail unknown("institute", id, institutes_file)
   "{row.kind.opening} {institute.name}, {institute.address}"
 }
 
 fn Draft.note_words(edit self, row: FootnoteRow, line: Int) -> Text {
-  text = row.text else fail row.lacks("text")
-  if row.institute is not none { fail row.has_unused("institute") }
+  text = row.note_text()
 
   // This would read as a death, but end no membership.
   key = name_key(text)
@@ -250,24 +196,12 @@ fn Draft.refuse_respelled_notes(self, edit tables: Tables) {
 }
 
 fn Draft.add_death(edit self, row: FootnoteRow) {
-  date = row.from else fail row.lacks("from")
-  if row.institute is not none { fail row.has_unused("institute") }
-  if row.text is not none { fail row.has_unused("text") }
-  if row.paper is not none { fail row.has_unused("paper") }
-  if row.to is not none { fail row.has_unused("to") }
+  day = row.day_of_death()
   if @deaths.has(row.person) {
     fail BadRow { reason: "an earlier row has the death of person {row.person}" }
   }
 
-  @deaths[row.person] = date.day_number()
-}
-
-fn FootnoteRow.lacks(self, column: Str) -> BadRow {
-  BadRow { reason: "{column}: can't be blank when the kind is {@kind.name}" }
-}
-
-fn FootnoteRow.has_unused(self, column: Str) -> BadRow {
-  BadRow { reason: "{column}: must be blank when the kind is {@kind.name}" }
+  @deaths[row.person] = day
 }
 
 fn Draft.add_membership(edit self, row: MembershipRow) {
@@ -312,19 +246,12 @@ fn Draft.add_leave(edit self, row: LeaveRow) {
 
 fn Draft.add_preference(edit self, row: NameRow) {
   edit person = @person(row.person)
-  from = row.from?.day_number() else earliest_day
-  if person.preferences.any(other => other.from == from) {
+  preference = row.preference()
+  if person.preferences.any(other => other.from == preference.from) {
     fail BadRow { reason: "person {row.person} already has a preference from that date" }
   }
 
-  person.preferences.push(Preference {
-    from,
-    given: name_part(row.given_name),
-    family: name_part(row.family_name),
-    printed_as: name_part(row.printed_as),
-    sorted_as: name_part(row.sorted_as),
-    native: name_part(row.native_name),
-  })
+  person.preferences.push(preference)
 }
 
 fn Draft.add_exception(edit self, row: ExceptionRow) {
@@ -396,7 +323,7 @@ fn Draft.add_lead(edit self, row: LeadRow, line: Int) {
   if @is_unlisted(row.paper) { fail unknown("paper", row.paper, papers_file) }
 
   paper = row.paper.lower_ascii()
-  position = position_of(row.position)
+  position = row.position_number()
   if not @lead_positions.add((paper, position)) {
     fail BadRow { reason: "an earlier row has position {position} of paper {row.paper}" }
   }
@@ -442,41 +369,6 @@ fn name_key(text: Str) -> Text {
   key
 }
 
-// A cell that has only spaces is a blank one.
-fn name_part(cell: WordsOrSpaces?) -> Text? {
-  part = spelling.tidy_spaces(try cell)
-  if part.is_empty() { none } else { part }
-}
-
 fn unknown(noun: Str, id: Str, file: Str) -> BadRow {
   BadRow { reason: "{noun} \"{id}\" isn't in {file}" }
-}
-
-fn period_of(from: Date?, to: Date?) -> Period {
-  first = from?.day_number() else earliest_day
-  last = to?.day_number() else latest_day
-  if first > last { fail BadRow { reason: "it ends before it begins" } }
-  Period { first, last }
-}
-
-// Only digits will do, since 1.000 is one to some spreadsheets, and a thousand to others.
-fn position_of(cell: Str) -> Int {
-  if cell.parse_digits(10) is some(position) and position >= 1 { return position }
-  fail BadRow { reason: "position: must be a whole number from 1" }
-}
-
-// The last character is an ISO 7064 check digit, which catches most typing mistakes.
-fn is_orcid(text: Str) -> Bool {
-  if text.size != 19 { return false }
-  var total = 0
-  for at, byte in text.bytes[..18] {
-    if at % 5 == 4 {
-      if byte != '-' { return false }
-    } else {
-      digit = byte.to_digit(10) else return false
-      total = (total + digit) * 2 % 11
-    }
-  }
-
-  text[18] == "0123456789X"[(12 - total) % 11]
 }

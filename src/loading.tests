@@ -1,4 +1,7 @@
 import ./decisions { Paper }
+import ./footnotes { Kind }
+import ./names { Name }
+import ./periods { Period, earliest_day }
 import ./record_files { required_files, required_tables }
 import ./samples { awkward_name, respellings }
 
@@ -102,11 +105,6 @@ test "a grant needs a known holder, and a funder that's spelled one way" {
   expect problems_with("funding.csv", "Fund,Peru,,,9,,") == `3: person "9" isn't in people.csv`
   expect problems_with("funding.csv", "FUND,Peru,,,,,")
     == "3: an earlier row spells this funder differently"
-}
-
-test "an ORCID has to have the right check digit" {
-  expect is_orcid(each("0000-0002-1825-0097", "0000-0002-1694-233X"))
-  expect not is_orcid(each("0000-0002-1825-0079", "0000 0002 1825 0097", "0000000218250097", ""))
 }
 
 test "misspelled or impossible rules are refused" {
