@@ -1,7 +1,7 @@
 // Which funders a paper thanks.
 import ./author_list { Author }
-import ./names { alphabetized }
 import ./periods { Day, Period }
+import ./spelling { agency_sort_key, alphabetized }
 
 pub data Funder { agency: Text, country: Text? = none }
 
@@ -80,5 +80,5 @@ fn numbers_from(funder: Funder, grants: [Grant]) -> List<Text> {
 
 fn Funder.sort_key(self) -> (Text, Text, Text, Text) {
   country = @country else ""
-  (alphabetized(country), country, alphabetized(@agency.lower_ascii().trim_prefix("the ")), @agency)
+  (alphabetized(country), country, agency_sort_key(@agency), @agency)
 }

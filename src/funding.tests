@@ -39,3 +39,14 @@ test "each funder and grant is named once, by country and agency" {
     Thanks { funder: beta, numbers: [] },
   ]
 }
+
+test "sorting ignores an agency's article, but not a country's" {
+  funders = [
+    Funder { agency: "Zeta" },
+    Funder { agency: "The Alpha Fund", country: "Switzerland" },
+    Funder { agency: "Beta", country: "Switzerland" },
+    Funder { agency: "NWO", country: "The Netherlands" },
+  ]
+  grants = funders.reversed().map(funder => Grant { funder })
+  expect thanks_on_day_50(grants).map(entry => entry.funder) == funders
+}

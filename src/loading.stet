@@ -6,7 +6,6 @@ import ./footnotes { Footnote }
 import ./funding { Funder, Grant }
 import ./leads { Lead, Leads }
 import ./moves { Move }
-import ./names { alphabetized }
 import ./people { Exception, Leave, Membership, Person }
 import ./periods { Day }
 import ./record_files {
@@ -19,7 +18,7 @@ import ./rows {
   NameRow, PaperRow, PersonRow, period_of,
 }
 import ./rules { Rules }
-import ./spelling
+import ./spelling { appearance_key, spelling_key }
 import ./tables { BadRow, Invalid, Tables }
 
 data Note { words: Text, key: Text, line: Int }
@@ -108,7 +107,7 @@ fn Draft.add_institute(edit self, row: InstituteRow) {
     fail BadRow { reason: "the id {row.id} is already in use" }
   }
 
-  if not @institute_keys.add(name_key("{row.name}, {row.address}")) {
+  if not @institute_keys.add(spelling_key("{row.name}, {row.address}")) {
     fail BadRow { reason: "another institute has this name and address" }
   }
 
@@ -164,8 +163,8 @@ fn Draft.note_words(edit self, row: FootnoteRow, line: Int) -> Text {
   text = row.note_text()
 
   // This would read as a death, but end no membership.
-  key = name_key(text)
-  if key == name_key(footnotes.death.words) {
+  key = spelling_key(text)
+  if key == spelling_key(footnotes.death.words) {
     fail BadRow { reason: "a note can't be just \"Deceased\", so use the kind deceased" }
   }
 
@@ -179,7 +178,7 @@ fn Draft.refuse_respelled_notes(self, edit tables: Tables) {
   affiliations = Set.of(
     @footnotes.values().flat_map(own => own.filter(one => one.kind != :note).map(one => one.words))
   )
-  var words_by_key = Map.of(affiliations.keys(), words => (name_key(words), words))
+  var words_by_key = Map.of(affiliations.keys(), words => (spelling_key(words), words))
   for note in @notes {
     right = words_by_key.get_or_insert(note.key, note.words)
     if right == note.words { continue }
@@ -275,7 +274,7 @@ fn Draft.add_grant(edit self, row: FundingRow) {
 
   // A country, a funder or a grant that's spelled in two ways would be named twice.
   if row.country is some(country)
-      and @countries_by_key.get_or_insert(name_key(country), country) != country {
+      and @countries_by_key.get_or_insert(spelling_key(country), country) != country {
     fail BadRow { reason: "an earlier row spells this country differently" }
   }
 
@@ -286,7 +285,7 @@ fn Draft.add_grant(edit self, row: FundingRow) {
 
   @check_country(funder)
   if row.grant is some(number) {
-    earlier = @grant_numbers_by_key.get_or_insert((funder, spelling.key(number)), number)
+    earlier = @grant_numbers_by_key.get_or_insert((funder, appearance_key(number)), number)
     if earlier != number {
       fail BadRow { reason: "an earlier row spells this grant differently" }
     }
@@ -358,15 +357,7 @@ fn Draft.is_unlisted(self, paper: Str) -> Bool {
 }
 
 fn spelling_of(funder: Funder) -> Text {
-  name_key(funder.agency + (funder.country.map(country => ", {country}") else ""))
-}
-
-// Is the same for every spelling of an institute, an agency, a country or a footnote. A leading
-// "the" doesn't count, and nor do spaces, so "Thessaly" loses one too.
-fn name_key(text: Str) -> Text {
-  var key = alphabetized(text)
-  while key.starts_with("the") { key = key.trim_prefix("the") }
-  key
+  spelling_key(funder.agency + (funder.country.map(country => ", {country}") else ""))
 }
 
 fn unknown(noun: Str, id: Str, file: Str) -> BadRow {

@@ -1,8 +1,7 @@
 // How a name is printed and sorted.
-import text_search
 import unicode
 import ./periods { Day }
-import ./spelling
+import ./spelling { alphabetized }
 
 pub data Name {
   given: Text = "",  // empty for someone who has just one name
@@ -54,18 +53,6 @@ pub type SortKey = (Text, Text, Text)
 // Initials come before given names, since they're what a reader sees.
 pub fn Name.sort_key(self) -> SortKey {
   (alphabetized(@sorted_as else @family), alphabetized(initials(@given)), alphabetized(@given))
-}
-
-// Drops case, accents, spaces and punctuation, so that names sort letter by letter.
-pub fn alphabetized(text: Str) -> Text {
-  var letters = ""
-
-  // Folding leaves thorn alone, which would put Icelandic names after Z.
-  for char in text_search.fold(spelling.key(text)).replace("þ", "th").chars {
-    if unicode.is_letter(char) or unicode.is_digit(char) { letters.push_char(char) }
-  }
-
-  letters
 }
 
 // "Jean-Pierre Marie" becomes "J.-P.M.", and so does "J.-P.M." itself.

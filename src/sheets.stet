@@ -70,7 +70,7 @@ fn entries_for(
 
   var printed_counts = Map<Text, Int>()
   for author in list.authors {
-    printed_counts.increment(spelling.key(author.name.printed()))
+    printed_counts.increment(spelling.appearance_key(author.name.printed()))
   }
 
   lead_places = list.lead_places()
@@ -281,7 +281,7 @@ fn entry_for(
     }
 
     printed = author.name.printed()
-    has_namesake = printed_counts[spelling.key(printed)] > 1
+    has_namesake = printed_counts[spelling.appearance_key(printed)] > 1
     namesake = if has_namesake { ", and so is someone else" } else { "" }
     remarks.push("Printed as \"{printed}\"{namesake}.")
     if author.name.native is some(native) { remarks.push("The journal also gets \"{native}\".") }
