@@ -7,17 +7,12 @@ import ./orcid { Orcid }
 import ./people { Action }
 import ./periods { Day, Period, earliest_day, latest_day }
 import ./spelling
-import ./tables { BadRow, Code, Words, WordsOrSpaces }
+import ./tables { BadRow, Code, NameCell, Words }
 
 pub data PaperRow is Csv { id: Code }
 pub data InstituteRow is Csv { id: Code, name: Words, address: Words }
 
-pub data PersonRow is Csv {
-  id: Words,
-  given_name: WordsOrSpaces?,
-  family_name: Words,
-  orcid: Orcid?,
-}
+pub data PersonRow is Csv { id: Words, given_name: NameCell?, family_name: Words, orcid: Orcid? }
 
 pub data MembershipRow is Csv {
   person: Words,
@@ -33,11 +28,11 @@ pub data LeaveRow is Csv { person: Words, kind: Words, from: Date, to: Date? }
 pub data NameRow is Csv {
   person: Words,
   from: Date?,
-  given_name: WordsOrSpaces?,
-  family_name: WordsOrSpaces?,
-  printed_as: WordsOrSpaces?,
-  sorted_as: WordsOrSpaces?,
-  native_name: WordsOrSpaces?,
+  given_name: NameCell?,
+  family_name: NameCell?,
+  printed_as: NameCell?,
+  sorted_as: NameCell?,
+  native_name: NameCell?,
 }
 
 pub data ExceptionRow is Csv {
@@ -94,7 +89,7 @@ pub fn NameRow.preference(self) -> Preference {
 }
 
 // A cell that has only spaces is a blank one.
-fn name_part(cell: WordsOrSpaces?) -> Text? {
+fn name_part(cell: NameCell?) -> Text? {
   part = spelling.tidy_spaces(try cell)
   if part.is_empty() { none } else { part }
 }

@@ -8,14 +8,17 @@ pub type Words = Text
   where not spelling.looks_blank(it), "can't be blank",
     is_one_line(it), "can't have line breaks or control characters"
 
-// For a cell that may be left blank, and whose stray spaces are dropped.
-pub type WordsOrSpaces = Text
-  where unicode.trim(it).is_empty() or not spelling.looks_blank(it), "can't be blank",
+// Words, or just spaces. It holds them as they were typed, and `rows.name_part` tidies them.
+// Words can't be built on this type, since it refuses a lone line separator for another reason.
+pub type NameCell = Text
+  where is_only_spaces(it) or not spelling.looks_blank(it), "can't be blank",
     is_one_line(it), "can't have line breaks or control characters"
 
 // The id of a paper or an institute, which has to be typed exactly and may name a file.
 pub type Code = Text
   where is_code(it), "must be a letter or digit, followed by any of those or . _ -"
+
+fn is_only_spaces(text: Str) -> Bool { unicode.trim(text).is_empty() }
 
 fn is_one_line(text: Str) -> Bool {
   text.char_list()

@@ -93,3 +93,19 @@ test "no text that looks blank passes for words" {
   // Persian needs its invisible non-joiner.
   expect Words.of("حسن\u{200c}زاده") is not none
 }
+
+data Badge { title: Words, name: NameCell }
+Badge is csv.Csv
+
+test "a name's cell may be just spaces, but not a line separator or an invisible character" {
+  (row, due) = each<(Text, List<Text>)>(
+    ("Dr,\u{a0}", []),
+    ("\u{a0},Ann", ["b.csv:2: title: can't be blank"]),
+    ("Dr,\u{200b}", ["b.csv:2: name: can't be blank"]),
+    ("Dr,\u{2028}", ["b.csv:2: name: can't have line breaks or control characters"]),
+    ("\u{2028},Ann", ["b.csv:2: title: can't be blank"]),
+  )
+  var tables = Tables(Map.of_pairs([("b.csv", "title,name\n{row}\n")]))
+  tables.each_row<Badge>("b.csv", (_, _) => {})
+  expect tables.problems == due
+}
