@@ -18,31 +18,21 @@ import ./rows {
   NameRow, PaperRow, PersonRow, period_of,
 }
 import ./rules { Rules }
-import ./spelling { appearance_key, spelling_key }
+import ./second_spellings { FundingSpellings, InstituteSpellings, NoteSpellings }
 import ./tables { BadRow, Invalid, Tables }
 
-data Note { words: Text, key: Text, line: Int }
-
-// The records that have been read so far.
+// The records that have been read so far. An index that just one table needs is kept by the method
+// that reads that table.
 type Draft {
   rules: Rules,
-  lists_papers: Bool,
   institutes: Map<Text, Institute> = Map(),
   people: Map<Text, Person> = Map(),
-  grants: List<Grant> = [],
+  papers: Set<Text>? = none,  // their ids in lower case, if there's a papers.csv
   footnotes: Map<Text, List<Footnote>> = Map(),
   deaths: Map<Text, Day> = Map(),
-  leads: Map<Text, Leads> = Map(),
   moves_by_person: Map<Text, List<Move>> = Map(),
-  orcid_owners: Map<Text, Text> = Map(),
-  institute_keys: Set<Text> = Set(),
-  paper_keys: Set<Text> = Set(),
-  funders_by_key: Map<Text, Funder> = Map(),
-  countries_by_key: Map<Text, Text> = Map(),
-  has_country_by_agency: Map<Text, Bool> = Map(),
-  grant_numbers_by_key: Map<(Funder, Text), Text> = Map(),
-  notes: List<Note> = [],
-  lead_positions: Set<(Text, Int)> = Set(),
+  grants: List<Grant> = [],
+  leads: Map<Text, Leads> = Map(),
 }
   claim every id, person in @people { person.id == id and is_placed_in(person, @institutes) }
   claim every _, own_moves in @moves_by_person {
@@ -51,16 +41,10 @@ type Draft {
 
 // `files` has the text of each file by its name, and `paper` is the id of the one being run.
 pub fn load(take files: Map<Text, Text>, paper: Str) -> Records {
-  lists_papers = files.has(papers_file)
-  has_footnotes = files.has(footnotes_file)
-  has_leads = files.has(leads_file)
-  var draft = Draft { rules: read_rules(files), lists_papers }, tables = Tables(files)
-  tables.each_row<InstituteRow>(institutes_file, (row, _) => draft.add_institute(row))
-  tables.each_row<PersonRow>(people_file, (row, _) => draft.add_person(row))
-  if lists_papers {
-    tables.each_row<PaperRow>(papers_file, (row, _) => draft.add_paper(row))
-  }
-
+  var draft = Draft { rules: read_rules(files) }, tables = Tables(files)
+  draft.read_institutes(edit tables)
+  draft.read_people(edit tables)
+  if tables.has(papers_file) { draft.papers = read_papers(edit tables) }
   tables.stop_if_invalid()  // A mistake here would be reported again in each row that refers to it.
 
   if draft.is_unlisted(paper) {
@@ -68,21 +52,14 @@ pub fn load(take files: Map<Text, Text>, paper: Str) -> Records {
   }
 
   // The deaths come first, since memberships and moves are checked against them.
-  if has_footnotes {
-    tables.each_row<FootnoteRow>(footnotes_file, (row, line) => draft.add_footnote(row, line))
-    draft.refuse_respelled_notes(edit tables)
-  }
-
+  if tables.has(footnotes_file) { draft.read_footnotes(edit tables) }
   tables.each_row<MembershipRow>(memberships_file, (row, _) => draft.add_membership(row))
   tables.each_row<MoveRow>(moves_file, (row, line) => draft.add_move(row, line))
   tables.each_row<LeaveRow>(leaves_file, (row, _) => draft.add_leave(row))
   tables.each_row<NameRow>(names_file, (row, _) => draft.add_preference(row))
   tables.each_row<ExceptionRow>(exceptions_file, (row, _) => draft.add_exception(row))
-  tables.each_row<FundingRow>(funding_file, (row, _) => draft.add_grant(row))
-  if has_leads {
-    tables.each_row<LeadRow>(leads_file, (row, line) => draft.add_lead(row, line))
-  }
-
+  draft.read_funding(edit tables)
+  if tables.has(leads_file) { draft.read_leads(edit tables) }
   tables.stop_if_invalid()
 
   for move in draft.apply_moves() {
@@ -101,36 +78,47 @@ fn read_rules(files: Map<Text, Text>) -> Rules {
   json.decode_strict<Rules>(text) catch e { fail Invalid { problems: ["{rules_file}: {e}"] } }
 }
 
-fn Draft.add_institute(edit self, row: InstituteRow) {
-  // Ids name the checking sheets, and some disks ignore case.
-  if @institutes.any((id, _) => id.equals_no_case_ascii(row.id)) {
-    fail BadRow { reason: "the id {row.id} is already in use" }
-  }
+fn Draft.read_institutes(edit self, edit tables: Tables) {
+  var spellings = InstituteSpellings()
+  tables.each_row<InstituteRow>(institutes_file, (row, _) => {
+    // Ids name the checking sheets, and some disks ignore case.
+    if @institutes.any((id, _) => id.equals_no_case_ascii(row.id)) { fail id_in_use(row.id) }
 
-  if not @institute_keys.add(spelling_key("{row.name}, {row.address}")) {
-    fail BadRow { reason: "another institute has this name and address" }
-  }
-
-  @institutes[row.id] = Institute { name: row.name, address: row.address }
+    institute = Institute { name: row.name, address: row.address }
+    spellings.add(institute)
+    @institutes[row.id] = institute
+  })
 }
 
-fn Draft.add_person(edit self, row: PersonRow) {
-  if @people.has(row.id) { fail BadRow { reason: "the id {row.id} is already in use" } }
-  if row.orcid is some(orcid) {
-    owner = @orcid_owners.get_or_insert(orcid, row.id)
-    if owner != row.id { fail BadRow { reason: "person {owner} has the same ORCID" } }
-  }
+fn Draft.read_people(edit self, edit tables: Tables) {
+  var orcid_owners = Map<Text, Text>()
+  tables.each_row<PersonRow>(people_file, (row, _) => {
+    if @people.has(row.id) { fail id_in_use(row.id) }
+    if row.orcid is some(orcid) {
+      owner = orcid_owners.get_or_insert(orcid, row.id)
+      if owner != row.id { fail BadRow { reason: "person {owner} has the same ORCID" } }
+    }
 
-  @people[row.id] = Person { id: row.id, name: row.name(), orcid: row.orcid }
+    @people[row.id] = Person { id: row.id, name: row.name(), orcid: row.orcid }
+  })
 }
 
-fn Draft.add_paper(edit self, row: PaperRow) {
-  if not @paper_keys.add(row.id.lower_ascii()) {
-    fail BadRow { reason: "the id {row.id} is already in use" }
-  }
+fn read_papers(edit tables: Tables) -> Set<Text> {
+  var ids = Set<Text>()
+  tables.each_row<PaperRow>(papers_file, (row, _) => {
+    if not ids.add(row.id.lower_ascii()) { fail id_in_use(row.id) }
+  })
+
+  ids
 }
 
-fn Draft.add_footnote(edit self, row: FootnoteRow, line: Int) {
+fn Draft.read_footnotes(edit self, edit tables: Tables) {
+  var notes = NoteSpellings()
+  tables.each_row<FootnoteRow>(footnotes_file, (row, line) => @add_footnote(row, line, edit notes))
+  notes.refuse_respelled(@footnotes, edit tables)
+}
+
+fn Draft.add_footnote(edit self, row: FootnoteRow, line: Int, edit notes: NoteSpellings) {
   // Only a death can change anything that decides who signs, for where, or who is thanked.
   claim identical(@people, old @people) and identical(@grants, old @grants)
   claim identical(@moves_by_person, old @moves_by_person)
@@ -139,11 +127,12 @@ fn Draft.add_footnote(edit self, row: FootnoteRow, line: Int) {
   @check_person(row.person)
   words = match row.kind {
     :also_at | :now_at => @affiliation_words(row)
-    :note => @note_words(row, line)
+    :note => row.note_text()
     :deceased => return @add_death(row)
   }
 
-  if row.paper is some(id) and @is_unlisted(id) { fail unknown("paper", id, papers_file) }
+  if row.kind == :note { notes.add(words, line) }
+  if row.paper is some(id) { @check_paper(id) }
   @footnotes.get_or_insert(row.person, []).push(Footnote {
     kind: row.kind,
     words,
@@ -157,41 +146,6 @@ fn Draft.affiliation_words(self, row: FootnoteRow) -> Text {
   id = row.institute_id()
   institute = @institutes.get(id) else fail unknown("institute", id, institutes_file)
   "{row.kind.opening} {institute.name}, {institute.address}"
-}
-
-fn Draft.note_words(edit self, row: FootnoteRow, line: Int) -> Text {
-  text = row.note_text()
-
-  // This would read as a death, but end no membership.
-  key = spelling_key(text)
-  if key == spelling_key(footnotes.death.words) {
-    fail BadRow { reason: "a note can't be just \"Deceased\", so use the kind deceased" }
-  }
-
-  @notes.push(Note { words: text, key, line })
-  text
-}
-
-// A footnote that's spelled in two ways would take two letters. The words of an also_at or a now_at
-// come from institutes.csv, so they stand even against an earlier note.
-fn Draft.refuse_respelled_notes(self, edit tables: Tables) {
-  affiliations = Set.of(
-    @footnotes.values().flat_map(own => own.filter(one => one.kind != :note).map(one => one.words))
-  )
-  var words_by_key = Map.of(affiliations.keys(), words => (spelling_key(words), words))
-  for note in @notes {
-    right = words_by_key.get_or_insert(note.key, note.words)
-    if right == note.words { continue }
-    tables.refuse(
-      footnotes_file,
-      note.line,
-      if affiliations.has(right) {
-        "an also_at or a now_at spells these words differently"
-      } else {
-        "an earlier row spells this note differently"
-      },
-    )
-  }
 }
 
 fn Draft.add_death(edit self, row: FootnoteRow) {
@@ -254,7 +208,7 @@ fn Draft.add_preference(edit self, row: NameRow) {
 }
 
 fn Draft.add_exception(edit self, row: ExceptionRow) {
-  if row.paper is some(id) and @is_unlisted(id) { fail unknown("paper", id, papers_file) }
+  if row.paper is some(id) { @check_paper(id) }
   if row.institute is some(id) {
     if row.action != :include {
       fail BadRow { reason: "only an inclusion can name an institute" }
@@ -268,28 +222,17 @@ fn Draft.add_exception(edit self, row: ExceptionRow) {
   @person(row.person).exceptions.push(exception)
 }
 
-fn Draft.add_grant(edit self, row: FundingRow) {
+fn Draft.read_funding(edit self, edit tables: Tables) {
+  var spellings = FundingSpellings()
+  tables.each_row<FundingRow>(funding_file, (row, _) => @add_grant(row, edit spellings))
+}
+
+fn Draft.add_grant(edit self, row: FundingRow, edit spellings: FundingSpellings) {
   if row.institute is some(id) { @check_institute(id) }
   if row.person is some(id) { @check_person(id) }
 
-  // A country, a funder or a grant that's spelled in two ways would be named twice.
-  if row.country is some(country)
-      and @countries_by_key.get_or_insert(spelling_key(country), country) != country {
-    fail BadRow { reason: "an earlier row spells this country differently" }
-  }
-
   funder = Funder { agency: row.agency, country: row.country }
-  if @funders_by_key.get_or_insert(spelling_of(funder), funder) != funder {
-    fail BadRow { reason: "an earlier row spells this funder differently" }
-  }
-
-  @check_country(funder)
-  if row.grant is some(number) {
-    earlier = @grant_numbers_by_key.get_or_insert((funder, appearance_key(number)), number)
-    if earlier != number {
-      fail BadRow { reason: "an earlier row spells this grant differently" }
-    }
-  }
+  spellings.add(funder, row.grant)
 
   period = period_of(row.from, row.to)
   @grants.push(Grant {
@@ -301,29 +244,25 @@ fn Draft.add_grant(edit self, row: FundingRow) {
   })
 }
 
-// An agency that has a country in only some of its rows would be thanked with it and without.
-fn Draft.check_country(edit self, funder: Funder) {
-  agency = spelling_of(Funder { agency: funder.agency })
-  has_country = funder.country is not none
-  if @has_country_by_agency.get_or_insert(agency, has_country) != has_country {
-    earlier = if has_country { "no country" } else { "a country" }
-    fail BadRow { reason: "an earlier row gives this agency {earlier}" }
-  }
+fn Draft.read_leads(edit self, edit tables: Tables) {
+  var positions = Set<(Text, Int)>()
+  tables.each_row<LeadRow>(leads_file, (row, line) => @add_lead(row, line, edit positions))
 }
 
-fn Draft.add_lead(edit self, row: LeadRow, line: Int) {
+// `positions` has each paper and position that an earlier row has taken.
+fn Draft.add_lead(edit self, row: LeadRow, line: Int, edit positions: Set<(Text, Int)>) {
   // A row changes only the leads of its own paper.
-  claim identical(self, Draft { ..old self, leads: @leads, lead_positions: @lead_positions })
+  claim identical(self, Draft { ..old self, leads: @leads })
   claim every other: Text {
     other == row.paper.lower_ascii() or identical(@leads.get(other), (old @leads).get(other))
   }
 
   @check_person(row.person)
-  if @is_unlisted(row.paper) { fail unknown("paper", row.paper, papers_file) }
+  @check_paper(row.paper)
 
   paper = row.paper.lower_ascii()
   position = row.position_number()
-  if not @lead_positions.add((paper, position)) {
+  if not positions.add((paper, position)) {
     fail BadRow { reason: "an earlier row has position {position} of paper {row.paper}" }
   }
 
@@ -352,13 +291,16 @@ fn Draft.check_institute(self, id: Str) {
   if not @institutes.has(id) { fail unknown("institute", id, institutes_file) }
 }
 
-fn Draft.is_unlisted(self, paper: Str) -> Bool {
-  @lists_papers and not @paper_keys.has(paper.lower_ascii())
+fn Draft.check_paper(self, id: Str) {
+  if @is_unlisted(id) { fail unknown("paper", id, papers_file) }
 }
 
-fn spelling_of(funder: Funder) -> Text {
-  spelling_key(funder.agency + (funder.country.map(country => ", {country}") else ""))
+// Without papers.csv, the ids of papers go unchecked.
+fn Draft.is_unlisted(self, paper: Str) -> Bool {
+  @papers is some(listed) and not listed.has(paper.lower_ascii())
 }
+
+fn id_in_use(id: Str) -> BadRow { BadRow { reason: "the id {id} is already in use" } }
 
 fn unknown(noun: Str, id: Str, file: Str) -> BadRow {
   BadRow { reason: "{noun} \"{id}\" isn't in {file}" }

@@ -42,6 +42,8 @@ pub type Tables { files: Map<Text, Text>, problems: List<Text> = [] }
 // `files` has the text of each file by its name.
 pub fn Tables.new(take files: Map<Text, Text>) -> Tables { Tables { files } }
 
+pub fn Tables.has(self, file: Str) -> Bool { @files.has(file) }
+
 // Passes each row and its line number to `accept`, and carries on after one that's wrong.
 pub fn Tables.each_row<T: csv.Csv + Owned>(edit self, file: Str, accept: fn(T, Int) fails BadRow) {
   text = copy (@files.get(file) else return @refuse_file(file, "is missing"))
