@@ -10,9 +10,10 @@ const example = embed "../example/"
 const first_paper = "example --paper HLX-2026-01 --date 2026-06-01 --out paper"
 const second_paper = "example --paper HLX-2027-01 --date 2027-06-01 --out paper"
 const small_paper = "example --paper P-1 --date 2026-06-01 --out paper"
+const four_authors = "4 authors from 2 institutes; 0 exceptions name this paper"
 const max_operations = 400  // more than the file operations of a small run
 
-fn with_whole_example(scene: fn()) {
+fn with_example(scene: fn()) {
   scenarios.run(main, autostart: false, scene: () => {
     for (name, contents) in example { write_file("example/{name}", contents) }
     scene()
@@ -20,50 +21,80 @@ fn with_whole_example(scene: fn()) {
 }
 
 // Leaves out footnotes.csv and leads.csv, which are optional.
-fn with_example(scene: fn()) {
-  with_whole_example(() => {
+fn with_plain_example(scene: fn()) {
+  with_example(() => {
     remove_file("example/footnotes.csv")
     remove_file("example/leads.csv")
     scene()
   })
 }
 
-// Has the example's rules and headers, and no papers.csv.
+// Has the example's rules, and the required tables with just their headers.
 fn with_empty_records(scene: fn()) {
-  with_example(() => {
+  with_plain_example(() => {
     remove_file("example/papers.csv")
-    for name in record_files.required_tables {
-      write_file("example/{name}", "{contents("example/{name}").lines()[0]}\n")
+    for table in record_files.required_tables { write_file("example/{table}", header_of(table)) }
+    scene()
+  })
+}
+
+// Aubert signs for alpine, and Berg and Chen for fjord. Diaz is an engineer at pampa, and doesn't.
+fn with_four_people(scene: fn()) {
+  with_empty_records(() => {
+    add_rows("institutes.csv", "alpine,Alpine Laboratory,\"Meyrin, Switzerland\"\n")
+    add_rows("institutes.csv", "fjord,Fjord University,\"Tromsø, Norway\"\n")
+    add_rows("institutes.csv", "pampa,Pampa University,\"Córdoba, Argentina\"\n")
+    add_rows("people.csv", "1,Jean,Aubert,\n2,Marieke,Berg,\n3,Wei,Chen,\n4,Ana,Diaz,\n")
+    for held in [
+      "1,alpine,physicist", "2,fjord,physicist", "3,fjord,physicist", "4,pampa,engineer",
+    ] {
+      add_rows("memberships.csv", "{held},2015-01-01,\n")
     }
 
     scene()
   })
 }
 
-// People 1 to 3 qualify, and 4 doesn't.
-fn with_four_people(exceptions: Str, scene: fn()) {
-  with_empty_records(() => {
-    add_rows("institutes.csv", "a,Institute A,Town\nb,Institute B,Town\nc,Institute C,Town\n")
-    add_rows("people.csv", "1,Ann,Abel,\n2,Bo,Berg,\n3,Cy,Cole,\n4,Di,Dunn,\n")
-    for held in ["1,a,physicist", "2,b,physicist", "3,a,physicist", "4,c,engineer"] {
-      add_rows("memberships.csv", "{held},2020-01-01,\n")
-    }
+// The last of those four people then signs too, for alpine.
+fn make_diaz_an_author() {
+  replace_row("memberships.csv", "4,pampa,engineer,2015-01-01,", "4,alpine,physicist,2015-01-01,")
+}
 
-    write_file("example/exceptions.csv", "person,action,paper,from,to,institute\n{exceptions}")
-    scene()
-  })
+// The example's header, without its extra column for an exception's reason.
+fn header_of(table: Str) -> Text {
+  (_, bytes) = example.first_where(file => file.0 == table) else panic("the example has each table")
+  "{bytes.utf8_lossy().lines()[0].trim_suffix(",reason")}\n"
 }
 
 fn contents(path: Str) -> Text { read_file(path) else panic("the file is missing") }
 
-fn add_rows(file: Str, rows: Str) {
-  write_file("example/{file}", contents("example/{file}") + rows)
+// Creates the table if it isn't there.
+fn add_rows(table: Str, rows: Str) {
+  earlier = read_file("example/{table}") else header_of(table)
+  write_file("example/{table}", "{earlier}{rows}")
 }
 
 fn replace_row(file: Str, row: Str, replacement: Str) {
   rows = contents("example/{file}")
   expect rows.contains("{row}\n")
   write_file("example/{file}", rows.replace("{row}\n", "{replacement}\n"))
+}
+
+fn rename_table(from: Str, to: Str) {
+  write_file("example/{to}", contents("example/{from}"))
+  remove_file("example/{from}")
+}
+
+// The run succeeds with no warning, and these counts follow its paper and date.
+fn expect_summary(counts: Str, command: Str = small_paper) {
+  [_, "--paper", paper, "--date", date, ..] = command.words().list() else panic("a wrong command")
+  expect run_command(command) == CommandResult { stdout: "{paper} as of {date}: {counts}\n" }
+}
+
+// The run is refused for just this problem, and writes nothing.
+fn expect_refusal(problem: Str, command: Str = small_paper) {
+  expect run_command(command) == CommandResult { exit_code: 1, stderr: "authorlist: {problem}\n" }
+  expect read_file("paper/authors.tex") is none
 }
 
 // Gives Tomasz Zieliński another leave, and ends his membership on 2025-12-31.
@@ -74,11 +105,8 @@ fn end_tomasz_membership(leave: Str) {
 }
 
 test "the example's typeset list" with scenarios {
-  with_example(() => {
-    expect run_command(first_paper) == CommandResult {
-      stdout: "HLX-2026-01 as of 2026-06-01: 7 authors from 4 institutes; 2 exceptions name this paper\n",
-    }
-
+  with_plain_example(() => {
+    expect_summary("7 authors from 4 institutes; 2 exceptions name this paper", first_paper)
     expect contents("paper/authors.tex").lines() == [
       `% Generated by authorlist for HLX-2026-01, as of 2026-06-01.`,
       `\begin{flushleft}`,
@@ -103,7 +131,7 @@ test "the example's typeset list" with scenarios {
 }
 
 test "the journal's file has the same authors and numbers" with scenarios {
-  with_example(() => {
+  with_plain_example(() => {
     expect run_command(first_paper).exit_code == 0
     xml = contents("paper/authors.xml").lines().map(line => line.trim()).join("")
     expect xml.count("<foaf:Person>") == 7 and xml.count("<foaf:Organization ") == 4
@@ -127,7 +155,7 @@ test "the journal's file has the same authors and numbers" with scenarios {
 }
 
 test "every file that's prepared is saved whole" with scenarios {
-  with_example(() => {
+  with_plain_example(() => {
     expect run_command(first_paper).exit_code == 0
     paper = Paper { id: "HLX-2026-01", date: time.Date { year: 2026, month: 6, day: 1 } }
     texts = Map.of(record_files.required_files, name => (name, contents("example/{name}")))
@@ -138,7 +166,7 @@ test "every file that's prepared is saved whole" with scenarios {
 }
 
 test "only the funders of this paper's authors are thanked" with scenarios {
-  with_example(() => {
+  with_plain_example(() => {
     expect run_command(first_paper).exit_code == 0
     expect contents("paper/acknowledgments.tex").lines()[1..] == [
       `We acknowledge the support of`,
@@ -151,30 +179,23 @@ test "only the funders of this paper's authors are thanked" with scenarios {
 }
 
 test "a funder isn't thanked both with and without its country" with scenarios {
-  with_example(() => {
+  with_plain_example(() => {
     add_rows("funding.csv", "the Nordic Science Fund,,Z1,,,,\n")
-    expect run_command(first_paper) == CommandResult {
-      exit_code: 1,
-      stderr: "authorlist: funding.csv:10: an earlier row gives this agency a country\n",
-    }
-
+    expect_refusal("funding.csv:10: an earlier row gives this agency a country", first_paper)
     expect read_file("paper/acknowledgments.tex") is none
   })
 }
 
 test "that's refused even if the row with no country is first, and its grant is over"
     with scenarios {
-  with_four_people("", () => {
+  with_four_people(() => {
     add_rows("funding.csv", "science fund,,Z1,,,,2021-12-31\nthe Science Fund,Norway,Z2,,,,\n")
-    expect run_command(small_paper) == CommandResult {
-      exit_code: 1,
-      stderr: "authorlist: funding.csv:3: an earlier row gives this agency no country\n",
-    }
+    expect_refusal("funding.csv:3: an earlier row gives this agency no country")
   })
 }
 
 test "one name in two countries is two funders" with scenarios {
-  with_four_people("", () => {
+  with_four_people(() => {
     add_rows(
       "funding.csv",
       """
@@ -183,17 +204,14 @@ test "one name in two countries is two funders" with scenarios {
         the World Laboratory,,,,,,
         """,
     )
-    expect run_command(small_paper) == CommandResult {
-      stdout: "P-1 as of 2026-06-01: 3 authors from 2 institutes; 0 exceptions name this paper\n",
-    }
-
+    expect_summary("3 authors from 2 institutes; 0 exceptions name this paper")
     expect contents("paper/acknowledgments.tex").count("the Ministry of Science") == 2
   })
 }
 
 test "an institute with no author gets a sheet, and a person with no institute a warning"
     with scenarios {
-  with_example(() => {
+  with_plain_example(() => {
     add_rows("people.csv", "200,Nora,Noble,\n")
     outcome = run_command(first_paper)
     expect outcome.exit_code == 0
@@ -203,12 +221,9 @@ test "an institute with no author gets a sheet, and a person with no institute a
 }
 
 test "an opt-out that's dated after the paper it names still holds" with scenarios {
-  with_example(() => {
+  with_plain_example(() => {
     add_rows("exceptions.csv", "101,opt_out,HLX-2026-01,2026-06-10,,,\n")
-    expect run_command(first_paper) == CommandResult {
-      stdout: "HLX-2026-01 as of 2026-06-01: 6 authors from 4 institutes; 3 exceptions name this paper\n",
-    }
-
+    expect_summary("6 authors from 4 institutes; 3 exceptions name this paper", first_paper)
     expect not contents("paper/authors.tex").contains("Ødegård")
     expect contents("paper/sheets/fjord.txt").contains("(id 101, no ORCID)\n  Opted out.\n")
   })
@@ -216,10 +231,9 @@ test "an opt-out that's dated after the paper it names still holds" with scenari
 
 test "such an opt-out holds after it ends too, and beats an inclusion" with scenarios {
   exceptions = "2,opt_out,P-1,2026-06-10,,\n3,opt_out,p-1,,2026-05-31,\n3,include,P-1,,,\n"
-  with_four_people(exceptions, () => {
-    expect run_command(small_paper) == CommandResult {
-      stdout: "P-1 as of 2026-06-01: 1 author from 1 institute; 3 exceptions name this paper\n",
-    }
+  with_four_people(() => {
+    add_rows("exceptions.csv", exceptions)
+    expect_summary("1 author from 1 institute; 3 exceptions name this paper")
   })
 }
 
@@ -230,7 +244,8 @@ test "every other exception goes by its dates" with scenarios {
     4,include,P-1,,2026-05-31,
     2,opt_out,P-01,,,
     """
-  with_four_people(exceptions, () => {
+  with_four_people(() => {
+    add_rows("exceptions.csv", exceptions)
     outcome = run_command(small_paper)
     expect outcome.exit_code == 0 and outcome.stderr.count("ignored") == 2
     expect outcome.stdout
@@ -239,7 +254,7 @@ test "every other exception goes by its dates" with scenarios {
 }
 
 test "an exception that names the paper isn't ignored in silence" with scenarios {
-  with_example(() => {
+  with_plain_example(() => {
     action = each("exclude", "include")
     add_rows("exceptions.csv", "101,{action},HLX-2026-01,2026-06-05,,,\n")
     outcome = run_command(first_paper)
@@ -251,24 +266,18 @@ test "an exception that names the paper isn't ignored in silence" with scenarios
 }
 
 test "an opt-out with a mistyped paper id is refused" with scenarios {
-  with_example(() => {
+  with_plain_example(() => {
     add_rows("exceptions.csv", "101,opt_out,HLX-2026-1,,,,\n")
-    expect run_command(first_paper) == CommandResult {
-      exit_code: 1,
-      stderr: "authorlist: exceptions.csv:5: paper \"HLX-2026-1\" isn't in papers.csv\n",
-    }
-
-    expect read_file("paper/authors.tex") is none
+    expect_refusal("exceptions.csv:5: paper \"HLX-2026-1\" isn't in papers.csv", first_paper)
   })
 }
 
 test "papers are listed in any capitals, and an exception for all of them needs none"
     with scenarios {
-  with_four_people("1,opt_out,p-2,,,\n2,opt_out,P-1,,,\n4,include,,,,\n", () => {
-    write_file("example/papers.csv", "id\np-1\nP-2\n")
-    expect run_command(small_paper) == CommandResult {
-      stdout: "P-1 as of 2026-06-01: 3 authors from 2 institutes; 1 exception names this paper\n",
-    }
+  with_four_people(() => {
+    add_rows("exceptions.csv", "1,opt_out,p-2,,,\n2,opt_out,P-1,,,\n4,include,,,,\n")
+    add_rows("papers.csv", "p-1\nP-2\n")
+    expect_summary("3 authors from 3 institutes; 1 exception names this paper")
   })
 }
 
@@ -282,22 +291,26 @@ test "a paper has to be listed, and just once" with scenarios {
     ("P-2\n", "", `papers.csv: paper "P-1" isn't listed`),
     ("P-1\nP-2\np-1\n", "", "papers.csv:4: the id p-1 is already in use"),
   )
-  with_four_people(exceptions, () => {
-    write_file("example/papers.csv", "id\n{papers}")
-    expect run_command(small_paper)
-      == CommandResult { exit_code: 1, stderr: "authorlist: {problem}\n" }
+  with_four_people(() => {
+    add_rows("exceptions.csv", exceptions)
+    add_rows("papers.csv", papers)
+    expect_refusal(problem)
   })
 }
 
-test "a papers.csv that's empty or unreadable isn't taken for a missing one" with scenarios {
-  with_example(() => {
-    write_file("example/papers.csv", "")
-    expect run_command(first_paper)
-      == CommandResult { exit_code: 1, stderr: "authorlist: papers.csv:1: the header lacks id\n" }
+test "an optional table that's empty or unreadable isn't taken for a missing one" with scenarios {
+  (file, columns) = each(
+    ("papers.csv", "id"),
+    ("footnotes.csv", "person, kind, institute, text, paper, from, to"),
+    ("leads.csv", "paper, position, person"),
+  )
+  with_four_people(() => {
+    write_file("example/{file}", "")
+    expect_refusal("{file}:1: the header lacks {columns}")
 
-    write_file("example/papers.csv", [0xff])
-    outcome = run_command(first_paper)
-    expect outcome.exit_code == 2 and outcome.stderr.contains("papers.csv")
+    write_file("example/{file}", [0xff])
+    outcome = run_command(small_paper)
+    expect outcome.exit_code == 2 and outcome.stderr.contains(file)
   })
 }
 
@@ -320,8 +333,9 @@ test "a run is refused for just the paper ids that papers.csv lacks" with scenar
     }
   }
 
-  with_four_people(rows, () => {
-    write_file("example/papers.csv", "id\n{listed.replace(" ", "\n")}")
+  with_four_people(() => {
+    add_rows("exceptions.csv", rows)
+    add_rows("papers.csv", listed.replace(" ", "\n"))
     outcome = run_command(small_paper.replace("P-1", asked))
     if due.is_empty() {
       expect outcome.exit_code == 0
@@ -333,7 +347,7 @@ test "a run is refused for just the paper ids that papers.csv lacks" with scenar
 }
 
 test "an inclusion doesn't send someone's leave to another institute" with scenarios {
-  with_example(() => {
+  with_plain_example(() => {
     overriding = each("", "109,exclude,,,,,\n", "109,opt_out,HLX-2026-01,,,,\n")
     add_rows("exceptions.csv", "109,include,HLX-2026-01,,,pampa,\n{overriding}")
     expect run_command(first_paper).exit_code == 0
@@ -352,12 +366,9 @@ test "an inclusion doesn't send someone's leave to another institute" with scena
 }
 
 test "a suspended member doesn't become an author by leaving" with scenarios {
-  with_example(() => {
+  with_plain_example(() => {
     end_tomasz_membership(leave: "industry,2021-01-01,2025-12-31")
-    expect run_command(first_paper) == CommandResult {
-      stdout: "HLX-2026-01 as of 2026-06-01: 7 authors from 4 institutes; 2 exceptions name this paper\n",
-    }
-
+    expect_summary("7 authors from 4 institutes; 2 exceptions name this paper", first_paper)
     expect not contents("paper/authors.tex").contains("Zieliński")
     expect not contents("paper/authors.xml").contains("Zieliński")
     expect contents("paper/sheets/fjord.txt").contains(
@@ -369,7 +380,7 @@ test "a suspended member doesn't become an author by leaving" with scenarios {
 
 test "whether someone who left signs depends on their leave, and on what came after"
     with scenarios {
-  with_example(() => {
+  with_plain_example(() => {
     (leave, later_membership, exception, date, signs) = each(
       ("industry,2021-01-01,2025-12-31", "", "", "2026-01-01", false),
       ("industry,2025-12-31,2026-03-31", "", "", "2026-04-01", false),
@@ -392,7 +403,7 @@ test "whether someone who left signs depends on their leave, and on what came af
 }
 
 test "bad records are all reported, and nothing is written" with scenarios {
-  with_example(() => {
+  with_plain_example(() => {
     add_rows("memberships.csv", "999,alpine,student,2020-01-01,\n")
     add_rows("leaves.csv", "101,parental,2020-01-02,2020-01-01\n")
     expect run_command(first_paper) == CommandResult {
@@ -406,7 +417,7 @@ test "bad records are all reported, and nothing is written" with scenarios {
 }
 
 test "a guest author needs an institute" with scenarios {
-  with_example(() => {
+  with_plain_example(() => {
     add_rows("people.csv", "200,Gus,Guest,\n")
     add_rows("exceptions.csv", "200,include,,,,,\n")
     refused = run_command(first_paper)
@@ -418,9 +429,8 @@ test "a guest author needs an institute" with scenarios {
 }
 
 test "each other failure has its exit code" with scenarios {
-  with_example(() => {
-    expect run_command(second_paper.replace("2027-06", "1926-06"))
-      == CommandResult { exit_code: 1, stderr: "authorlist: nobody is an author on 1926-06-01\n" }
+  with_plain_example(() => {
+    expect_refusal("nobody is an author on 1926-06-01", second_paper.replace("2027-06", "1926-06"))
     expect run_command(first_paper.replace("06-01", "06-31")).exit_code == 2
     expect run_command(first_paper.replace("example", "x")) == CommandResult {
       exit_code: 2,
@@ -435,7 +445,7 @@ test "each other failure has its exit code" with scenarios {
 
 test "a corrected list replaces the old one only on request, and leaves no stale sheet"
     with scenarios {
-  with_example(() => {
+  with_plain_example(() => {
     institutes = contents("example/institutes.csv")
     add_rows("institutes.csv", "extra,Extra College,Nowhere\n")
     expect run_command("{first_paper} --replace").exit_code == 0
@@ -453,7 +463,7 @@ test "a corrected list replaces the old one only on request, and leaves no stale
 }
 
 test "a folder that holds anything else is never replaced" with scenarios {
-  with_example(() => {
+  with_plain_example(() => {
     expect run_command(first_paper).exit_code == 0
     mine = each("paper/draft.tex", "paper/authors.tex", "paper/sheets/notes.txt")
     write_file(mine, "mine")
@@ -466,7 +476,7 @@ test "a folder that holds anything else is never replaced" with scenarios {
 }
 
 test "a folder of other papers is never replaced" with scenarios {
-  with_example(() => {
+  with_plain_example(() => {
     expect run_command(first_paper).exit_code == 0
     write_file("papers/first/authors.tex", contents("paper/authors.tex"))
     expect run_command(second_paper.replace("--out paper", "--out papers --replace"))
@@ -480,7 +490,7 @@ test "a folder of other papers is never replaced" with scenarios {
 }
 
 test "whichever file the user keeps under another path, it survives" with scenarios {
-  with_example(() => {
+  with_plain_example(() => {
     expect run_command(first_paper).exit_code == 0
     (home, name) = each(
       ("", "authors.tex"),
@@ -509,7 +519,7 @@ fn files_elsewhere() -> List<Text> {
 
 test "a file that's saved just after the run starts writing is refused like any other"
     with scenarios {
-  with_example(() => {
+  with_plain_example(() => {
     expect run_command(first_paper).exit_code == 0
     var operation = 1
     loop {
@@ -554,7 +564,7 @@ test "whenever a file is saved in the folder, it's still there or the run says w
     ("paper/sheets/notes.txt", false),
   )
   operation = each(1..=max_operations)
-  with_four_people("", () => {
+  with_four_people(() => {
     main_host().edit_disk(disk => { disk.supports_swaps = supports_swaps })
     expect run_command(small_paper).exit_code == 0
     (outcome, is_saved) = sim.pause_at_file_operation(
@@ -572,7 +582,7 @@ test "whenever a file is saved in the folder, it's still there or the run says w
     if operation == max_operations { expect is_saved is none }  // So none was left out.
     expect outcome.exit_code is 0 | 3
     paper = if outcome.exit_code == 0 { "P-2" } else { "P-1" }
-    for name in ["authors.xml", "acknowledgments.tex", "sheets/a.txt", "sheets/c.txt"] {
+    for name in ["authors.xml", "acknowledgments.tex", "sheets/alpine.txt", "sheets/pampa.txt"] {
       expect contents("paper/{name}").contains(paper)
     }
 
@@ -590,7 +600,7 @@ test "whenever a file is saved in the folder, it's still there or the run says w
 test "wherever a replacement is killed, the next one clears away what it left" with scenarios {
   set_time_limit(120s)
   operation = each(1..=max_operations)
-  with_four_people("", () => {
+  with_four_people(() => {
     expect run_command(small_paper).exit_code == 0
     _ = sim.pause_at_file_operation(
       operation,
@@ -606,7 +616,7 @@ test "wherever a replacement is killed, the next one clears away what it left" w
 }
 
 test "another user's folder isn't replaced" with scenarios {
-  with_example(() => {
+  with_plain_example(() => {
     expect run_command(first_paper).exit_code == 0
     file_details.chown("paper", user: 1000, group: none)
     expect run_command("{second_paper} --replace")
@@ -615,15 +625,15 @@ test "another user's folder isn't replaced" with scenarios {
 }
 
 test "whatever fails, the folder is whole or isn't there" with scenarios {
-  with_example(() => check_all_or_nothing(first_paper))
+  with_plain_example(() => check_all_or_nothing(first_paper))
 }
 
 test "two runs at once never mix their files" with scenarios {
-  with_example(() => check_concurrent(first_paper, second_paper, busy: ["busy"]))
+  with_plain_example(() => check_concurrent(first_paper, second_paper, busy: ["busy"]))
 }
 
 test "whatever fails, a replaced folder is the old one or the new one" with scenarios {
-  with_example(() => {
+  with_plain_example(() => {
     expect run_command(first_paper).exit_code == 0
     check_all_or_nothing("{second_paper} --replace")
   })
@@ -631,7 +641,7 @@ test "whatever fails, a replaced folder is the old one or the new one" with scen
 
 test "on a disk that can't swap folders, a change that fails leaves one whole" with scenarios {
   change = each(0..=100)
-  with_four_people("", () => {
+  with_four_people(() => {
     expect run_command(small_paper).exit_code == 0
     main_host().edit_disk(disk => {
       disk.supports_swaps = false
@@ -643,7 +653,7 @@ test "on a disk that can't swap folders, a change that fails leaves one whole" w
     if change == 100 { expect not unused.is_empty() }  // So none was left out.
     is_new = contents("paper/authors.tex").contains("P-2")
     expect is_new or outcome.exit_code == 3
-    for name in ["authors.xml", "acknowledgments.tex", "sheets/a.txt", "sheets/c.txt"] {
+    for name in ["authors.xml", "acknowledgments.tex", "sheets/alpine.txt", "sheets/pampa.txt"] {
       expect contents("paper/{name}").contains("P-2") == is_new
     }
   })
@@ -651,94 +661,53 @@ test "on a disk that can't swap folders, a change that fails leaves one whole" w
 
 test "two replacements at once never mix their files" with scenarios {
   set_time_limit(120s)
-  with_example(() => {
+  with_plain_example(() => {
     expect run_command(first_paper).exit_code == 0
     check_concurrent("{first_paper} --replace", "{second_paper} --replace", busy: ["busy"])
   })
 }
 
-// Has Aubert at alpine, Berg and Chen at fjord, nobody at pampa, and no papers.csv.
-fn with_footnotes(footnotes: Str, scene: fn()) {
-  with_empty_records(() => {
-    add_rows(
-      "institutes.csv",
-      """
-        alpine,Alpine Laboratory,"Meyrin, Switzerland"
-        fjord,Fjord University,"Tromsø, Norway"
-        pampa,Pampa University,"Córdoba, Argentina"
-
-        """,
-    )
-    add_rows("people.csv", "1,Jean,Aubert,\n2,Marieke,Berg,\n3,Wei,Chen,\n")
-    for held in ["1,alpine", "2,fjord", "3,fjord"] {
-      add_rows("memberships.csv", "{held},physicist,2015-01-01,\n")
-    }
-
-    write_file("example/footnotes.csv", "person,kind,institute,text,paper,from,to\n{footnotes}")
-    scene()
-  })
-}
-
-fn expect_summary(counts: Str) {
-  expect run_command(small_paper) == CommandResult { stdout: "P-1 as of 2026-06-01: {counts}\n" }
-}
-
-fn expect_refusal(problem: Str) {
-  expect run_command(small_paper)
-    == CommandResult { exit_code: 1, stderr: "authorlist: {problem}\n" }
-  expect read_file("paper/authors.tex") is none
-}
-
 test "a second spelling of a note is refused, though it's for another paper" with scenarios {
   footnotes = "1,note,,Supported by a fellowship,,,\n2,note,,Supported by a Fellowship,P-2,,\n"
-  with_footnotes(footnotes, () => {
+  with_four_people(() => {
+    add_rows("footnotes.csv", footnotes)
     expect_refusal("footnotes.csv:3: an earlier row spells this note differently")
   })
 }
 
 test "a note that passes for a death is refused, though it's for another paper" with scenarios {
-  with_footnotes("2,note,,DECEASED,P-2,,\n", () => {
+  with_four_people(() => {
+    add_rows("footnotes.csv", "2,note,,DECEASED,P-2,,\n")
     expect_refusal(`footnotes.csv:2: a note can't be just "Deceased", so use the kind deceased`)
   })
 }
 
 test "a footnote with a mistyped paper id is refused" with scenarios {
-  with_footnotes("1,note,,Led the analysis,P-01,,\n", () => {
-    write_file("example/papers.csv", "id\nP-1\n")
+  with_four_people(() => {
+    add_rows("footnotes.csv", "1,note,,Led the analysis,P-01,,\n")
+    add_rows("papers.csv", "P-1\n")
     expect_refusal(`footnotes.csv:2: paper "P-01" isn't in papers.csv`)
   })
 }
 
-test "a footnotes.csv that's empty or unreadable isn't taken for a missing one" with scenarios {
-  with_footnotes("", () => {
-    write_file("example/footnotes.csv", "")
-    expect_refusal(
-      "footnotes.csv:1: the header lacks person, kind, institute, text, paper, from, to"
-    )
-
-    write_file("example/footnotes.csv", [0xff])
-    outcome = run_command(small_paper)
-    expect outcome.exit_code == 2 and outcome.stderr.contains("footnotes.csv")
-  })
-}
-
 test "a membership that begins after a death is refused" with scenarios {
-  with_footnotes("1,deceased,,,,2026-02-01,\n", () => {
+  with_four_people(() => {
+    add_rows("footnotes.csv", "1,deceased,,,,2026-02-01,\n")
     add_rows("memberships.csv", "1,pampa,physicist,2026-02-02,\n")
-    expect_refusal("memberships.csv:5: it begins after person 1's death on 2026-02-01")
+    expect_refusal("memberships.csv:6: it begins after person 1's death on 2026-02-01")
   })
 }
 
 test "the grace period runs from a death, unless the membership had ended before" with scenarios {
   deaths = "1,deceased,,,,2025-06-01,\n2,deceased,,,,2025-05-31,\n3,deceased,,,,2026-05-01,\n"
-  with_footnotes(deaths, () => {
+  with_four_people(() => {
+    add_rows("footnotes.csv", deaths)
     for (id, end) in [("2", "2030-01-01"), ("3", "2020-12-31")] {
       membership = "{id},fjord,physicist,2015-01-01,"
       replace_row("memberships.csv", membership, "{membership}{end}")
     }
 
-    add_rows("people.csv", "4,Ana,Diaz,\n")
-    add_rows("memberships.csv", "4,alpine,physicist,2015-01-01,\n")
+    make_diaz_an_author()
     expect_summary("2 authors from 1 institute; 0 exceptions name this paper; 1 footnote")
     fjord = contents("paper/sheets/fjord.txt")
     expect fjord.contains("2015-01-01 to 2025-05-31: physicist at fjord")
@@ -752,7 +721,8 @@ test "a footnote that names the paper isn't ignored in silence, or counted as an
   rows = ["p-1,2026-06-02,", "P-2,2026-06-02,", ",,2026-05-31"].map(
     scope => "1,{kind},{cells},{scope}\n"
   )
-  with_footnotes(rows.join(""), () => {
+  with_four_people(() => {
+    add_rows("footnotes.csv", rows.join(""))
     expect run_command(small_paper) == CommandResult {
       stdout: "P-1 as of 2026-06-01: 3 authors from 2 institutes; 0 exceptions name this paper\n",
       stderr: "authorlist: warning: person 1's {kind} names this paper, but is ignored, "
@@ -772,7 +742,8 @@ const four_footnotes = """
   """
 
 test "the summary counts footnotes with the same words as one" with scenarios {
-  with_footnotes(four_footnotes, () => {
+  with_four_people(() => {
+    add_rows("footnotes.csv", four_footnotes)
     expect_summary("3 authors from 2 institutes; 0 exceptions name this paper; 4 footnotes")
   })
 }
@@ -787,8 +758,9 @@ test "footnotes that don't apply leave no trace" with scenarios {
     3,note,,Supported by a fellowship,,,
     3,deceased,,,,2026-05-01,
     """
-  with_footnotes(footnotes, () => {
-    add_rows("exceptions.csv", "3,opt_out,P-1,,,,\n")
+  with_four_people(() => {
+    add_rows("footnotes.csv", footnotes)
+    add_rows("exceptions.csv", "3,opt_out,P-1,,,\n")
     expect_summary("2 authors from 2 institutes; 1 exception names this paper")
     expect not contents("paper/sheets/fjord.txt").contains("Footnote")
   })
@@ -801,7 +773,8 @@ test "the day of a death is served, and no later one" with scenarios {
     1,also_at,fjord,,,,
     3,deceased,,,,2026-02-01,
     """
-  with_footnotes(footnotes, () => {
+  with_four_people(() => {
+    add_rows("footnotes.csv", footnotes)
     replace_row(
       "memberships.csv",
       "1,alpine,physicist,2015-01-01,",
@@ -825,16 +798,18 @@ test "an inclusion decides which institute an author isn't also at" with scenari
     2,also_at,fjord,,,,
     2,now_at,pampa,,,,
     """
-  with_footnotes(footnotes, () => {
+  with_four_people(() => {
+    add_rows("footnotes.csv", footnotes)
     replace_row("people.csv", "3,Wei,Chen,", "")
     replace_row("memberships.csv", "3,fjord,physicist,2015-01-01,", "")
-    add_rows("exceptions.csv", "2,include,P-1,,,pampa,\n")
+    add_rows("exceptions.csv", "2,include,P-1,,,pampa\n")
     expect_summary("2 authors from 2 institutes; 1 exception names this paper; 2 footnotes")
   })
 }
 
 test "a name has its numbers, its letters and then any dagger" with scenarios {
-  with_footnotes("{four_footnotes}\n3,deceased,,,,2026-05-01,\n", () => {
+  with_four_people(() => {
+    add_rows("footnotes.csv", "{four_footnotes}\n3,deceased,,,,2026-05-01,\n")
     expect_summary("3 authors from 2 institutes; 0 exceptions name this paper; 5 footnotes")
     expect contents("paper/authors.tex").lines()[4..] == [
       `J.~Aubert\textsuperscript{1,a,b},`,
@@ -856,7 +831,8 @@ test "a name has its numbers, its letters and then any dagger" with scenarios {
 
 test "z comes before aa" with scenarios {
   rows = List.filled_by(26, at => "1,note,,Note {at.zero_pad(2)},,,\n").join("")
-  with_footnotes("{rows}2,note,,Another,,,\n2,note,,Note 25,,,\n", () => {
+  with_four_people(() => {
+    add_rows("footnotes.csv", "{rows}2,note,,Another,,,\n2,note,,Note 25,,,\n")
     expect_summary("3 authors from 2 institutes; 0 exceptions name this paper; 27 footnotes")
     page = contents("paper/authors.tex")
     expect page.contains(`M.~Berg\textsuperscript{2,z,aa},`)
@@ -865,7 +841,8 @@ test "z comes before aa" with scenarios {
 }
 
 test "the journal gets each footnote as its kind" with scenarios {
-  with_footnotes("{four_footnotes}\n3,deceased,,,,2026-05-01,\n3,note,,Led,,,\n", () => {
+  with_four_people(() => {
+    add_rows("footnotes.csv", "{four_footnotes}\n3,deceased,,,,2026-05-01,\n3,note,,Led,,,\n")
     expect run_command(small_paper).exit_code == 0
     xml = contents("paper/authors.xml").lines().map(line => line.trim()).join("")
     expect xml.count("<foaf:Organization ") == 3 and xml.count("<cal:authorStatus>") == 1
@@ -893,12 +870,11 @@ test "the journal gets each footnote as its kind" with scenarios {
 }
 
 test "the example shows each kind of footnote" with scenarios {
-  with_whole_example(() => {
-    expect run_command(first_paper) == CommandResult {
-      stdout: "HLX-2026-01 as of 2026-06-01: 7 authors from 4 institutes; "
-        + "2 exceptions name this paper; 4 footnotes\n",
-    }
-
+  with_example(() => {
+    expect_summary(
+      "7 authors from 4 institutes; 2 exceptions name this paper; 4 footnotes",
+      first_paper,
+    )
     lines = contents("paper/authors.tex").lines()
     expect lines[4..11] == [
       `J.-P.~Aubert\textsuperscript{1,\dag},`,
@@ -920,79 +896,60 @@ test "the example shows each kind of footnote" with scenarios {
   })
 }
 
-// Abel, Berg, Chen and Diaz all sign for one institute, and there's no papers.csv.
-fn with_leads(leads: Str, scene: fn()) {
-  with_empty_records(() => {
-    add_rows("institutes.csv", "a,Alpine Laboratory,\"Meyrin, Switzerland\"\n")
-    add_rows("people.csv", "1,Ana,Abel,\n2,Bo,Berg,\n3,Cy,Chen,\n4,Di,Diaz,\n")
-    for id in 1..=4 {
-      add_rows("memberships.csv", "{id},a,physicist,2020-01-01,\n")
-    }
-
-    write_file("example/leads.csv", "paper,position,person\n{leads}")
-    scene()
-  })
-}
-
 test "a lead that can't be used is refused with its line" with scenarios {
   (leads, problem) = each(
     ("P-1,1,4\nP-2,1,99\n", `3: person "99" isn't in people.csv`),
     ("P-1,1,4\nP-1,2,3\np-1,1,2\n", "4: an earlier row has position 1 of paper p-1"),
     ("P-1,0,4\n", "2: position: must be a whole number from 1"),
   )
-  with_leads(leads, () => expect_refusal("leads.csv:{problem}"))
+  with_four_people(() => {
+    make_diaz_an_author()
+    add_rows("leads.csv", leads)
+    expect_refusal("leads.csv:{problem}")
+  })
 }
 
 test "a lead with a mistyped paper id is refused" with scenarios {
-  with_leads("P-1,1,4\nP-9,1,3\n", () => {
-    write_file("example/papers.csv", "id\nP-1\nP-2\n")
+  with_four_people(() => {
+    make_diaz_an_author()
+    add_rows("leads.csv", "P-1,1,4\nP-9,1,3\n")
+    add_rows("papers.csv", "P-1\nP-2\n")
     expect_refusal(`leads.csv:3: paper "P-9" isn't in papers.csv`)
   })
 }
 
-test "a leads.csv that's empty or unreadable isn't taken for a missing one" with scenarios {
-  with_leads("", () => {
-    write_file("example/leads.csv", "")
-    expect_refusal("leads.csv:1: the header lacks paper, position, person")
-
-    write_file("example/leads.csv", [0xff])
-    outcome = run_command(small_paper)
-    expect outcome.exit_code == 2 and outcome.stderr.contains("leads.csv")
-  })
-}
-
-const four_authors = "4 authors from 1 institute; 0 exceptions name this paper"
-
 test "this paper's leads open the LaTeX and the journal's file" with scenarios {
-  with_leads("P-1,10,2\nP-1,9,4\nP-2,9,3\n", () => {
+  with_four_people(() => {
+    make_diaz_an_author()
+    add_rows("leads.csv", "P-1,10,2\nP-1,9,4\nP-2,9,3\n")
     expect_summary("{four_authors}; 2 lead authors")
     expect contents("paper/authors.tex").lines()[4..8] == [
-      `D.~Diaz\textsuperscript{1},`,
-      `B.~Berg\textsuperscript{1},`,
-      `A.~Abel\textsuperscript{1},`,
-      `C.~Chen\textsuperscript{1}\par`,
+      `A.~Diaz\textsuperscript{1},`,
+      `M.~Berg\textsuperscript{2},`,
+      `J.~Aubert\textsuperscript{1},`,
+      `W.~Chen\textsuperscript{2}\par`,
     ]
     expect contents("paper/authors.xml")
         .lines()
         .filter_map(line => line.trim().strip_prefix("<foaf:familyName>")?.cut('<').0)
-      == ["Diaz", "Berg", "Abel", "Chen"]
+      == ["Diaz", "Berg", "Aubert", "Chen"]
   })
 }
 
 test "the summary counts leads after footnotes" with scenarios {
-  with_leads("p-1,1,3\n", () => {
-    write_file("example/papers.csv", "id\nP-1\n")
-    write_file(
-      "example/footnotes.csv",
-      "person,kind,institute,text,paper,from,to\n3,note,,Corresponding author,P-1,,\n",
-    )
+  with_four_people(() => {
+    make_diaz_an_author()
+    add_rows("leads.csv", "p-1,1,3\n")
+    add_rows("papers.csv", "P-1\n")
+    add_rows("footnotes.csv", "3,note,,Corresponding author,P-1,,\n")
     expect_summary("{four_authors}; 1 footnote; 1 lead author")
   })
 }
 
 test "a lead's institutes and footnotes are the first to appear" with scenarios {
-  with_footnotes("1,note,,Built,,,\n3,note,,Led,,,\n", () => {
-    write_file("example/leads.csv", "paper,position,person\nP-1,1,3\n")
+  with_four_people(() => {
+    add_rows("footnotes.csv", "1,note,,Built,,,\n3,note,,Led,,,\n")
+    add_rows("leads.csv", "P-1,1,3\n")
     expect run_command(small_paper).exit_code == 0
     expect contents("paper/authors.tex").lines()[4..7] == [
       `W.~Chen\textsuperscript{1,a},`,
@@ -1004,8 +961,12 @@ test "a lead's institutes and footnotes are the first to appear" with scenarios 
 }
 
 test "without a lead for this paper, every file is as it is without leads.csv" with scenarios {
-  with_leads(each("P-2,1,4\nP-2,2,3\n", "P-10,1,4\n", ""), () => {
-    names = ["authors.tex", "authors.xml", "acknowledgments.tex", "sheets/a.txt"]
+  with_four_people(() => {
+    make_diaz_an_author()
+    add_rows("leads.csv", each("P-2,1,4\nP-2,2,3\n", "P-10,1,4\n", ""))
+    names = [
+      "authors.tex", "authors.xml", "acknowledgments.tex", "sheets/alpine.txt", "sheets/fjord.txt",
+    ]
     expect_summary(four_authors)
     remove_file("example/leads.csv")
     expect run_command(small_paper.replace("--out paper", "--out plain")).exit_code == 0
@@ -1019,8 +980,9 @@ test "a lead who doesn't sign stops their own paper, and no other" with scenario
     (2, "2,exclude,,,,\n", "are excluded by an exception"),
     (4, "", "aren't eligible on 2026-06-01"),
   )
-  with_four_people(exception, () => {
-    write_file("example/leads.csv", "paper,position,person\nP-1,1,3\np-1,2,{person}\n")
+  with_four_people(() => {
+    add_rows("exceptions.csv", exception)
+    add_rows("leads.csv", "P-1,1,3\np-1,2,{person}\n")
     expect_refusal("leads.csv:3: person {person} can't be a lead author, since they {reason}")
 
     other = run_command(small_paper.replace("P-1", "P-2"))
@@ -1029,14 +991,15 @@ test "a lead who doesn't sign stops their own paper, and no other" with scenario
 }
 
 test "an inclusion lets someone lead who isn't eligible" with scenarios {
-  with_four_people("4,include,P-1,,,\n", () => {
-    write_file("example/leads.csv", "paper,position,person\nP-1,1,4\n")
+  with_four_people(() => {
+    add_rows("exceptions.csv", "4,include,P-1,,,\n")
+    add_rows("leads.csv", "P-1,1,4\n")
     expect_summary("4 authors from 3 institutes; 1 exception names this paper; 1 lead author")
   })
 }
 
 test "the example's second paper has leads" with scenarios {
-  with_whole_example(() => {
+  with_example(() => {
     expect run_command(second_paper).stdout.ends_with(" footnote; 2 lead authors\n")
     expect contents("paper/authors.tex").lines()[4..7] == [
       `I.~Ødegård\textsuperscript{1,a},`,
@@ -1046,28 +1009,20 @@ test "the example's second paper has leads" with scenarios {
   })
 }
 
-fn rename_table(from: Str, to: Str) {
-  write_file("example/{to}", contents("example/{from}"))
-  remove_file("example/{from}")
-}
-
 test "a death isn't lost in a table that's misnamed" with scenarios {
-  with_whole_example(() => {
+  with_example(() => {
     late = second_paper.replace("2027-06-01", "2026-12-01")
     expect run_command(late.replace("--out paper", "--out right")).stdout.contains(": 7 authors")
 
     rename_table("footnotes.csv", "Footnotes.csv")
-    expect run_command(late) == CommandResult {
-      exit_code: 1,
-      stderr: "authorlist: Footnotes.csv: differs from footnotes.csv only in capitals\n",
-    }
-
-    expect read_file("paper/authors.tex") is none
+    expect_refusal("Footnotes.csv: differs from footnotes.csv only in capitals", late)
   })
 }
 
 test "a spreadsheet that's no table gets a warning" with scenarios {
-  with_leads("P-1,1,2\n", () => {
+  with_four_people(() => {
+    make_diaz_an_author()
+    add_rows("leads.csv", "P-1,1,2\n")
     rename_table("leads.csv", "lead.csv")
     expect run_command(small_paper) == CommandResult {
       stdout: "P-1 as of 2026-06-01: {four_authors}\n",
@@ -1082,7 +1037,7 @@ test "every visible spreadsheet in the records is read or named, and no other fi
   stem = each("papers", "Papers", "footNotes", "LEADS", "leads", "People", "leads 2", "é", ".leads")
   name = stem + each(".csv", ".CSV", ".csv.Csv", ".csv.bak", ".txt", "csv")
   has_optional_tables = each(false, true)
-  with_whole_example(() => {
+  with_example(() => {
     optional: List<Text> = ["papers.csv", "footnotes.csv", "leads.csv"]
     if not has_optional_tables {
       for table in optional { remove_file("example/{table}") }
@@ -1129,7 +1084,7 @@ test "a second spelling is refused with its file and line" with scenarios {
       `2: a note can't be just "Deceased", so use the kind deceased`,
     ),
   )
-  with_footnotes("", () => {
+  with_four_people(() => {
     add_rows(file, "{rows}\n")
     expect_refusal("{file}:{problem}")
   })
@@ -1137,7 +1092,8 @@ test "a second spelling is refused with its file and line" with scenarios {
 
 test "names that differ in a digit or a Chinese letter are different, and so are 1.23 and 12.3"
     with scenarios {
-  with_footnotes("1,also_at,b,,,,\n3,note,,\"Also at Université Paris 7, Paris\",,,\n", () => {
+  with_four_people(() => {
+    add_rows("footnotes.csv", "1,also_at,b,,,,\n3,note,,\"Also at Université Paris 7, Paris\",,,\n")
     add_rows("institutes.csv", "a,Université Paris 6,Paris\nb,Université Paris 7,Paris\n")
     add_rows("institutes.csv", "c,清华大学,Beijing\nd,北京大学,Beijing\n")
     for held in ["1,a", "2,b", "3,c", "3,d"] {
@@ -1154,7 +1110,7 @@ test "names that differ in a digit or a Chinese letter are different, and so are
 }
 
 test "inclusions that name an author's own institutes don't renumber them" with scenarios {
-  with_whole_example(() => {
+  with_example(() => {
     add_rows("exceptions.csv", each("", "101,include,,,,fjord,\n101,include,,,,alpine,\n"))
     expect run_command(second_paper.replace("2027-06-01", "2026-08-01")).exit_code == 0
     page = contents("paper/authors.tex")
@@ -1163,7 +1119,7 @@ test "inclusions that name an author's own institutes don't renumber them" with 
 }
 
 test "the thanks end in one full stop after U.S.A." with scenarios {
-  with_whole_example(() => {
+  with_example(() => {
     write_file("example/funding.csv", contents("example/funding.csv").replace("USA", "U.S.A."))
     expect run_command(second_paper).exit_code == 0
     expect contents("paper/acknowledgments.tex").ends_with("(grant OBR-5521), U.S.A.\n")
@@ -1171,7 +1127,7 @@ test "the thanks end in one full stop after U.S.A." with scenarios {
 }
 
 test "stray spaces in a family name reach no file" with scenarios {
-  with_whole_example(() => {
+  with_example(() => {
     expect run_command(second_paper.replace("--out paper", "--out plain")).exit_code == 0
     replace_row("people.csv", "105,Marieke,van den Berg,", "105,Marieke,\u{a0}van  den Berg\u{a0},")
     expect run_command(second_paper).exit_code == 0
