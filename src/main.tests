@@ -1,19 +1,14 @@
-// These tests run the real main on a simulated machine, with the records in example/.
-import file_details
-import sim
-import server/scenarios {
-  CommandResult, check_all_or_nothing, check_concurrent, main_host, read_file, remove_file,
-  run_command, write_file,
-}
+// Runs the real main on a simulated machine, with the records in example/. The helpers here are
+// shared with the tests in end_to_end/, which has a file for each subject.
+import server/scenarios { CommandResult, read_file, remove_file, run_command, write_file }
 
 const example = embed "../example/"
-const first_paper = "example --paper HLX-2026-01 --date 2026-06-01 --out paper"
-const second_paper = "example --paper HLX-2027-01 --date 2027-06-01 --out paper"
-const small_paper = "example --paper P-1 --date 2026-06-01 --out paper"
+pub const first_paper = "example --paper HLX-2026-01 --date 2026-06-01 --out paper"
+pub const second_paper = "example --paper HLX-2027-01 --date 2027-06-01 --out paper"
+pub const small_paper = "example --paper P-1 --date 2026-06-01 --out paper"
 const four_authors = "4 authors from 2 institutes; 0 exceptions name this paper"
-const max_operations = 400  // more than the file operations of a small run
 
-fn with_example(scene: fn()) {
+pub fn with_example(scene: fn()) {
   scenarios.run(main, autostart: false, scene: () => {
     for (name, contents) in example { write_file("example/{name}", contents) }
     scene()
@@ -21,7 +16,7 @@ fn with_example(scene: fn()) {
 }
 
 // Leaves out footnotes.csv and leads.csv, which are optional.
-fn with_plain_example(scene: fn()) {
+pub fn with_plain_example(scene: fn()) {
   with_example(() => {
     remove_file("example/footnotes.csv")
     remove_file("example/leads.csv")
@@ -30,7 +25,7 @@ fn with_plain_example(scene: fn()) {
 }
 
 // Has the example's rules, and the required tables with just their headers.
-fn with_empty_records(scene: fn()) {
+pub fn with_empty_records(scene: fn()) {
   with_plain_example(() => {
     remove_file("example/papers.csv")
     for table in record_files.required_tables { write_file("example/{table}", header_of(table)) }
@@ -39,7 +34,7 @@ fn with_empty_records(scene: fn()) {
 }
 
 // Aubert signs for alpine, and Berg and Chen for fjord. Diaz is an engineer at pampa, and doesn't.
-fn with_four_people(scene: fn()) {
+pub fn with_four_people(scene: fn()) {
   with_empty_records(() => {
     add_rows("institutes.csv", "alpine,Alpine Laboratory,\"Meyrin, Switzerland\"\n")
     add_rows("institutes.csv", "fjord,Fjord University,\"Tromsø, Norway\"\n")
@@ -56,7 +51,7 @@ fn with_four_people(scene: fn()) {
 }
 
 // The last of those four people then signs too, for alpine.
-fn make_diaz_an_author() {
+pub fn make_diaz_an_author() {
   replace_row("memberships.csv", "4,pampa,engineer,2015-01-01,", "4,alpine,physicist,2015-01-01,")
 }
 
@@ -66,15 +61,15 @@ fn header_of(table: Str) -> Text {
   "{bytes.utf8_lossy().lines()[0].trim_suffix(",reason")}\n"
 }
 
-fn contents(path: Str) -> Text { read_file(path) else panic("the file is missing") }
+pub fn contents(path: Str) -> Text { read_file(path) else panic("the file is missing") }
 
 // Creates the table if it isn't there.
-fn add_rows(table: Str, rows: Str) {
+pub fn add_rows(table: Str, rows: Str) {
   earlier = read_file("example/{table}") else header_of(table)
   write_file("example/{table}", "{earlier}{rows}")
 }
 
-fn replace_row(file: Str, row: Str, replacement: Str) {
+pub fn replace_row(file: Str, row: Str, replacement: Str) {
   rows = contents("example/{file}")
   expect rows.contains("{row}\n")
   write_file("example/{file}", rows.replace("{row}\n", "{replacement}\n"))
@@ -86,13 +81,13 @@ fn rename_table(from: Str, to: Str) {
 }
 
 // The run succeeds with no warning, and these counts follow its paper and date.
-fn expect_summary(counts: Str, command: Str = small_paper) {
+pub fn expect_summary(counts: Str, command: Str = small_paper) {
   [_, "--paper", paper, "--date", date, ..] = command.words().list() else panic("a wrong command")
   expect run_command(command) == CommandResult { stdout: "{paper} as of {date}: {counts}\n" }
 }
 
 // The run is refused for just this problem, and writes nothing.
-fn expect_refusal(problem: Str, command: Str = small_paper) {
+pub fn expect_refusal(problem: Str, command: Str = small_paper) {
   expect run_command(command) == CommandResult { exit_code: 1, stderr: "authorlist: {problem}\n" }
   expect read_file("paper/authors.tex") is none
 }
@@ -151,17 +146,6 @@ test "the journal's file has the same authors and numbers" with scenarios {
         `</foaf:Person>`,
       ].join("")
     )
-  })
-}
-
-test "every file that's prepared is saved whole" with scenarios {
-  with_plain_example(() => {
-    expect run_command(first_paper).exit_code == 0
-    paper = Paper { id: "HLX-2026-01", date: time.Date { year: 2026, month: 6, day: 1 } }
-    texts = Map.of(record_files.required_files, name => (name, contents("example/{name}")))
-    files = publication.prepare(loading.load(texts, paper.id), paper).files
-    expect files.size == 8
-    for name, text in files { expect contents("paper/{name}") == text }
   })
 }
 
@@ -440,230 +424,6 @@ test "each other failure has its exit code" with scenarios {
     write_file("paper/draft.tex", "mine")
     expect run_command(first_paper).exit_code == 3
     expect contents("paper/draft.tex") == "mine"
-  })
-}
-
-test "a corrected list replaces the old one only on request, and leaves no stale sheet"
-    with scenarios {
-  with_plain_example(() => {
-    institutes = contents("example/institutes.csv")
-    add_rows("institutes.csv", "extra,Extra College,Nowhere\n")
-    expect run_command("{first_paper} --replace").exit_code == 0
-    expect read_file("paper/sheets/extra.txt") is not none
-
-    write_file("example/institutes.csv", institutes)
-    expect run_command(first_paper) == CommandResult {
-      exit_code: 3,
-      stderr: "authorlist: paper: it already exists (see --replace)\n",
-    }
-
-    expect run_command("{first_paper} --replace").exit_code == 0
-    expect read_file("paper/sheets/extra.txt") is none
-  })
-}
-
-test "a folder that holds anything else is never replaced" with scenarios {
-  with_plain_example(() => {
-    expect run_command(first_paper).exit_code == 0
-    mine = each("paper/draft.tex", "paper/authors.tex", "paper/sheets/notes.txt")
-    write_file(mine, "mine")
-    expect run_command("{first_paper} --replace").stderr.contains("won't replace")
-    expect contents(mine) == "mine"
-
-    expect run_command(first_paper.replace("--out paper", "--out example --replace")).exit_code == 3
-    expect read_file("example/people.csv") is not none
-  })
-}
-
-test "a folder of other papers is never replaced" with scenarios {
-  with_plain_example(() => {
-    expect run_command(first_paper).exit_code == 0
-    write_file("papers/first/authors.tex", contents("paper/authors.tex"))
-    expect run_command(second_paper.replace("--out paper", "--out papers --replace"))
-      == CommandResult {
-        exit_code: 3,
-        stderr: "authorlist: won't replace a folder that holds first/authors.tex, which it didn't write\n",
-      }
-
-    expect contents("papers/first/authors.tex") == contents("paper/authors.tex")
-  })
-}
-
-test "whichever file the user keeps under another path, it survives" with scenarios {
-  with_plain_example(() => {
-    expect run_command(first_paper).exit_code == 0
-    (home, name) = each(
-      ("", "authors.tex"),
-      ("", "authors.xml"),
-      ("", "acknowledgments.tex"),
-      ("sheets/", "fjord.txt"),
-    )
-    original = "paper/{home}{name}"
-    folder = each("", "sheets/", "old/", "old/sheets/")
-    kept = "paper/{folder}" + each("{name}", "sent-{name}", "{name}.bak", "{name.cut('.').0}")
-    if kept == original { return }
-
-    text = contents(original) + each("", "My corrections\n")
-    write_file(kept, text)
-    expect run_command("{first_paper} --replace").exit_code == 3
-    expect contents(kept) == text
-  })
-}
-
-// Every file that's neither among the records nor in the paper's folder.
-fn files_elsewhere() -> List<Text> {
-  main_host()
-    .edit_disk(disk => disk.files.keys())
-    .filter(path => not path.starts_with("example/") and not path.starts_with("paper/"))
-}
-
-test "a file that's saved just after the run starts writing is refused like any other"
-    with scenarios {
-  with_plain_example(() => {
-    expect run_command(first_paper).exit_code == 0
-    var operation = 1
-    loop {
-      (outcome, is_saved) = sim.pause_at_file_operation(
-        operation,
-        1m,
-        () => run_command("{second_paper} --replace"),
-        _ => {
-          is_writing = not files_elsewhere().is_empty()
-          if is_writing { write_file("paper/reply.txt", "mine") }
-          is_writing
-        },
-      )
-
-      if is_saved else panic("the run never wrote") {
-        expect read_file("paper/reply.txt") == "mine"
-        expect outcome == CommandResult {
-          exit_code: 3,
-          stderr: "authorlist: won't replace a folder that holds reply.txt, which it didn't write\n",
-        }
-
-        expect files_elsewhere().is_empty()
-        return
-      }
-
-      operation += 1
-    }
-  })
-}
-
-fn paths_holding(text: Str) -> List<Text> {
-  main_host().edit_disk(disk => disk.files.keys()).filter(path => read_file(path) == text)
-}
-
-test "whenever a file is saved in the folder, it's still there or the run says where it is"
-    with scenarios {
-  set_time_limit(120s)
-  (mine, supports_swaps) = each(
-    ("paper/reply.txt", true),
-    ("paper/authors.tex", true),
-    ("paper/sheets/new/notes.txt", true),
-    ("paper/sheets/notes.txt", false),
-  )
-  operation = each(1..=max_operations)
-  with_four_people(() => {
-    main_host().edit_disk(disk => { disk.supports_swaps = supports_swaps })
-    expect run_command(small_paper).exit_code == 0
-    (outcome, is_saved) = sim.pause_at_file_operation(
-      operation,
-      1m,
-      () => run_command("{small_paper.replace("P-1", "P-2")} --replace"),
-      _ => {
-        // Without swaps, there's a moment with no folder to save in.
-        has_folder = supports_swaps or read_file("paper/authors.xml") is not none
-        if has_folder { write_file(mine, "mine") }
-        has_folder
-      },
-    )
-
-    if operation == max_operations { expect is_saved is none }  // So none was left out.
-    expect outcome.exit_code is 0 | 3
-    paper = if outcome.exit_code == 0 { "P-2" } else { "P-1" }
-    for name in ["authors.xml", "acknowledgments.tex", "sheets/alpine.txt", "sheets/pampa.txt"] {
-      expect contents("paper/{name}").contains(paper)
-    }
-
-    if is_saved != true { return }
-    [place] = paths_holding("mine") else panic("the file is gone")
-    expect place == mine or outcome.stderr.contains(place)
-    expect files_elsewhere().all(path => path == place)
-
-    // Nor is it lost to the next run, which clears away what an earlier one left.
-    expect run_command("{small_paper} --replace").exit_code == 3
-    expect paths_holding("mine") == [place]
-  })
-}
-
-test "wherever a replacement is killed, the next one clears away what it left" with scenarios {
-  set_time_limit(120s)
-  operation = each(1..=max_operations)
-  with_four_people(() => {
-    expect run_command(small_paper).exit_code == 0
-    _ = sim.pause_at_file_operation(
-      operation,
-      1m,
-      () => run_command("{small_paper} --replace"),
-      process => sim.kill(process),
-    )
-
-    outcome = run_command("{small_paper} --replace")
-    expect outcome.exit_code == 0 and outcome.stderr == ""
-    expect files_elsewhere().is_empty()
-  })
-}
-
-test "another user's folder isn't replaced" with scenarios {
-  with_plain_example(() => {
-    expect run_command(first_paper).exit_code == 0
-    file_details.chown("paper", user: 1000, group: none)
-    expect run_command("{second_paper} --replace")
-      == CommandResult { exit_code: 3, stderr: "authorlist: paper: it belongs to another user\n" }
-  })
-}
-
-test "whatever fails, the folder is whole or isn't there" with scenarios {
-  with_plain_example(() => check_all_or_nothing(first_paper))
-}
-
-test "two runs at once never mix their files" with scenarios {
-  with_plain_example(() => check_concurrent(first_paper, second_paper, busy: ["busy"]))
-}
-
-test "whatever fails, a replaced folder is the old one or the new one" with scenarios {
-  with_plain_example(() => {
-    expect run_command(first_paper).exit_code == 0
-    check_all_or_nothing("{second_paper} --replace")
-  })
-}
-
-test "on a disk that can't swap folders, a change that fails leaves one whole" with scenarios {
-  change = each(0..=100)
-  with_four_people(() => {
-    expect run_command(small_paper).exit_code == 0
-    main_host().edit_disk(disk => {
-      disk.supports_swaps = false
-      disk.failing_changes = [change]
-    })
-
-    outcome = run_command("{small_paper.replace("P-1", "P-2")} --replace")
-    unused = main_host().edit_disk(disk => replace(edit disk.failing_changes, []))
-    if change == 100 { expect not unused.is_empty() }  // So none was left out.
-    is_new = contents("paper/authors.tex").contains("P-2")
-    expect is_new or outcome.exit_code == 3
-    for name in ["authors.xml", "acknowledgments.tex", "sheets/alpine.txt", "sheets/pampa.txt"] {
-      expect contents("paper/{name}").contains("P-2") == is_new
-    }
-  })
-}
-
-test "two replacements at once never mix their files" with scenarios {
-  set_time_limit(120s)
-  with_plain_example(() => {
-    expect run_command(first_paper).exit_code == 0
-    check_concurrent("{first_paper} --replace", "{second_paper} --replace", busy: ["busy"])
   })
 }
 
