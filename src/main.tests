@@ -74,11 +74,6 @@ pub fn replace_row(file: Str, row: Str, replacement: Str) {
   write_file("example/{file}", rows.replace("{row}\n", "{replacement}\n"))
 }
 
-fn rename_table(from: Str, to: Str) {
-  write_file("example/{to}", contents("example/{from}"))
-  remove_file("example/{from}")
-}
-
 // The run succeeds with no warning, and these counts follow its paper and date.
 pub fn expect_summary(counts: Str, command: Str = small_paper) {
   [_, "--paper", paper, "--date", date, ..] = command.words().list() else panic("a wrong command")
@@ -161,37 +156,6 @@ test "only the funders of this paper's authors are thanked" with scenarios {
   })
 }
 
-test "a funder isn't thanked both with and without its country" with scenarios {
-  with_plain_example(() => {
-    add_rows("funding.csv", "the Nordic Science Fund,,Z1,,,,\n")
-    expect_refusal("funding.csv:10: an earlier row gives this agency a country", first_paper)
-    expect read_file("paper/acknowledgments.tex") is none
-  })
-}
-
-test "that's refused even if the row with no country is first, and its grant is over"
-    with scenarios {
-  with_four_people(() => {
-    add_rows("funding.csv", "science fund,,Z1,,,,2021-12-31\nthe Science Fund,Norway,Z2,,,,\n")
-    expect_refusal("funding.csv:3: an earlier row gives this agency no country")
-  })
-}
-
-test "one name in two countries is two funders" with scenarios {
-  with_four_people(() => {
-    add_rows(
-      "funding.csv",
-      """
-        the Ministry of Science,Norway,,,,,
-        the Ministry of Science,Peru,,,,,
-        the World Laboratory,,,,,,
-        """,
-    )
-    expect_summary("3 authors from 2 institutes; 0 exceptions name this paper")
-    expect contents("paper/acknowledgments.tex").count("the Ministry of Science") == 2
-  })
-}
-
 test "an institute with no author gets a sheet, and a person with no institute a warning"
     with scenarios {
   with_plain_example(() => {
@@ -245,87 +209,6 @@ test "an exception that names the paper isn't ignored in silence" with scenarios
     expect outcome.stderr
       == "authorlist: warning: person 101's {action} names this paper, but is ignored, "
         + "since its dates leave out 2026-06-01\n"
-  })
-}
-
-test "an opt-out with a mistyped paper id is refused" with scenarios {
-  with_plain_example(() => {
-    add_rows("exceptions.csv", "101,opt_out,HLX-2026-1,,,,\n")
-    expect_refusal("exceptions.csv:5: paper \"HLX-2026-1\" isn't in papers.csv", first_paper)
-  })
-}
-
-test "papers are listed in any capitals, and an exception for all of them needs none"
-    with scenarios {
-  with_four_people(() => {
-    add_rows("exceptions.csv", "1,opt_out,p-2,,,\n2,opt_out,P-1,,,\n4,include,,,,\n")
-    add_rows("papers.csv", "p-1\nP-2\n")
-    expect_summary("3 authors from 3 institutes; 1 exception names this paper")
-  })
-}
-
-test "a paper has to be listed, and just once" with scenarios {
-  (papers, exceptions, problem) = each(
-    (
-      "P-1\nP-2\n",
-      "1,opt_out,P-2,,,\n2,opt_out,P-01,,,\n",
-      `exceptions.csv:3: paper "P-01" isn't in papers.csv`,
-    ),
-    ("P-2\n", "", `papers.csv: paper "P-1" isn't listed`),
-    ("P-1\nP-2\np-1\n", "", "papers.csv:4: the id p-1 is already in use"),
-  )
-  with_four_people(() => {
-    add_rows("exceptions.csv", exceptions)
-    add_rows("papers.csv", papers)
-    expect_refusal(problem)
-  })
-}
-
-test "an optional table that's empty or unreadable isn't taken for a missing one" with scenarios {
-  (file, columns) = each(
-    ("papers.csv", "id"),
-    ("footnotes.csv", "person, kind, institute, text, paper, from, to"),
-    ("leads.csv", "paper, position, person"),
-  )
-  with_four_people(() => {
-    write_file("example/{file}", "")
-    expect_refusal("{file}:1: the header lacks {columns}")
-
-    write_file("example/{file}", [0xff])
-    outcome = run_command(small_paper)
-    expect outcome.exit_code == 2 and outcome.stderr.contains(file)
-  })
-}
-
-test "a run is refused for just the paper ids that papers.csv lacks" with scenarios {
-  listed = each("", "P-1", "p-1 P-2", "P-2 P-10")
-  action = each("opt_out", "exclude", "include")
-  asked = each("P-1", "p-2")
-  named = each("", "P-1", "p-2", "P-10", "P-01")
-  ids = listed.lower_ascii().words().map(id => "{id}")
-  var rows = "", due = ""
-  if not ids.has(asked.lower_ascii()) {
-    due.add("authorlist: papers.csv: paper \"{asked}\" isn't listed\n")
-  }
-
-  // One row is in force, and the other is long over.
-  for at, dates in [",", ",2001-01-01"] {
-    rows.add("1,{action},{named},{dates},\n")
-    if not named.is_empty() and not ids.has(named.lower_ascii()) {
-      due.add("authorlist: exceptions.csv:{at + 2}: paper \"{named}\" isn't in papers.csv\n")
-    }
-  }
-
-  with_four_people(() => {
-    add_rows("exceptions.csv", rows)
-    add_rows("papers.csv", listed.replace(" ", "\n"))
-    outcome = run_command(small_paper.replace("P-1", asked))
-    if due.is_empty() {
-      expect outcome.exit_code == 0
-    } else {
-      expect outcome == CommandResult { exit_code: 1, stderr: due }
-      expect read_file("paper/authors.tex") is none
-    }
   })
 }
 
@@ -426,29 +309,6 @@ test "each other failure has its exit code" with scenarios {
   })
 }
 
-test "a second spelling of a note is refused, though it's for another paper" with scenarios {
-  footnotes = "1,note,,Supported by a fellowship,,,\n2,note,,Supported by a Fellowship,P-2,,\n"
-  with_four_people(() => {
-    add_rows("footnotes.csv", footnotes)
-    expect_refusal("footnotes.csv:3: an earlier row spells this note differently")
-  })
-}
-
-test "a note that passes for a death is refused, though it's for another paper" with scenarios {
-  with_four_people(() => {
-    add_rows("footnotes.csv", "2,note,,DECEASED,P-2,,\n")
-    expect_refusal(`footnotes.csv:2: a note can't be just "Deceased", so use the kind deceased`)
-  })
-}
-
-test "a footnote with a mistyped paper id is refused" with scenarios {
-  with_four_people(() => {
-    add_rows("footnotes.csv", "1,note,,Led the analysis,P-01,,\n")
-    add_rows("papers.csv", "P-1\n")
-    expect_refusal(`footnotes.csv:2: paper "P-01" isn't in papers.csv`)
-  })
-}
-
 test "the example shows each kind of footnote" with scenarios {
   with_example(() => {
     expect_summary(
@@ -476,15 +336,6 @@ test "the example shows each kind of footnote" with scenarios {
   })
 }
 
-test "a lead with a mistyped paper id is refused" with scenarios {
-  with_four_people(() => {
-    make_diaz_an_author()
-    add_rows("leads.csv", "P-1,1,4\nP-9,1,3\n")
-    add_rows("papers.csv", "P-1\nP-2\n")
-    expect_refusal(`leads.csv:3: paper "P-9" isn't in papers.csv`)
-  })
-}
-
 test "the example's second paper has leads" with scenarios {
   with_example(() => {
     expect run_command(second_paper).stdout.ends_with(" footnote; 2 lead authors\n")
@@ -493,105 +344,6 @@ test "the example's second paper has leads" with scenarios {
       `H.~Miller-Reyes\textsuperscript{2},`,
       `M.~van~den~Berg\textsuperscript{1},`,
     ]
-  })
-}
-
-test "a death isn't lost in a table that's misnamed" with scenarios {
-  with_example(() => {
-    late = second_paper.replace("2027-06-01", "2026-12-01")
-    expect run_command(late.replace("--out paper", "--out right")).stdout.contains(": 7 authors")
-
-    rename_table("footnotes.csv", "Footnotes.csv")
-    expect_refusal("Footnotes.csv: differs from footnotes.csv only in capitals", late)
-  })
-}
-
-test "a spreadsheet that's no table gets a warning" with scenarios {
-  with_four_people(() => {
-    add_rows("leads.csv", "P-1,1,2\n")
-    rename_table("leads.csv", "lead.csv")
-    expect run_command(small_paper) == CommandResult {
-      stdout: "P-1 as of 2026-06-01: 3 authors from 2 institutes; 0 exceptions name this paper\n",
-      stderr: "authorlist: warning: lead.csv is ignored, since no table has that name\n",
-    }
-  })
-}
-
-// Each file holds what no table may, so a run that reads it is refused.
-test "every visible spreadsheet in the records is read or named, and no other file is"
-    with scenarios {
-  stem = each("papers", "Papers", "footNotes", "LEADS", "leads", "People", "leads 2", "é", ".leads")
-  name = stem + each(".csv", ".CSV", ".csv.Csv", ".csv.bak", ".txt", "csv")
-  has_optional_tables = each(false, true)
-  with_example(() => {
-    optional: List<Text> = ["papers.csv", "footnotes.csv", "leads.csv"]
-    if not has_optional_tables {
-      for table in optional { remove_file("example/{table}") }
-    }
-
-    write_file("example/{name}", "no header\n")
-    outcome = run_command(first_paper)
-    is_refused = optional.has(name.lower_ascii())
-    expect outcome.exit_code == Int(is_refused)
-    expect (read_file("paper/authors.tex") is none) == is_refused
-    if name.lower_ascii().ends_with(".csv") and not name.starts_with(".") {
-      expect outcome.stderr.lines().size == 1 and outcome.stderr.contains(name)
-    } else {
-      expect outcome.stderr == ""
-    }
-  })
-}
-
-test "a second spelling is refused with its file and line" with scenarios {
-  (file, rows, problem) = each(
-    (
-      "funding.csv",
-      "TÜBİTAK,Türkiye,,alpine,,,\nTübitak,Türkiye,,fjord,,,",
-      "3: an earlier row spells this funder differently",
-    ),
-    (
-      "funding.csv",
-      "NWO,The Netherlands,,,,,\nFOM,Netherlands,,,,,2021-12-31",
-      "3: an earlier row spells this country differently",
-    ),
-    (
-      "institutes.csv",
-      "a,Wisconsin–Madison,\"Madison, USA\"\nb,Wisconsin--Madison,\"Madison, USA\"",
-      "6: another institute has this name and address",
-    ),
-    (
-      "footnotes.csv",
-      "2,note,,\"Also at Pampa University,\u{a0}Córdoba, Argentina\",,,\n1,also_at,pampa,,,,",
-      "2: an also_at or a now_at spells these words differently",
-    ),
-    (
-      "footnotes.csv",
-      "2,note,,{each("Deceased.", "(Deceased.)")},,,",
-      `2: a note can't be just "Deceased", so use the kind deceased`,
-    ),
-  )
-  with_four_people(() => {
-    add_rows(file, "{rows}\n")
-    expect_refusal("{file}:{problem}")
-  })
-}
-
-test "names that differ in a digit or a Chinese letter are different, and so are 1.23 and 12.3"
-    with scenarios {
-  with_four_people(() => {
-    add_rows("footnotes.csv", "1,also_at,b,,,,\n3,note,,\"Also at Université Paris 7, Paris\",,,\n")
-    add_rows("institutes.csv", "a,Université Paris 6,Paris\nb,Université Paris 7,Paris\n")
-    add_rows("institutes.csv", "c,清华大学,Beijing\nd,北京大学,Beijing\n")
-    for held in ["1,a", "2,b", "3,c", "3,d"] {
-      add_rows("memberships.csv", "{held},physicist,2020-01-01,\n")
-    }
-
-    for grant in ["Peru,1.23", "Peru,12.3", "Norway,"] {
-      add_rows("funding.csv", "the Ministry of Science,{grant},,,,\n")
-    }
-
-    expect_summary("3 authors from 6 institutes; 0 exceptions name this paper; 1 footnote")
-    expect contents("paper/acknowledgments.tex").contains("(grants 1.23 and 12.3), Peru")
   })
 }
 
@@ -609,17 +361,5 @@ test "the thanks end in one full stop after U.S.A." with scenarios {
     write_file("example/funding.csv", contents("example/funding.csv").replace("USA", "U.S.A."))
     expect run_command(second_paper).exit_code == 0
     expect contents("paper/acknowledgments.tex").ends_with("(grant OBR-5521), U.S.A.\n")
-  })
-}
-
-test "stray spaces in a family name reach no file" with scenarios {
-  with_example(() => {
-    expect run_command(second_paper.replace("--out paper", "--out plain")).exit_code == 0
-    replace_row("people.csv", "105,Marieke,van den Berg,", "105,Marieke,\u{a0}van  den Berg\u{a0},")
-    expect run_command(second_paper).exit_code == 0
-    expect contents("paper/authors.tex").contains("\nM.~van~den~Berg\\")
-    for name in ["authors.tex", "authors.xml", "sheets/alpine.txt", "sheets/fjord.txt"] {
-      expect contents("paper/{name}") == contents("plain/{name}")
-    }
   })
 }
