@@ -23,33 +23,35 @@ pub fn with_plain_example(scene: fn()) {
   })
 }
 
-// Has the example's rules, and the required tables with just their headers.
-pub fn with_empty_records(scene: fn()) {
+// Has the example's rules, three institutes, and these rows. There's no optional table.
+pub fn with_members(people: [Str], memberships: [Str], scene: fn()) {
   with_plain_example(() => {
     remove_file("example/papers.csv")
     for table in record_files.required_tables { write_file("example/{table}", header_of(table)) }
-    scene()
-  })
-}
-
-// Aubert signs for alpine, and Berg and Chen for fjord. Diaz is an engineer at pampa, and doesn't.
-pub fn with_four_people(scene: fn()) {
-  with_empty_records(() => {
     add_rows("institutes.csv", "alpine,Alpine Laboratory,\"Meyrin, Switzerland\"\n")
     add_rows("institutes.csv", "fjord,Fjord University,\"Tromsø, Norway\"\n")
     add_rows("institutes.csv", "pampa,Pampa University,\"Córdoba, Argentina\"\n")
-    add_rows("people.csv", "1,Jean,Aubert,\n2,Marieke,Berg,\n3,Wei,Chen,\n4,Ana,Diaz,\n")
-    for held in [
-      "1,alpine,physicist", "2,fjord,physicist", "3,fjord,physicist", "4,pampa,engineer",
-    ] {
-      add_rows("memberships.csv", "{held},2015-01-01,\n")
-    }
-
+    for row in people { add_rows("people.csv", "{row}\n") }
+    for row in memberships { add_rows("memberships.csv", "{row}\n") }
     scene()
   })
 }
 
-// The last of those four people then signs too, for alpine.
+// All of them sign but Diaz.
+pub fn with_four_people(scene: fn()) {
+  memberships = [
+    "1,alpine,physicist,2015-01-01,",
+    "2,fjord,physicist,2015-01-01,",
+    "3,fjord,physicist,2015-01-01,",
+    "4,pampa,engineer,2015-01-01,",
+  ]
+  with_members(
+    ["1,Jean,Aubert,", "2,Marieke,Berg,", "3,Wei,Chen,", "4,Ana,Diaz,"],
+    memberships,
+    scene,
+  )
+}
+
 pub fn make_diaz_an_author() {
   replace_row("memberships.csv", "4,pampa,engineer,2015-01-01,", "4,alpine,physicist,2015-01-01,")
 }
@@ -113,5 +115,12 @@ test "no authors, a wrong date, missing records and an occupied folder have thei
     write_file("paper/draft.tex", "mine")
     expect run_command(first_paper).exit_code == 3
     expect contents("paper/draft.tex") == "mine"
+  })
+}
+
+test "two people with one ORCID are refused" with scenarios {
+  people = ["1,Ana,Abel,0000-0002-1825-0097", "2,Bo,Berg,", "3,Cy,Chen,0000-0002-1825-0097"]
+  with_members(people, ["1,alpine,physicist,2020-01-01,"], () => {
+    expect_refusal("people.csv:4: person 1 has the same ORCID")
   })
 }

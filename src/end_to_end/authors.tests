@@ -2,7 +2,7 @@
 import server/scenarios { run_command }
 import /src/main {
   add_rows, contents, expect_summary, first_paper, replace_row, second_paper, small_paper,
-  with_example, with_four_people, with_plain_example,
+  with_example, with_four_people, with_members, with_plain_example,
 }
 
 // Gives Tomasz Zieliński another leave, and ends his membership on 2025-12-31.
@@ -143,5 +143,31 @@ test "an institute with no author gets a sheet, and a person with no membership 
     expect outcome.exit_code == 0
     expect outcome.stderr == "authorlist: warning: person 200 (Nora Noble) has no membership\n"
     expect contents("paper/sheets/pampa.txt").contains("has served 244 days, and needs 365")
+  })
+}
+
+test "service restarts after a gap that's a day over the limit, and not at the limit"
+    with scenarios {
+  memberships = [
+    "1,alpine,physicist,2015-01-01,2023-12-31",
+    "1,alpine,physicist,2025-12-31,",
+    "2,fjord,physicist,2015-01-01,2023-12-31",
+    "2,fjord,physicist,2026-01-01,",
+  ]
+  with_members(["1,Ana,Abel,", "2,Bo,Berg,"], memberships, () => {
+    expect_summary("1 author from 1 institute; 0 exceptions name this paper")
+    expect contents("paper/authors.tex").contains("A.~Abel")
+  })
+}
+
+test "a move on the paper's date counts, and one on the next day doesn't" with scenarios {
+  memberships = [
+    "1,alpine,physicist,2020-01-01,", "2,alpine,physicist,2020-01-01,",
+    "3,alpine,physicist,2020-01-01,",
+  ]
+  with_members(["1,Ana,Abel,", "2,Bo,Berg,", "3,Cy,Chen,"], memberships, () => {
+    add_rows("moves.csv", "1,2026-06-01,alpine,fjord\n2,2026-06-02,alpine,pampa\n")
+    expect_summary("3 authors from 2 institutes; 0 exceptions name this paper")
+    expect contents("paper/authors.tex").contains(`{1}Fjord University`)
   })
 }

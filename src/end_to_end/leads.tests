@@ -74,6 +74,7 @@ test "an inclusion lets someone lead who isn't eligible" with scenarios {
 
 test "a lead who doesn't sign stops their own paper, and no other" with scenarios {
   (person, exception, reason) = each(
+    (2, "2,opt_out,P-1,,,\n", "have opted out"),
     (2, "2,opt_out,P-1,,,\n2,include,P-1,,,\n", "have opted out"),
     (2, "2,exclude,,,,\n", "are excluded by an exception"),
     (4, "", "aren't eligible on 2026-06-01"),

@@ -9,7 +9,8 @@ import server/scenarios {
 import /src/decisions { Paper }
 import /src/loading
 import /src/main {
-  add_rows, contents, first_paper, second_paper, small_paper, with_four_people, with_plain_example,
+  add_rows, contents, expect_summary, first_paper, second_paper, small_paper, with_four_people,
+  with_members, with_plain_example,
 }
 import /src/publication
 import /src/record_files
@@ -62,6 +63,36 @@ test "a corrected list replaces the old one only on request, and leaves no stale
 
     expect run_command("{first_paper} --replace").exit_code == 0
     expect read_file("paper/sheets/extra.txt") is none
+  })
+}
+
+test "a paper is run again for a later date with --replace, until a reply is saved in its folder"
+    with scenarios {
+  memberships = [
+    "1,alpine,physicist,2020-01-01,",
+    "2,alpine,physicist,2025-06-02,",
+    "3,fjord,physicist,2025-06-03,",
+    "3,pampa,physicist,2025-06-03,",
+  ]
+  with_members(["1,Yi,Wang,", "2,Yi,Wang,", "3,Cy,Chen,"], memberships, () => {
+    expect_summary("2 authors from 1 institute; 0 exceptions name this paper")
+
+    next_day = small_paper.replace("06-01", "06-02")
+    expect run_command(next_day) == CommandResult {
+      exit_code: 3,
+      stderr: "authorlist: paper: it already exists (see --replace)\n",
+    }
+
+    expect_summary(
+      "3 authors from 3 institutes; 0 exceptions name this paper",
+      "{next_day} --replace",
+    )
+
+    write_file("paper/reply.txt", "Our list is right.\n")
+    expect run_command("{small_paper} --replace") == CommandResult {
+      exit_code: 3,
+      stderr: "authorlist: won't replace a folder that holds reply.txt, which it didn't write\n",
+    }
   })
 }
 
