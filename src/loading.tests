@@ -1,11 +1,9 @@
 import ./decisions { Paper }
-import ./footnotes { Kind }
 import ./names { Name }
 import ./periods { Period, earliest_day }
 import ./record_files { required_files, required_tables }
-import ./samples { awkward_name, respellings }
 
-fn valid_files() -> Map<Text, Text> {
+pub fn valid_files() -> Map<Text, Text> {
   var files = Map<Text, Text>()
   files["rules.json"] = `{"collaboration": "Test", "qualifying_days": 10, "grace_days": 5, `
     + `"roles": {"physicist": "author"}, "leaves": {"unpaid": "suspends"}}`
@@ -29,7 +27,7 @@ fn load_with(file: Str, rows: Str) -> Records {
   load(files, "P-1")
 }
 
-fn problems_with(file: Str, rows: Str) -> Text {
+pub fn problems_with(file: Str, rows: Str) -> Text {
   _ = load_with(file, rows) catch e { return e.problems.join("\n").replace("{file}:", "") }
   ""
 }
@@ -52,14 +50,12 @@ test "each row goes to its person" {
   expect person.exceptions == [Exception { action: :include, paper: "P-1", institute: "B" }]
 }
 
-test "nobody and no institute can be entered twice, but a namesake can" {
+test "no id or ORCID can be entered twice, but a namesake can" {
   expect problems_with("people.csv", "2,Ann,Roe,") == ""
   expect problems_with("people.csv", "1,Bo,Li,") == "3: the id 1 is already in use"
   expect problems_with("people.csv", "2,Bo,Li,0000-0002-1825-0097")
     == "3: person 1 has the same ORCID"
   expect problems_with("institutes.csv", "a,Other,Here") == "4: the id a is already in use"
-  expect problems_with("institutes.csv", "C,Alpha,Here")
-    == "4: another institute has this name and address"
 }
 
 test "a row can't refer to what isn't there" {
@@ -99,12 +95,10 @@ test "a move has to start where the person is, and end somewhere else" {
   expect problems_with("moves.csv", "9,1980-01-01,A,B") == `2: person "9" isn't in people.csv`
 }
 
-test "a grant needs a known holder, and a funder that's spelled one way" {
+test "a grant needs a known holder" {
   expect problems_with("funding.csv", "Fund,Peru,,Z,,,")
     == `3: institute "Z" isn't in institutes.csv`
   expect problems_with("funding.csv", "Fund,Peru,,,9,,") == `3: person "9" isn't in people.csv`
-  expect problems_with("funding.csv", "FUND,Peru,,,,,")
-    == "3: an earlier row spells this funder differently"
 }
 
 test "misspelled or impossible rules are refused" {
@@ -126,33 +120,6 @@ test "a damaged file is read or refused, without a panic" (which: u8, position: 
   if byte is some(new) { damaged[at] = new } else { damaged.truncate(at) }
   text = damaged.utf8_lossy()
   _ = load(files, "P-1") catch e { expect not e.problems.is_empty() }
-}
-
-test "a second spelling can't thank a funder twice" {
-  (first, second) = each(
-    ("Alpha Lab", "ALPHA LAB"),
-    ("Alpha Lab", "Alpha  Lab"),
-    ("Alpha Lab", "Alpha\u{a0}Lab"),
-    ("Alpha Lab", "AlphaLab"),
-    ("Genève", "Gene\u{300}ve"),
-  )
-  expect problems_with("funding.csv", "{first},Peru,,,,,\n{second},Peru,,,,,")
-    == "4: an earlier row spells this funder differently"
-  expect problems_with("funding.csv", "X,{first},,,,,\nX,{second},,,,,")
-    == "4: an earlier row spells this country differently"
-}
-
-test "a second spelling can't list an institute twice" {
-  second = each("ALPHA LAB,Genève", "Alpha  Lab,Genève", "Alpha Lab,Gene\u{300}ve")
-  expect problems_with("institutes.csv", "C,Alpha Lab,Genève\nD,{second}")
-    == "5: another institute has this name and address"
-}
-
-test "institutes may share a name or an address, and funders a name" {
-  expect problems_with("institutes.csv", "C,Alpha,There\nD,Gamma,Here") == ""
-  expect problems_with("institutes.csv", "D,Alphå,Here")
-    == "4: another institute has this name and address"
-  expect problems_with("funding.csv", "Fund,Chile,,,,,") == ""
 }
 
 // Each spreadsheet has at least one row.
@@ -239,83 +206,6 @@ test "an opt-out isn't lost in the header" {
   }
 }
 
-test "a name that's pasted from elsewhere isn't taken for a new one" {
-  (file, rows) = each(
-    ("institutes.csv", "C,Queen's University,Kingston\nD,Queen’s University,Kingston"),
-    ("funding.csv", "Fund\u{200b},Peru,,,,,"),
-    ("funding.csv", "the Fund,Peru,,,,,"),
-    ("funding.csv", "Fund,Peru,F-88,,,,\nFund,Peru,f-88,,,,"),
-  )
-  expect problems_with(file, rows) != ""
-}
-
-fn quoted(cell: Str) -> Text { "\"{cell.replace("\"", "\"\"")}\"" }
-
-test "no institute, funder, country or grant loads in two spellings" {
-  (file, first, second) = each(
-    ("institutes.csv", "C,?,Town", "D,?,Town"),
-    ("institutes.csv", "C,Lab,?", "D,Lab,?"),
-    ("funding.csv", "?,Peru,,,,,", "?,Peru,,,,,"),
-    ("funding.csv", "X,?,,,,,", "X,?,,,,,"),
-    ("funding.csv", "X,Peru,?,A,,,", "X,Peru,?,B,,,"),
-  )
-  earlier = first.replace("?", awkward_name) + "\n"
-  expect problems_with(file, earlier + second.replace("?", "d'Alba-Léon Nord")) == ""
-  for spelling in respellings(awkward_name) {
-    expect problems_with(file, earlier + second.replace("?", quoted(spelling))) != ""
-  }
-}
-
-test "nor does one whose words are divided differently between its cells" {
-  expect problems_with("institutes.csv", "C,\"Physics, MIT\",USA\nD,Physics,\"MIT, USA\"") != ""
-  expect problems_with("funding.csv", "\"Fund, Peru\",,,,,,") != ""
-}
-
-test "nor does a funder with and without its article" {
-  name = each("Alpha Fund", "Thessaly Fund")
-  second = each("", "The ", "the", "the\u{a0}") + name
-  expect problems_with("funding.csv", "the {name},,,,,,\n{second},,,,,,") != ""
-}
-
-type Agency = arts | science
-
-table Country | cell: Str {
-  chile       | "Chile"
-  peru        | "Peru"
-}
-
-data Support { agency: Agency, country: Country?, is_over: Bool }
-
-test "funding is refused from the first row at which an agency both has and lacks a country" (
-  rows: List<Support>,
-) {
-  var text = ""
-  for at, row in rows {
-    to = if row.is_over { "1960-01-01" } else { "" }
-    text.add("{row.agency.name},{row.country?.cell else ""},,,,,{to}\n")
-    own = rows[..at + 1].filter(other => other.agency == row.agency)
-    if own.any(other => other.country is none) and own.any(other => other.country is not none) {
-      expect problems_with("funding.csv", text).starts_with("{at + 3}: ")
-      return
-    }
-
-    expect problems_with("funding.csv", text) == ""
-  }
-}
-
-test "no spelling of an agency loads both with and without a country" {
-  (first, second) = each(("Peru", ""), ("", "Peru"))
-  for spelling in respellings(awkward_name) + ["The {awkward_name}"] {
-    rows = "{awkward_name},{first},,,,,\n{quoted(spelling)},{second},,,,,"
-    expect problems_with("funding.csv", rows).starts_with("4: ")
-  }
-}
-
-test "a grant may have several rows, and only its own funder's numbers can clash with it" {
-  other = each("X,,F-12-3,B,,,", "X,,F-1-23,,,,", "Y,,f-12-3,,,,")
-  expect problems_with("funding.csv", "X,,F-12-3,A,,,\n{other}") == ""
-}
-
 test "an author can't be printed as nothing" {
   expect problems_with("names.csv", "1,,,,\u{200b},,王") == "2: printed_as: can't be blank"
 }
@@ -399,25 +289,6 @@ test "nobody dies twice" {
     == "3: an earlier row has the death of person 1"
 }
 
-test "no note loads in two spellings" {
-  earlier = "1,note,,{awkward_name},,,\n"
-  expect problems_with("footnotes.csv", "{earlier}{earlier}1,note,,d'Alba-Léon Nord,,,") == ""
-  for spelling in respellings(awkward_name) + ["The {awkward_name}"] {
-    expect problems_with("footnotes.csv", "{earlier}1,note,,{quoted(spelling)},P-2,,")
-      == "3: an earlier row spells this note differently"
-  }
-}
-
-test "no spelling of a note passes for a death, whether or not it applies" {
-  scope = each(",,", "P-2,,", "P-1,,1960-01-01")
-  for spelling in respellings("Deceased") + ["Deceased", "de ceased", "The deceased"] {
-    expect problems_with("footnotes.csv", "1,note,,{quoted(spelling)},{scope}")
-      == `2: a note can't be just "Deceased", so use the kind deceased`
-  }
-
-  expect problems_with("footnotes.csv", "1,note,,Deceased in May 2020,{scope}") == ""
-}
-
 // Person 1 has been at A since day 1, and dies on day 30.
 fn files_with_death(file: Str, rows: Str) -> Map<Text, Text> {
   var files = valid_files()
@@ -489,101 +360,6 @@ test "a lead isn't lost in the header" {
 
   files["leads.csv"] = "paper,position,person,name,reason,asked by\n"
   expect load(files, "P-1") succeeds
-}
-
-// Each line is one name, in four spellings.
-const spellings: List<List<Text>> = [
-  ["Işık TÜBİTAK", "IŞIK Tübitak", "Isik, T.U.B.I.T.A.K.", "Is\u{327}ık\u{a0}Tu\u{308}bitak"],
-  ["“Cœur” Iași–6", "``Coeur'' Iaşi--6", "(COEUR IASI 6)", "Cœur/Iași ６."],
-  ["“Cœur” Iași–7", "``Coeur'' Iaşi--7", "(COEUR IASI 7)", "Cœur/Iași ７."],
-  ["清华大学", "清华 大学", "「清华大学」", "清华\u{200b}大学"],
-]
-
-type Choice = Int where 0 <= it <= 3
-data Typed { name: Choice, spelling: Choice, has_article: Bool }
-
-fn Typed.bare(self) -> Text { spellings[@name][@spelling] }
-
-fn Typed.text(self) -> Text {
-  if @has_article { "The {@bare()}" } else { @bare() }
-}
-
-fn Typed.respells(self, other: Typed) -> Bool { @name == other.name and self != other }
-
-fn refused_lines(files: Map<Text, Text>) -> List<Int> {
-  _ = load(files, "P-1") catch e {
-    return e.problems.map(problem => problem.split(':').get(1)?.to_int() else panic("no line"))
-  }
-
-  []
-}
-
-test "an institute is refused just when an earlier one has its name and address" (
-  rows: List<(Typed, Typed)>,
-) {
-  var files = valid_files(), due = List<Int>()
-  for at, (name, address) in rows {
-    files["institutes.csv"].add("i{at},{quoted(name.text())},{quoted(address.bare())}\n")
-    if rows[..at].any(other => other.0.name == name.name and other.1.name == address.name) {
-      due.push(at + 4)
-    }
-  }
-
-  expect refused_lines(files) == due
-}
-
-test "funding is refused just when it respells a country, or an agency of that country" (
-  rows: List<(Typed, Typed)>,
-) {
-  var files = valid_files(), accepted = List<(Typed, Typed)>()
-  for (agency, country) in rows {
-    var longer = files
-    longer["funding.csv"].add("{quoted(agency.text())},{quoted(country.text())},,,,,1960-01-01\n")
-    if accepted.any(
-      other => country.respells(other.1) or (country == other.1 and agency.respells(other.0))
-    ) {
-      expect refused_lines(longer) == [accepted.size + 3]
-    } else {
-      expect refused_lines(longer) == []
-      files = longer
-      accepted.push((agency, country))
-    }
-  }
-}
-
-// A note has the words that the institute would give, but for their spelling.
-data Aside { is_note: Bool, is_now: Bool, words: Typed }
-
-test "a note is refused just when it respells an affiliation, or else an earlier note" (
-  rows: List<Aside>,
-) {
-  var files = valid_files(), due = List<Int>()
-  for at, name in spellings {
-    files["institutes.csv"].add("i{at},{quoted(name[0])},Town\n")
-  }
-
-  for at, row in rows {
-    kind: Kind = if row.is_now { :now_at } else { :also_at }
-    if not row.is_note {
-      files["footnotes.csv"].add("1,{kind.name},i{row.words.name},,P-2,,\n")
-      continue
-    }
-
-    article = if row.words.has_article { "the " } else { "" }
-    text = "{article}{kind.opening} {row.words.bare()}, Town"
-    files["footnotes.csv"].add("1,note,,{quoted(text)},P-2,,\n")
-
-    alike = rows.filter(other => other.is_now == row.is_now and other.words.name == row.words.name)
-    right = if alike.all(other => other.is_note) {
-      alike[0].words
-    } else {
-      Typed { name: row.words.name, spelling: 0, has_article: false }
-    }
-
-    if row.words != right { due.push(at + 2) }
-  }
-
-  expect refused_lines(files) == due
 }
 
 // The cells are a person's two, and then a preference's five.
