@@ -40,6 +40,8 @@ fn problems_with_rules(written: Str, replacement: Str) -> Text {
   ""
 }
 
+// Every table
+
 test "each row goes to its person" {
   person = load(valid_files(), "P-1").people[0]
   expect person.name == Name { given: "Ann", family: "Roe" }
@@ -48,14 +50,6 @@ test "each row goes to its person" {
   ]
   expect person.leaves == [Leave { effect: :suspends, period: Period { first: 2, last: 3 } }]
   expect person.exceptions == [Exception { action: :include, paper: "P-1", institute: "B" }]
-}
-
-test "no id or ORCID can be entered twice, but a namesake can" {
-  expect problems_with("people.csv", "2,Ann,Roe,") == ""
-  expect problems_with("people.csv", "1,Bo,Li,") == "3: the id 1 is already in use"
-  expect problems_with("people.csv", "2,Bo,Li,0000-0002-1825-0097")
-    == "3: person 1 has the same ORCID"
-  expect problems_with("institutes.csv", "a,Other,Here") == "4: the id a is already in use"
 }
 
 test "a row can't refer to what isn't there" {
@@ -78,27 +72,30 @@ test "a row can't contradict itself" {
     == "3: only an inclusion can name an institute"
 }
 
-test "a person has one name preference for each date" {
-  expect load_with("names.csv", "1,,G,F,P,S,N").people[0].name_on(earliest_day)
-    == Name { given: "G", family: "F", printed_as: "P", sorted_as: "S", native: "N" }
-  expect problems_with("names.csv", "1,,,Li,,,\n1,,,Lee,,,")
-    == "3: person 1 already has a preference from that date"
+test "a missing file is never taken for an empty one" {
+  file = each(required_files)
+  var files = valid_files()
+  _ = files.swap_remove(file)
+  expect load(files, "P-1") fails Invalid { problems: ["{file}: is missing"] }
 }
 
-test "a move has to start where the person is, and end somewhere else" {
-  expect load_with("moves.csv", "1,1980-01-01,A,B").people[0].memberships.size == 2
-  expect problems_with("moves.csv", "1,1980-01-01,B,A")
-    == "2: the person has no membership at B on that date"
-  expect problems_with("moves.csv", "1,1980-01-01,A,A") == "2: both institutes are the same"
-  expect problems_with("moves.csv", "1,1980-01-01,A,Z")
-    == `2: institute "Z" isn't in institutes.csv`
-  expect problems_with("moves.csv", "9,1980-01-01,A,B") == `2: person "9" isn't in people.csv`
+test "a row that can't be read is refused with its line, in every spreadsheet" {
+  file = each(required_tables + [footnotes_file, leads_file])
+  line = valid_files()[file].lines().size + 1
+  row = each("1", "# a comment", "1,2,3,4,5,6,7,8", "\"1,2", "1\r2")
+  expect problems_with(file, "{row}\n").starts_with("{line}: ")
 }
 
-test "a grant needs a known holder" {
-  expect problems_with("funding.csv", "Fund,Peru,,Z,,,")
-    == `3: institute "Z" isn't in institutes.csv`
-  expect problems_with("funding.csv", "Fund,Peru,,,9,,") == `3: person "9" isn't in people.csv`
+test "a rule or a column that's given twice is refused" {
+  expect problems_with_rules("5,", `5, "grace_days": 0,`).contains("appears twice")
+  expect problems_with_rules(`"author"`, `"author", "physicist": "non_author"`)
+    .contains("appears twice")
+
+  var files = valid_files()
+  files["leaves.csv"] = "person,kind,from,to,To\n"
+  expect load(files, "P-1") fails Invalid {
+    problems: ["leaves.csv:1: two columns have the same name"],
+  }
 }
 
 test "misspelled or impossible rules are refused" {
@@ -111,16 +108,15 @@ test "misspelled or impossible rules are refused" {
   expect problems_with_rules("10", "-1").contains("qualifying_days")
 }
 
-test "a damaged file is read or refused, without a panic" (which: u8, position: u8, byte: Ascii?) {
+test "papers.csv is read like the other spreadsheets" {
   var files = valid_files()
-  names = files.keys()
-  edit text = files.get_or_insert(names[Int(which) % names.size], "")
-  var damaged = copy text.bytes
-  at = Int(position) % damaged.size
-  if byte is some(new) { damaged[at] = new } else { damaged.truncate(at) }
-  text = damaged.utf8_lossy()
-  _ = load(files, "P-1") catch e { expect not e.problems.is_empty() }
+  files["papers.csv"] = each("\u{feff} ID \r\n\r\n p-1 \r\n", "title;id\nA, B;P-1\n;\n")
+  expect load(files, "P-1") succeeds
+  expect load(files, "P-2") fails Invalid { .. }
+  expect problems_with("papers.csv", each("P 4", "../P", "P-4,P-5", "\"P-4")).starts_with("5: ")
 }
+
+// Damaged files
 
 // Each spreadsheet has at least one row.
 fn full_files() -> Map<Text, Text> {
@@ -159,30 +155,15 @@ test "whichever byte of a spreadsheet is mistyped, it's refused or every row is 
   }
 }
 
-test "a row that can't be read is refused with its line, in every spreadsheet" {
-  file = each(required_tables + [footnotes_file, leads_file])
-  line = valid_files()[file].lines().size + 1
-  row = each("1", "# a comment", "1,2,3,4,5,6,7,8", "\"1,2", "1\r2")
-  expect problems_with(file, "{row}\n").starts_with("{line}: ")
-}
-
-test "a missing file is never taken for an empty one" {
-  file = each(required_files)
+test "a damaged file is read or refused, without a panic" (which: u8, position: u8, byte: Ascii?) {
   var files = valid_files()
-  _ = files.swap_remove(file)
-  expect load(files, "P-1") fails Invalid { problems: ["{file}: is missing"] }
-}
-
-test "a rule or a column that's given twice is refused" {
-  expect problems_with_rules("5,", `5, "grace_days": 0,`).contains("appears twice")
-  expect problems_with_rules(`"author"`, `"author", "physicist": "non_author"`)
-    .contains("appears twice")
-
-  var files = valid_files()
-  files["leaves.csv"] = "person,kind,from,to,To\n"
-  expect load(files, "P-1") fails Invalid {
-    problems: ["leaves.csv:1: two columns have the same name"],
-  }
+  names = files.keys()
+  edit text = files.get_or_insert(names[Int(which) % names.size], "")
+  var damaged = copy text.bytes
+  at = Int(position) % damaged.size
+  if byte is some(new) { damaged[at] = new } else { damaged.truncate(at) }
+  text = damaged.utf8_lossy()
+  _ = load(files, "P-1") catch e { expect not e.problems.is_empty() }
 }
 
 test "an opt-out isn't lost between two ditto marks" {
@@ -206,8 +187,95 @@ test "an opt-out isn't lost in the header" {
   }
 }
 
+test "a lead isn't lost in the header" {
+  var files = valid_files()
+  files["leads.csv"] = "paper,position,person,reason" + each("", ",") + "P-1,2,1,Built it\n"
+  expect load(files, "P-1") fails Invalid {
+    problems: ["leads.csv:1: a row seems to have run into the header"],
+  }
+
+  files["leads.csv"] = "paper,position,person,name,reason,asked by\n"
+  expect load(files, "P-1") succeeds
+}
+
+// People and their names
+
+test "no id or ORCID can be entered twice, but a namesake can" {
+  expect problems_with("people.csv", "2,Ann,Roe,") == ""
+  expect problems_with("people.csv", "1,Bo,Li,") == "3: the id 1 is already in use"
+  expect problems_with("people.csv", "2,Bo,Li,0000-0002-1825-0097")
+    == "3: person 1 has the same ORCID"
+  expect problems_with("institutes.csv", "a,Other,Here") == "4: the id a is already in use"
+}
+
+test "a person has one name preference for each date" {
+  expect load_with("names.csv", "1,,G,F,P,S,N").people[0].name_on(earliest_day)
+    == Name { given: "G", family: "F", printed_as: "P", sorted_as: "S", native: "N" }
+  expect problems_with("names.csv", "1,,,Li,,,\n1,,,Lee,,,")
+    == "3: person 1 already has a preference from that date"
+}
+
 test "an author can't be printed as nothing" {
   expect problems_with("names.csv", "1,,,,\u{200b},,王") == "2: printed_as: can't be blank"
+}
+
+// The cells are a person's two, and then a preference's five.
+fn person_with_names(cells: [Text]) -> Person? {
+  var files = valid_files()
+  files["people.csv"] = "id,given_name,family_name,orcid\n1,{cells[..2].join(",")},\n"
+  files["names.csv"].add("1,,{cells[2..].join(",")}\n")
+  load(files, "P-1").people[0] catch _ { none }
+}
+
+test "with stray spaces of any kind in any part of a name, it's as if they weren't typed" {
+  at = each(0..7)
+  var plain = List.filled<Text>(7, "de la"), typed = copy plain
+  for code in u32(0)..=0x3000 {
+    space = Char.of(code) else continue
+    if not space.is_space() or space.is_unsafe_to_print() { continue }
+    for (stray, tidy) in [
+      ("{space}de la", "de la"),
+      ("de la{space}", "de la"),
+      ("{space} de{space}{space}la {space}", "de la"),
+      ("de {space}la{space} \u{a0}Cruz", "de la Cruz"),
+      ("{space}de{space}la", "de{space}la"),
+      ("{space}", ""),
+    ] {
+      typed[at] = stray
+      plain[at] = tidy
+      expect person_with_names(typed) == person_with_names(plain)
+
+      // Only a family name in people.csv can't be left out, and a lone space stays as it's typed.
+      person = person_with_names(typed) else {
+        expect at == 1 and tidy.is_empty()
+        continue
+      }
+
+      [wish] = person.preferences else panic("there's one row")
+      parts: List<Text?> = [
+        person.name.given,
+        person.name.family,
+        wish.given,
+        wish.family,
+        wish.printed_as,
+        wish.sorted_as,
+        wish.native,
+      ]
+      expect (parts[at] else "") == tidy
+    }
+  }
+}
+
+// Moves, exceptions and grants
+
+test "a move has to start where the person is, and end somewhere else" {
+  expect load_with("moves.csv", "1,1980-01-01,A,B").people[0].memberships.size == 2
+  expect problems_with("moves.csv", "1,1980-01-01,B,A")
+    == "2: the person has no membership at B on that date"
+  expect problems_with("moves.csv", "1,1980-01-01,A,A") == "2: both institutes are the same"
+  expect problems_with("moves.csv", "1,1980-01-01,A,Z")
+    == `2: institute "Z" isn't in institutes.csv`
+  expect problems_with("moves.csv", "9,1980-01-01,A,B") == `2: person "9" isn't in people.csv`
 }
 
 test "an opt-out that names a paper can't have impossible dates" {
@@ -217,13 +285,13 @@ test "an opt-out that names a paper can't have impossible dates" {
     == "3: from: must be a date, such as 2026-01-02"
 }
 
-test "papers.csv is read like the other spreadsheets" {
-  var files = valid_files()
-  files["papers.csv"] = each("\u{feff} ID \r\n\r\n p-1 \r\n", "title;id\nA, B;P-1\n;\n")
-  expect load(files, "P-1") succeeds
-  expect load(files, "P-2") fails Invalid { .. }
-  expect problems_with("papers.csv", each("P 4", "../P", "P-4,P-5", "\"P-4")).starts_with("5: ")
+test "a grant needs a known holder" {
+  expect problems_with("funding.csv", "Fund,Peru,,Z,,,")
+    == `3: institute "Z" isn't in institutes.csv`
+  expect problems_with("funding.csv", "Fund,Peru,,,9,,") == `3: person "9" isn't in people.csv`
 }
+
+// Footnotes and deaths
 
 test "each footnote goes to its person, with its words" {
   records = load_with(
@@ -321,6 +389,8 @@ test "nobody joins or moves after their death" {
   }
 }
 
+// Lead authors
+
 fn leads_in(records: Records, id: Str) -> Leads {
   records.leads_of(Paper { id, date: Date.from_day_number(50) })
 }
@@ -349,62 +419,4 @@ test "a lead has every cell, and a whole number for a position" {
   expect problems_with("leads.csv", "P-2,1,").starts_with("2: person: ")
   position = each("", "-1", "1.5", "1.0", "1.000", "1e1", "0x1", "1_0", "1st", "١")
   expect problems_with("leads.csv", "P-2,{position},1").starts_with("2: position: ")
-}
-
-test "a lead isn't lost in the header" {
-  var files = valid_files()
-  files["leads.csv"] = "paper,position,person,reason" + each("", ",") + "P-1,2,1,Built it\n"
-  expect load(files, "P-1") fails Invalid {
-    problems: ["leads.csv:1: a row seems to have run into the header"],
-  }
-
-  files["leads.csv"] = "paper,position,person,name,reason,asked by\n"
-  expect load(files, "P-1") succeeds
-}
-
-// The cells are a person's two, and then a preference's five.
-fn person_with_names(cells: [Text]) -> Person? {
-  var files = valid_files()
-  files["people.csv"] = "id,given_name,family_name,orcid\n1,{cells[..2].join(",")},\n"
-  files["names.csv"].add("1,,{cells[2..].join(",")}\n")
-  load(files, "P-1").people[0] catch _ { none }
-}
-
-test "with stray spaces of any kind in any part of a name, it's as if they weren't typed" {
-  at = each(0..7)
-  var plain = List.filled<Text>(7, "de la"), typed = copy plain
-  for code in u32(0)..=0x3000 {
-    space = Char.of(code) else continue
-    if not space.is_space() or space.is_unsafe_to_print() { continue }
-    for (stray, tidy) in [
-      ("{space}de la", "de la"),
-      ("de la{space}", "de la"),
-      ("{space} de{space}{space}la {space}", "de la"),
-      ("de {space}la{space} \u{a0}Cruz", "de la Cruz"),
-      ("{space}de{space}la", "de{space}la"),
-      ("{space}", ""),
-    ] {
-      typed[at] = stray
-      plain[at] = tidy
-      expect person_with_names(typed) == person_with_names(plain)
-
-      // Only a family name in people.csv can't be left out, and a lone space stays as it's typed.
-      person = person_with_names(typed) else {
-        expect at == 1 and tidy.is_empty()
-        continue
-      }
-
-      [wish] = person.preferences else panic("there's one row")
-      parts: List<Text?> = [
-        person.name.given,
-        person.name.family,
-        wish.given,
-        wish.family,
-        wish.printed_as,
-        wish.sorted_as,
-        wish.native,
-      ]
-      expect (parts[at] else "") == tidy
-    }
-  }
 }
