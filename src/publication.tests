@@ -24,12 +24,11 @@ data Ruling { action: Action, scope: Scope, site: Site?, from: Date, length: Len
 type Topic = also_at(Site) | now_at(Site) | note(Wording)
 data Aside { topic: Topic, scope: Scope, dates: (Date, Length)? }
 
-// The last two have the words of other kinds.
+// The last has the words of an also_at.
 table Wording | cell: Str {
   upper       | "Led"
   lower       | "built"
   like_also   | "Also at x, town"
-  like_death  | "Deceased"
 }
 
 // Leaves the site of someone's first stay, this many days into it.
@@ -607,19 +606,6 @@ fn without_leads(histories: [History]) -> List<History> {
   histories.map(history => History { ..history, lead: none, other_lead: none })
 }
 
-// Checks that each note with a death's words is refused, and then takes them out.
-fn without_false_deaths(histories: [History], grants: [Grant], policy: Policy) -> List<History> {
-  false_death = Topic.note(:like_death)
-  due = histories.sum(history => history.asides.count(aside => aside.topic == false_death))
-  var problems = List<Text>()
-  _ = loading.load(spreadsheets(histories, grants, policy), "P") catch e { problems = e.problems }
-  expect problems.size == due and problems.all(problem => problem.ends_with("the kind deceased"))
-
-  histories.map(history => {
-    History { ..history, asides: history.asides.filter(aside => aside.topic != false_death) }
-  })
-}
-
 test "every file matches the model on every date" (
   histories: List<History>,
   grants: List<Grant>,
@@ -630,14 +616,41 @@ test "every file matches the model on every date" (
   compare_every_date(plain, grants, policy)
 }
 
-test "so does every file with footnotes and deaths" (
+test "with footnotes and deaths, every file matches the model on every date" (
   histories: List<History>,
   grants: List<Grant>,
   policy: Policy,
 ) {
-  compare_every_date(without_false_deaths(without_leads(histories), grants, policy), grants, policy)
+  compare_every_date(without_leads(histories), grants, policy)
 }
 
-test "and with leads" (histories: List<History>, grants: List<Grant>, policy: Policy) {
-  compare_every_date(without_false_deaths(histories, grants, policy), grants, policy)
+test "with leads, footnotes and deaths, every file matches the model on every date" (
+  histories: List<History>,
+  grants: List<Grant>,
+  policy: Policy,
+) {
+  compare_every_date(histories, grants, policy)
+}
+
+// `holder` is a position among the histories, which wraps around.
+data FalseDeath { holder: Length, scope: Scope, dates: (Date, Length)? }
+
+test "each note that reads as a death is refused, whatever else is in the records" (
+  histories: List<History>,
+  grants: List<Grant>,
+  policy: Policy,
+  notes: List<FalseDeath>,
+) {
+  if histories.is_empty() { return }
+  var rows = ""
+  for note in notes {
+    dates = note.dates.map(((from, length)) => cells(from, length)) else ","
+    rows.add("{id_of(note.holder % histories.size)},note,,Deceased,{note.scope.cell},{dates}\n")
+  }
+
+  var files = spreadsheets(histories, grants, policy), problems = List<Text>()
+  files.get_or_insert("footnotes.csv", "person,kind,institute,text,paper,from,to\n").add(rows)
+  _ = loading.load(files, "P") catch e { problems = e.problems }
+  expect problems.size == notes.size
+  expect problems.all(problem => problem.ends_with("the kind deceased"))
 }
