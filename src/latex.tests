@@ -35,7 +35,7 @@ test "any name is printed as it was written, and runs no command" (name: Text) {
   expect typeset(unbroken(name)) == name
 }
 
-test "so is each ASCII character, in a name and in an address" {
+test "each ASCII character is printed as it was written, in a name and in an address" {
   text = "ø{Char(each(u8(32)..=126))} 王"
   expect typeset(unbroken(text)) == text
   expect typeset(described(Institute { name: text, address: text })) == "{text}, {text}"
