@@ -8,6 +8,7 @@ import random
 import re
 import string
 import subprocess
+from dataclasses import dataclass
 from datetime import date, timedelta
 from pathlib import Path
 from xml.etree import ElementTree
@@ -86,111 +87,185 @@ def invent_footnotes(signers):
 
 def run(rows, out):
     """Writes the rows in a random order, and returns the text of each file that comes out."""
-    os.makedirs("records", exist_ok=True)
-    Path("records/rules.json").write_text(json.dumps(RULES))
-    for name in rows:
-        rng.shuffle(rows[name])
-        with open(f"records/{name}.csv", "w", newline="", encoding="utf-8") as file:
-            csv.writer(file).writerows([HEADERS[name].split(",")] + rows[name])
-    arguments = ["records", "--paper", "P", "--date", str(PAPER_DATE), "--out", out]
+    records = Path(f"{out}-records")
+    records.mkdir()
+    (records / "rules.json").write_text(json.dumps(RULES))
+    for name, table in rows.items():
+        shuffled = rng.sample(table, len(table))
+        with open(records / f"{name}.csv", "w", newline="", encoding="utf-8") as file:
+            csv.writer(file).writerows([HEADERS[name].split(",")] + shuffled)
+    arguments = [records, "--paper", "P", "--date", str(PAPER_DATE), "--out", out]
     subprocess.run([os.environ["PROGRAM"]] + arguments, check=True)
     return {str(path.relative_to(out)): path.read_text("utf-8") for path in Path(out).rglob("*.*")}
 
 
-rows, signers = invent()
-files = run(rows, "paper")
-assert files == run(rows, "again"), "the order of the rows changed the output"
+@dataclass(frozen=True)
+class Paper:
+    """A run that has been checked, for a later scenario to add rows to and compare with."""
+    rows: dict
+    files: dict
+    signers: dict  # the institutes of each person who should sign
+    words: dict    # the words of each author's footnotes
 
-root = ElementTree.fromstring(files["authors.xml"])
-organizations = root.findall(".//{*}Organization")
-sites = [organization.findtext("{*}name") for organization in organizations]
-all_numbers = list(range(1, len(sites) + 1))
-authors = [
-    (person.findtext(".//{*}authorid"),
-     [int(link.get("organizationid")[1:]) for link in person.findall(".//{*}authorAffiliation")])
-    for person in root.findall(".//{*}Person")
-]
-assert len(authors) == len(signers) > 10_000
-assert {person: {sites[n - 1] for n in numbers} for person, numbers in authors} == signers
-assert [organization.get("id") for organization in organizations] == [f"a{n}" for n in all_numbers]
-assert list(dict.fromkeys(n for _, numbers in authors for n in numbers)) == all_numbers
 
-superscripts = re.findall(r"superscript\{(.*?)\}", files["authors.tex"])
-assert superscripts[:len(authors)] == [",".join(map(str, numbers)) for _, numbers in authors]
-assert superscripts[len(authors):] == list(map(str, all_numbers))
-assert sorted(re.findall(r"Fund of (\w+)", files["acknowledgments.tex"])) == sorted(sites)
+def find_all(files, tag):
+    return ElementTree.fromstring(files["authors.xml"]).findall(".//{*}" + tag)
 
-on_sheets, signing_on_sheets = set(), {}
-for site, _, _ in rows["institutes"]:
-    sheet = files[f"sheets/{site}.txt"]
-    on_sheets.update(re.findall(r"\(id (\d+),", sheet))
-    for person in re.findall(r"\(id (\d+),", sheet.split("Not on the paper")[0]):
-        signing_on_sheets.setdefault(person, set()).add(site)
-assert len(on_sheets) == PEOPLE and signing_on_sheets == signers
 
-# With footnotes for everyone, the authors, their numbers and the thanks are the same.
-rows["footnotes"], words = invent_footnotes(signers)
-marked = run(rows, "marked")
-assert marked == run(rows, "marked-again"), "the order of the rows changed the footnotes"
-assert marked["acknowledgments.tex"] == files["acknowledgments.tex"]
+def id_of(person):
+    return person.findtext(".//{*}authorid")
 
-letters = ("".join(word) for size in itertools.count(1)
-           for word in itertools.product(string.ascii_lowercase, repeat=size))
-mentions = (text for person, _ in authors for text in sorted(words[person] - {"Deceased"}))
-marks = dict(zip(dict.fromkeys(mentions), letters), Deceased=r"\dag")
-places = {text: place for place, text in enumerate(marks)}
-ordered = {person: sorted(own, key=places.get) for person, own in words.items()}
 
-lines = re.findall(r"superscript\{(.*?)\}(.*)", marked["authors.tex"])
-assert [raised for raised, _ in lines[:len(authors)]] == [
-    ",".join([*map(str, numbers), *map(marks.get, ordered[person])]) for person, numbers in authors
-]
-assert lines[len(superscripts):] == [(mark, text + r"\par") for text, mark in marks.items()]
+def numbered_sites(files):
+    """Returns the institutes' names in order, from a journal's file that has no footnotes."""
+    return [organization.findtext("{*}name") for organization in find_all(files, "Organization")]
 
-root = ElementTree.fromstring(marked["authors.xml"])
-names = {each.get("id"): each.findtext("{*}name") for each in root.findall(".//{*}Organization")}
-assert list(names.values()) == sites + ["deserted"] and names["x1"] == "deserted"
-for person in root.findall(".//{*}Person"):
-    found = [f"{link.get('connection')} {names[link.get('organizationid')]}, Town"
-             for link in person.findall(".//{*}authorAffiliation[@connection]")]
-    for tag in ["authorNote", "authorStatus"]:
-        found += [each.text for each in person.findall("{*}" + tag)]
-    assert sorted(found) == sorted(words[person.findtext(".//{*}authorid")])
 
-for site, _, _ in rows["institutes"]:
-    paragraphs = re.findall(r"\(id (\d+),(.*?)By the rules", marked[f"sheets/{site}.txt"], re.S)
-    listed = re.findall(r"\(id (\d+),", files[f"sheets/{site}.txt"])
-    assert [person for person, _ in paragraphs] == listed
-    for person, remarks in paragraphs:
-        assert re.findall(r'Footnote: "(.*)"\.', remarks) == ordered.get(person, [])
+def numbered_authors(files):
+    """Returns each author's id and numbers, from a journal's file that has no footnotes."""
+    return [
+        (id_of(person), [int(link.get("organizationid")[1:])
+                         for link in person.findall(".//{*}authorAffiliation")])
+        for person in find_all(files, "Person")
+    ]
 
-# Everyone leading another paper changes nothing in this one's files.
-rows["leads"] = [["Q", PEOPLE - person, person] for person in range(PEOPLE)]
-assert marked == run(rows, "other-leads"), "another paper's leads changed the output"
 
-# Half of the authors lead this one, and the numbers and letters follow the new order.
-leads = rng.sample(sorted(signers), len(signers) // 2)
-rows["leads"] += [["p", 7 * at + 2, person] for at, person in enumerate(leads)]
-led = run(rows, "led")
-assert led["acknowledgments.tex"] == files["acknowledgments.tex"]
+def raised_lines(files):
+    """Returns each superscript in the LaTeX, with the rest of its line."""
+    return re.findall(r"superscript\{(.*?)\}(.*)", files["authors.tex"])
 
-ranks = {person: f"{at + 1} of {len(leads)}" for at, person in enumerate(leads)}
-order = leads + [person for person, _ in authors if person not in ranks]
-root = ElementTree.fromstring(led["authors.xml"])
-assert [person.findtext(".//{*}authorid") for person in root.findall(".//{*}Person")] == order
 
-lines = re.findall(r"superscript\{(.*?)\}(.*)", led["authors.tex"])
-raised = [signs.split(",") for signs, _ in lines[:len(order)]]
-legend = {sign: text.removesuffix(r"\par") for sign, text in lines[len(order):]}
-for person, signs in zip(order, raised):
-    due = {f"{site}, Town" for site in signers[person]} | words[person]
-    assert sorted(map(legend.get, signs)) == sorted(due)
-seen = list(dict.fromkeys(sign for signs in raised for sign in signs))
-assert [sign for sign in seen if sign.isdigit()] == list(map(str, all_numbers))
-assert [sign for sign in seen if sign.isalpha()] == list(marks.values())[:-1]
+def sheets(files):
+    return {path[len("sheets/"):-len(".txt")]: text
+            for path, text in files.items() if path.startswith("sheets/")}
 
-for site, _, _ in rows["institutes"]:
-    listed = re.findall(r"\(id (\d+),", files[f"sheets/{site}.txt"])
-    found = re.findall(r"\(id (\d+),.*(?:\n  Lead author (.*)\.\n  Printed as)?",
-                       led[f"sheets/{site}.txt"])
-    assert found == [(person, ranks.get(person, "")) for person in listed]
+
+def ids_in(text):
+    return re.findall(r"\(id (\d+),", text)
+
+
+def letters():
+    for size in itertools.count(1):
+        yield from map("".join, itertools.product(string.ascii_lowercase, repeat=size))
+
+
+def check_plain_paper():
+    """Every kind of file has just the right authors and institutes."""
+    rows, signers = invent()
+    files = run(rows, "plain")
+    assert files == run(rows, "plain-again"), "the order of the rows changed the output"
+
+    sites, authors = numbered_sites(files), numbered_authors(files)
+    all_numbers = list(range(1, len(sites) + 1))
+    assert len(authors) == len(signers) > 10_000
+    assert {person: {sites[n - 1] for n in numbers} for person, numbers in authors} == signers
+    assert [each.get("id") for each in find_all(files, "Organization")] == [
+        f"a{n}" for n in all_numbers
+    ]
+    assert list(dict.fromkeys(n for _, numbers in authors for n in numbers)) == all_numbers
+
+    superscripts = re.findall(r"superscript\{(.*?)\}", files["authors.tex"])
+    assert superscripts[:len(authors)] == [",".join(map(str, numbers)) for _, numbers in authors]
+    assert superscripts[len(authors):] == list(map(str, all_numbers))
+    assert sorted(re.findall(r"Fund of (\w+)", files["acknowledgments.tex"])) == sorted(sites)
+
+    assert sheets(files).keys() == {site for site, _, _ in rows["institutes"]}
+    on_sheets, signing_on_sheets = set(), {}
+    for site, sheet in sheets(files).items():
+        on_sheets.update(ids_in(sheet))
+        for person in ids_in(sheet.split("Not on the paper")[0]):
+            signing_on_sheets.setdefault(person, set()).add(site)
+    assert len(on_sheets) == PEOPLE and signing_on_sheets == signers
+    return Paper(rows, files, signers, words={})
+
+
+def check_footnotes(plain):
+    """With footnotes for everyone, the authors, their numbers and the thanks are the same."""
+    footnotes, words = invent_footnotes(plain.signers)
+    rows = {**plain.rows, "footnotes": footnotes}
+    files = run(rows, "marked")
+    assert files == run(rows, "marked-again"), "the order of the rows changed the footnotes"
+    assert files["acknowledgments.tex"] == plain.files["acknowledgments.tex"]
+
+    sites, authors = numbered_sites(plain.files), numbered_authors(plain.files)
+    mentions = (text for person, _ in authors for text in sorted(words[person] - {"Deceased"}))
+    marks = dict(zip(dict.fromkeys(mentions), letters()), Deceased=r"\dag")
+    places = {text: place for place, text in enumerate(marks)}
+    ordered = {person: sorted(own, key=places.get) for person, own in words.items()}
+
+    lines = raised_lines(files)
+    assert [raised for raised, _ in lines[:len(authors)]] == [
+        ",".join([*map(str, numbers), *map(marks.get, ordered[person])])
+        for person, numbers in authors
+    ]
+    assert lines[len(authors) + len(sites):] == [
+        (mark, text + r"\par") for text, mark in marks.items()
+    ]
+
+    names = {each.get("id"): each.findtext("{*}name") for each in find_all(files, "Organization")}
+    assert list(names.values()) == sites + ["deserted"] and names["x1"] == "deserted"
+    for person in find_all(files, "Person"):
+        found = [f"{link.get('connection')} {names[link.get('organizationid')]}, Town"
+                 for link in person.findall(".//{*}authorAffiliation[@connection]")]
+        for tag in ["authorNote", "authorStatus"]:
+            found += [each.text for each in person.findall("{*}" + tag)]
+        assert sorted(found) == sorted(words[id_of(person)])
+
+    for site, plain_sheet in sheets(plain.files).items():
+        paragraphs = re.findall(r"\(id (\d+),(.*?)By the rules", files[f"sheets/{site}.txt"], re.S)
+        assert [person for person, _ in paragraphs] == ids_in(plain_sheet)
+        for person, remarks in paragraphs:
+            assert re.findall(r'Footnote: "(.*)"\.', remarks) == ordered.get(person, [])
+    return Paper(rows, files, plain.signers, words)
+
+
+def leads_of_another_paper():
+    return [["Q", PEOPLE - person, person] for person in range(PEOPLE)]
+
+
+def check_leads_of_another_paper(marked):
+    """Everyone leading another paper changes nothing in this one's files."""
+    files = run({**marked.rows, "leads": leads_of_another_paper()}, "other-leads")
+    assert files == marked.files, "another paper's leads changed the output"
+
+
+def check_leads(plain, marked):
+    """Half of the authors lead this paper, and the numbers and letters follow the new order."""
+    leads = rng.sample(sorted(plain.signers), len(plain.signers) // 2)
+    own_rows = [["p", 7 * at + 2, person] for at, person in enumerate(leads)]
+    files = run({**marked.rows, "leads": leads_of_another_paper() + own_rows}, "led")
+    assert files["acknowledgments.tex"] == plain.files["acknowledgments.tex"]
+
+    ranks = {person: f"{at + 1} of {len(leads)}" for at, person in enumerate(leads)}
+    order = leads + [person for person, _ in numbered_authors(plain.files) if person not in ranks]
+    assert list(map(id_of, find_all(files, "Person"))) == order
+
+    lines = raised_lines(files)
+    raised = [signs.split(",") for signs, _ in lines[:len(order)]]
+    legend = {sign: text.removesuffix(r"\par") for sign, text in lines[len(order):]}
+    for person, signs in zip(order, raised):
+        due = {f"{site}, Town" for site in plain.signers[person]} | marked.words[person]
+        assert sorted(map(legend.get, signs)) == sorted(due)
+
+    seen = list(dict.fromkeys(sign for signs in raised for sign in signs))
+    all_numbers = range(1, len(numbered_sites(plain.files)) + 1)
+    lettered = set().union(*marked.words.values()) - {"Deceased"}
+    assert [sign for sign in seen if sign.isdigit()] == list(map(str, all_numbers))
+    assert [sign for sign in seen if sign.isalpha()] == list(
+        itertools.islice(letters(), len(lettered))
+    )
+
+    for site, plain_sheet in sheets(plain.files).items():
+        found = re.findall(r"\(id (\d+),.*(?:\n  Lead author (.*)\.\n  Printed as)?",
+                           files[f"sheets/{site}.txt"])
+        assert found == [(person, ranks.get(person, "")) for person in ids_in(plain_sheet)]
+
+
+def main():
+    plain = check_plain_paper()
+    marked = check_footnotes(plain)
+    check_leads_of_another_paper(marked)
+    check_leads(plain, marked)
+
+
+main()
