@@ -5,7 +5,7 @@ import file_trees { TreeWriter }
 import io { Folder }
 import system
 import unix { Process }
-import ./publication { mark, mark_within_bytes, sheet_label }
+import ./paper_files { mark, mark_within_bytes, sheet_label }
 
 pub data NotSaved { reason: Text }
 
