@@ -1,15 +1,15 @@
 // Makes all of one paper's files from the records, without touching the disk.
 import ./author_list { AuthorList }
-import ./decisions { Paper, applies, decide, names_paper, should_sign }
+import ./decisions { Paper, should_sign }
 import ./footnote_list { FootnoteList, are_marks_of }
 import ./journal
 import ./latex
 import ./paper_files { files_for }
-import ./people { Exception }
-import ./record_files { exceptions_file, leads_file }
 import ./records { Records }
+import ./refusals { publishable_list }
 import ./sheets
-import ./tables { Invalid }
+import ./summary { summarize }
+import ./warnings { warnings_for }
 
 // `files` has the text of each file by its path in the output folder.
 pub data Publication { files: Map<Text, Text>, summary: Text, warnings: List<Text> }
@@ -58,10 +58,11 @@ pub fn prepare(records: Records, paper: Paper) -> Publication {
   list = publishable_list(records, paper)
   footnotes = FootnoteList(list.authors, records, paper)
   files = files_for(list, footnotes, records, paper)
-  warnings = unplaced_people(list, records)
-    + ignored_exceptions(records, paper)
-    + ignored_footnotes(records, paper)
-  Publication { files, summary: summary(list, footnotes, records, paper), warnings }
+  Publication {
+    files,
+    summary: summarize(list, footnotes, records, paper),
+    warnings: warnings_for(list, records, paper),
+  }
 }
 
 // Records that differ only in the leads of other papers give this one the same files.
@@ -102,93 +103,4 @@ pub proof fn other_leads_change_nothing(a: Records, b: Records, paper: Paper) {
       identical(x, y)
     }
   }
-}
-
-// Without papers.csv, only the count of exceptions shows up a mistyped paper id.
-fn summary(list: AuthorList, footnotes: FootnoteList, records: Records, paper: Paper) -> Text {
-  authors = list.authors.size.with_noun("author", "authors")
-  institutes = list.institutes.size.with_noun("institute", "institutes")
-  exceptions = records.people
-    .sum(person => person.exceptions.count(exception => names_paper(exception, paper)))
-    .with_noun("exception names", "exceptions name")
-  var line = "{paper.id} as of {paper.date}: {authors} from {institutes}; {exceptions} this paper"
-  if not footnotes.words.is_empty() { line.add("; {footnotes.words.size.with_noun("footnote")}") }
-  if list.lead_count > 0 { line.add("; {list.lead_count.with_noun("lead author")}") }
-  line
-}
-
-// No institute would notice that these people are missing.
-fn unplaced_people(list: AuthorList, records: Records) -> List<Text> {
-  records.people
-    .filter(person => person.memberships.is_empty())
-    .filter(person => not list.authors.any(author => author.id == person.id))
-    .map(person => "person {person.id} ({person.name.full()}) has no membership")
-}
-
-// The summary counts these, and no sheet shows them, so they'd seem to have worked.
-fn ignored_exceptions(records: Records, paper: Paper) -> List<Text> {
-  records.people.flat_map(person => {
-    person.exceptions
-      .filter(exception => misses_date(exception, paper))
-      .map(exception => ignored_warning(person.id, exception.action.name, paper))
-  })
-}
-
-fn ignored_footnotes(records: Records, paper: Paper) -> List<Text> {
-  records.footnotes.entry_list().flat_map(own => {
-    own.value
-      .filter(footnote => misses_date(footnote.as_inclusion(), paper))
-      .map(footnote => ignored_warning(own.key, footnote.kind.name, paper))
-  })
-}
-
-fn misses_date(exception: Exception, paper: Paper) -> Bool {
-  names_paper(exception, paper) and not applies(exception, paper)
-}
-
-fn ignored_warning(person: Str, kind: Str, paper: Paper) -> Text {
-  "person {person}'s {kind} names this paper, but is ignored, "
-    + "since its dates leave out {paper.date}"
-}
-
-fn publishable_list(records: Records, paper: Paper) -> AuthorList {
-  list = AuthorList(records.people, records.rules, paper, records.leads_of(paper))
-  if list.authors.is_empty() {
-    fail Invalid { problems: ["nobody is an author on {paper.date}"] }
-  }
-
-  unplaced = list.authors.filter(author => author.institutes.is_empty()).map(author => {
-    "{exceptions_file}: name an institute for person {author.id}, who hadn't joined by {paper.date}"
-  })
-
-  absent = absent_leads(records, paper)
-  prove absent.is_empty() != any person in records.people {
-    records.leads_of(paper).has(person.id) and not should_sign(person, records.rules, paper)
-  }
-
-  prove unplaced.is_empty() != any author in list.authors { author.institutes.is_empty() }
-  problems = unplaced + absent
-  if not problems.is_empty() { fail Invalid { problems } }
-
-  list
-}
-
-// Being a lead makes nobody an author, and to pass over the row would hide their absence.
-fn absent_leads(records: Records, paper: Paper) -> List<Text> {
-  claim result.is_empty() == every person in records.people {
-    if records.leads_of(paper).has(person.id) { should_sign(person, records.rules, paper) }
-  }
-
-  leads = records.leads_of(paper)
-  records.people.filter_map(person => {
-    lead = try leads.get(person.id)
-    reason: Text = match decide(person, records.rules, paper) {
-      :signs => return none
-      :opted_out => "have opted out"
-      :excluded => "are excluded by an exception"
-      :not_eligible => "aren't eligible on {paper.date}"
-    }
-
-    "{leads_file}:{lead.line}: person {person.id} can't be a lead author, since they {reason}"
-  })
 }

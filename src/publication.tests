@@ -2,6 +2,7 @@
 // January a day at a time. The model calls none of the program's code.
 import time
 import ./loading
+import ./tables { Invalid }
 
 type Date = Int where 1 <= it <= 16
 type Length = Int where 0 <= it <= 6
