@@ -9,6 +9,16 @@ pub data Paper { id: Text, date: time.Date }
 
 pub fn Paper.day(self) -> Day { @date.day_number() }
 
+// `named` is the paper's cell in a row, which is none if the row is for all papers.
+pub fn Paper.is_named_by(self, named: Text?) -> Bool {
+  named is some(id) and id.equals_no_case_ascii(@id)
+}
+
+// Whether a row is for this paper or for all, and its dates include the paper's.
+pub fn Paper.is_in_scope(self, named: Text?, period: Period) -> Bool {
+  period.has(@day()) and (named is none or @is_named_by(named))
+}
+
 pub type Decision = signs | opted_out | excluded | not_eligible
 
 pub fn decide(person: Person, rules: Rules, paper: Paper) -> Decision {
@@ -72,12 +82,8 @@ pub spec fn covers(exception: Exception, paper: Paper) -> Bool {
 pub fn applies(exception: Exception, paper: Paper) -> Bool {
   claim result == covers(exception, paper)
 
-  if exception.action == :opt_out and names_paper(exception, paper) { return true }
-  exception.period.has(paper.day()) and (exception.paper is none or names_paper(exception, paper))
-}
-
-pub fn names_paper(exception: Exception, paper: Paper) -> Bool {
-  exception.paper is some(id) and id.equals_no_case_ascii(paper.id)
+  if exception.action == :opt_out and paper.is_named_by(exception.paper) { return true }
+  paper.is_in_scope(exception.paper, exception.period)
 }
 
 fn has_exception(person: Person, paper: Paper, action: Action) -> Bool {

@@ -1,8 +1,7 @@
 // What a paper says of an author besides their institutes. It's kept out of Person, so that no
 // footnote can change who signs, or for where.
 import ./author_list { Author }
-import ./decisions { Paper, applies }
-import ./people { Exception }
+import ./decisions { Paper }
 import ./periods { Period }
 import ./records { Records }
 
@@ -32,9 +31,7 @@ pub fn due_to(author: Author, records: Records, paper: Paper) -> List<Footnote> 
 
   var due = List<Footnote>()
   if records.footnotes.get(author.id) is some(own) {
-    due = own.filter(
-      footnote => applies(footnote.as_inclusion(), paper) and not footnote.is_redundant(author)
-    )
+    due = own.filter(footnote => footnote.applies_to(paper) and not footnote.is_redundant(author))
   }
 
   if records.deaths.has(author.id) { due.push(death) }
@@ -52,10 +49,7 @@ pub spec fn is_due(footnote: Footnote, author: Author, records: Records, paper: 
     and every id in author.institutes { footnote.institute != id }
 }
 
-// A footnote goes by its paper and dates as this would.
-pub fn Footnote.as_inclusion(self) -> Exception {
-  Exception { action: :include, paper: @paper, period: @period }
-}
+pub fn Footnote.applies_to(self, paper: Paper) -> Bool { paper.is_in_scope(@paper, @period) }
 
 fn Footnote.is_redundant(self, author: Author) -> Bool {
   @institute is some(id) and author.institutes.has(id)

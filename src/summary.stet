@@ -1,6 +1,6 @@
 // The line that a run prints when it has succeeded.
 import ./author_list { AuthorList }
-import ./decisions { Paper, names_paper }
+import ./decisions { Paper }
 import ./footnote_list { FootnoteList }
 import ./records { Records }
 
@@ -14,7 +14,7 @@ pub fn summarize(
   authors = list.authors.size.with_noun("author", "authors")
   institutes = list.institutes.size.with_noun("institute", "institutes")
   exceptions = records.people
-    .sum(person => person.exceptions.count(exception => names_paper(exception, paper)))
+    .sum(person => person.exceptions.count(exception => paper.is_named_by(exception.paper)))
     .with_noun("exception names", "exceptions name")
   var line = "{paper.id} as of {paper.date}: {authors} from {institutes}; {exceptions} this paper"
   if not footnotes.words.is_empty() { line.add("; {footnotes.words.size.with_noun("footnote")}") }

@@ -1,7 +1,6 @@
 // What the secretary should look at, though it doesn't stop the paper.
 import ./author_list { AuthorList }
-import ./decisions { Paper, applies, names_paper }
-import ./people { Exception }
+import ./decisions { Paper, applies }
 import ./records { Records }
 
 pub fn warnings_for(list: AuthorList, records: Records, paper: Paper) -> List<Text> {
@@ -22,7 +21,7 @@ fn people_with_no_membership(list: AuthorList, records: Records) -> List<Text> {
 fn ignored_exceptions(records: Records, paper: Paper) -> List<Text> {
   records.people.flat_map(person => {
     person.exceptions
-      .filter(exception => misses_date(exception, paper))
+      .filter(exception => paper.is_named_by(exception.paper) and not applies(exception, paper))
       .map(exception => ignored_warning(person.id, exception.action.name, paper))
   })
 }
@@ -30,13 +29,9 @@ fn ignored_exceptions(records: Records, paper: Paper) -> List<Text> {
 fn ignored_footnotes(records: Records, paper: Paper) -> List<Text> {
   records.footnotes.entry_list().flat_map(own => {
     own.value
-      .filter(footnote => misses_date(footnote.as_inclusion(), paper))
+      .filter(footnote => paper.is_named_by(footnote.paper) and not footnote.applies_to(paper))
       .map(footnote => ignored_warning(own.key, footnote.kind.name, paper))
   })
-}
-
-fn misses_date(exception: Exception, paper: Paper) -> Bool {
-  names_paper(exception, paper) and not applies(exception, paper)
 }
 
 fn ignored_warning(person: Str, kind: Str, paper: Paper) -> Text {
