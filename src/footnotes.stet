@@ -21,7 +21,7 @@ pub data Footnote {
 }
 
 // It has no dates, since even a paper that's dated before a death is printed after it.
-pub const death = Footnote { kind: :deceased, words: "Deceased" }
+pub const death = Footnote { kind: :deceased, words: Kind.deceased.opening }
 
 // Several of these may have the same words.
 pub fn due_to(author: Author, records: Records, paper: Paper) -> List<Footnote> {

@@ -3,6 +3,7 @@ import codec
 import ./author_list { Author, AuthorList, first_appearances }
 import ./decisions { Paper }
 import ./footnote_list { FootnoteList, Marked }
+import ./footnotes { death }
 import ./names { Name }
 import ./records { Records }
 
@@ -11,6 +12,14 @@ const membership = `<cal:authorCollaboration collaborationid="c1"/>`
 
 const namespaces = ` xmlns:foaf="http://xmlns.com/foaf/0.1/"`
   + ` xmlns:cal="http://inspirehep.net/info/HepNames/tools/authors_xml/"`
+
+// An organization's id is its series' letter, and then its place in that series from 1.
+table Series | letter: Str {
+  numbered   | "a"
+  unnumbered | "x"
+}
+
+fn Series.id(self, number: Int) -> Text { "{@letter}{number}" }
 
 // The document's root element.
 pub fn author_xml(
@@ -63,45 +72,42 @@ fn organizations(list: AuthorList, unnumbered: [Text], records: Records) -> List
   claim result == nested(
     "cal:organizations",
     "",
-    range_list(0, list.institutes.size).flat_map(at => organization(at, list, records))
+    range_list(0, list.institutes.size)
+        .flat_map(at => organization(:numbered, at, list.institutes, records))
       + range_list(0, unnumbered.size)
-        .flat_map(at => unnumbered_organization(at, unnumbered, records)),
+        .flat_map(at => organization(:unnumbered, at, unnumbered, records)),
   )
 
-  var lines = List<Text>()
-  for at in 0..list.institutes.size {
-    invariant lines == range_list(0, at).flat_map(done => organization(done, list, records))
-
-    lines += organization(at, list, records)
-  }
-
-  var others = List<Text>()
-  for at in 0..unnumbered.size {
-    invariant others
-      == range_list(0, at).flat_map(done => unnumbered_organization(done, unnumbered, records))
-
-    others += unnumbered_organization(at, unnumbered, records)
-  }
-
-  element("cal:organizations", lines + others)
+  element(
+    "cal:organizations",
+    organizations_in(:numbered, list.institutes, records)
+      + organizations_in(:unnumbered, unnumbered, records),
+  )
 }
 
-fn organization(at: Int, list: AuthorList, records: Records) -> List<Text> {
-  require 0 <= at < list.institutes.size
-  claim records.institutes.get(list.institutes[at]) is some(institute)
+fn organizations_in(series: Series, ids: [Text], records: Records) -> List<Text> {
+  claim result == range_list(0, ids.size).flat_map(at => organization(series, at, ids, records))
+
+  var lines = List<Text>()
+  for at in 0..ids.size {
+    invariant lines == range_list(0, at).flat_map(done => organization(series, done, ids, records))
+
+    lines += organization(series, at, ids, records)
+  }
+
+  lines
+}
+
+fn organization(series: Series, at: Int, ids: [Text], records: Records) -> List<Text> {
+  require 0 <= at < ids.size
+  claim records.institutes.get(ids[at]) is some(institute)
     and result == nested(
       "foaf:Organization",
-      " id=" + reference(at + 1),
+      " id=" + reference(series, at + 1),
       leaf("foaf:name", institute.name) + leaf("cal:orgAddress", institute.address),
     )
 
-  element("foaf:Organization", details(list.institutes[at], records), " id=\"a{at + 1}\"")
-}
-
-fn unnumbered_organization(at: Int, unnumbered: [Text], records: Records) -> List<Text> {
-  require 0 <= at < unnumbered.size
-
-  element("foaf:Organization", details(unnumbered[at], records), " id=\"x{at + 1}\"")
+  element("foaf:Organization", details(ids[at], records), " id=\"{series.id(at + 1)}\"")
 }
 
 fn details(id: Str, records: Records) -> List<Text> {
@@ -160,20 +166,22 @@ fn affiliations(
   claim result == nested(
     "cal:authorAffiliations",
     "",
-    list.numbers_due(author)
-        .map(number => "<cal:authorAffiliation organizationid=" + reference(number) + "/>")
-      + connections(marks, list, unnumbered),
+    list.numbers_due(author).map(
+      number => "<cal:authorAffiliation organizationid=" + reference(:numbered, number) + "/>"
+    ) + connections(marks, list, unnumbered),
   )
 
-  links =
-    list.numbers_of(author).map(number => "<cal:authorAffiliation organizationid=\"a{number}\"/>")
+  links = list.numbers_of(author)
+    .map(number => "<cal:authorAffiliation organizationid=\"{Series.numbered.id(number)}\"/>")
   prove every at, link in links {
     link
-      == "<cal:authorAffiliation organizationid=" + reference(list.numbers_due(author)[at]) + "/>"
+      == "<cal:authorAffiliation organizationid="
+        + reference(:numbered, list.numbers_due(author)[at])
+        + "/>"
   }
 
   prove links == list.numbers_due(author)
-    .map(number => "<cal:authorAffiliation organizationid=" + reference(number) + "/>")
+    .map(number => "<cal:authorAffiliation organizationid=" + reference(:numbered, number) + "/>")
   element("cal:authorAffiliations", links + connections(marks, list, unnumbered))
 }
 
@@ -185,9 +193,9 @@ fn connections(marks: [Marked], list: AuthorList, unnumbered: [Text]) -> List<Te
 }
 
 fn organization_id(institute: Str, list: AuthorList, unnumbered: [Text]) -> Text {
-  if list.institutes.find(institute) is some(at) { return "a{at + 1}" }
+  if list.institutes.find(institute) is some(at) { return Series.numbered.id(at + 1) }
   at = unnumbered.find(institute) else panic("a footnote's institute is numbered or unnumbered")
-  "x{at + 1}"
+  Series.unnumbered.id(at + 1)
 }
 
 fn notes(marks: [Marked]) -> List<Text> {
@@ -202,7 +210,7 @@ fn name_elements(name: Name, marks: [Marked]) -> List<Text> {
   if not name.given.is_empty() { lines += leaf("foaf:givenName", name.given) }
   lines += leaf("foaf:familyName", name.family)
   if marks.any(own => own.footnote.kind == :deceased) {
-    lines += leaf("cal:authorStatus", "Deceased")
+    lines += leaf("cal:authorStatus", death.words)
   }
 
   lines + leaf("cal:authorNamePaper", name.printed())
@@ -224,7 +232,9 @@ spec fn mentions(lines: [Text], piece: Text) -> Bool {
 }
 
 // An organization and the authors who sign for it have to write its number alike.
-spec fn reference(number: Int) -> [u8] { `"a` + signed_decimal(number) + `"` }
+spec fn reference(series: Series, number: Int) -> [u8] {
+  (if series == :numbered { `"a` } else { `"x` }) + signed_decimal(number) + `"`
+}
 
 spec fn nested(tag: [u8], attributes: [u8], children: [[u8]]) -> [[u8]] {
   opaque

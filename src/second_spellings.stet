@@ -63,7 +63,7 @@ pub fn NoteSpellings.add(edit self, words: Str, line: Int) {
   // This would read as a death, but end no membership.
   key = spelling_key(words)
   if key == spelling_key(death.words) {
-    fail BadRow { reason: "a note can't be just \"Deceased\", so use the kind deceased" }
+    fail BadRow { reason: "a note can't be just \"{death.words}\", so use the kind deceased" }
   }
 
   @notes.push(Note { words, key, line })
