@@ -7,7 +7,7 @@ import ./funding { Funder, Grant }
 import ./leads { Lead, Leads }
 import ./moves { Move }
 import ./people { Exception, Leave, Membership, Person }
-import ./periods { Day }
+import ./periods { Day, date_of }
 import ./record_files {
   exceptions_file, footnotes_file, funding_file, institutes_file, leads_file, leaves_file,
   memberships_file, moves_file, names_file, papers_file, people_file, rules_file,
@@ -283,7 +283,7 @@ fn Draft.check_person(self, id: Str) { _ = @person(id) }
 
 fn Draft.check_alive(self, id: Str, date: Date) {
   if @deaths.get(id) is some(death) and date.day_number() > death {
-    fail BadRow { reason: "it begins after person {id}'s death on {Date.from_day_number(death)}" }
+    fail BadRow { reason: "it begins after person {id}'s death on {date_of(death)}" }
   }
 }
 

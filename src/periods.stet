@@ -6,6 +6,8 @@ pub type Day = time.DayNumber
 pub const earliest_day: Day = -719_528  // 0000-01-01
 pub const latest_day: Day = 2_932_896   // 9999-12-31
 
+pub fn date_of(day: Day) -> time.Date { time.Date.from_day_number(day) }
+
 // Both ends are included. An open end is stored as that end of the calendar.
 pub data Period { first: Day = earliest_day, last: Day = latest_day } where first <= last
 

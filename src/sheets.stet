@@ -1,17 +1,15 @@
 // The checking sheets. Each names everyone who has ever belonged to an institute, and says why they
 // are or aren't on the paper, so that an omission is noticed before it's printed.
-import time
 import ./author_list { Author, AuthorList, as_author, stands_for }
 import ./decisions {
-  Decision, Paper, applies, decide, home_institutes, is_home, should_sign, should_sign_for,
+  Decision, Paper, decide, home_institutes, is_home, should_sign, should_sign_for,
 }
-import ./footnote_list { FootnoteList, Marked }
+import ./footnote_list { FootnoteList }
 import ./people { Leave, Membership, Person }
-import ./periods { Day, Period, latest_day }
+import ./periods { Period, date_of, latest_day }
 import ./records { Records }
+import ./remarks { Remarks }
 import ./rules { Rules }
-import ./service { service_on, standing_on }
-import ./spelling
 
 table Section     | title: Str {
   signs_here      | "On the paper for this institute"
@@ -68,24 +66,19 @@ fn entries_for(
   claim is_permutation(result.map(entry => entry.person), records.people)
   claim every entry in result { entry.is_right(records.rules, paper) }
 
-  var printed_counts = Map<Text, Int>()
-  for author in list.authors {
-    printed_counts.increment(spelling.appearance_key(author.name.printed()))
-  }
-
-  lead_places = list.lead_places()
+  remarks = Remarks(list, footnotes, records.rules, paper)
   records.people
-    .map(
-      person => entry_for(
-        person,
-        footnotes.of(person.id),
-        records.rules,
-        paper,
-        printed_counts,
-        lead_places,
-      )
-    )
+    .map(person => entry_for(person, records.rules, paper, remarks))
     .sorted_by(entry => (entry.author.sort_key, entry.author.id))
+}
+
+fn entry_for(person: Person, rules: Rules, paper: Paper, remarks: Remarks) -> Entry {
+  claim result.person == person and result.is_right(rules, paper)
+
+  author = as_author(person, rules, paper)
+  decision = decide(person, rules, paper)
+  homes = home_institutes(person, rules, paper)
+  Entry { person, author, homes, decision, remarks: remarks.about(person, author, decision) }
 }
 
 spec fn Entry.is_right(self, rules: Rules, paper: Paper) -> Bool {
@@ -241,88 +234,24 @@ fn membership_line(held: Membership) -> Text {
 
 fn leave_line(leave: Leave) -> Text { "{span(leave.period)}: leave that doesn't count as service" }
 
-// Each institute is told of the same memberships and leaves, whatever a person's exceptions and
-// footnotes are.
-pub proof fn exceptions_change_no_history(
-  person: Person,
-  marks: [Marked],
-  other_marks: [Marked],
-  rules: Rules,
-  paper: Paper,
-  printed_counts: Map<Text, Int>,
-  lead_places: Map<Text, Int>,
-  institute: Text,
-) {
-  spec without_exceptions = Person { ..person, exceptions: [] }
-  claim if entry_for(person, marks, rules, paper, printed_counts, lead_places) returns entry
-      and entry_for(
-        without_exceptions, other_marks, rules, paper, printed_counts, lead_places,
-      ) returns plain {
-    entry.history(institute) == plain.history(institute)
-  }
-}
-
-fn entry_for(
-  person: Person,
-  marks: [Marked],
-  rules: Rules,
-  paper: Paper,
-  printed_counts: Map<Text, Int>,
-  lead_places: Map<Text, Int>,
-) -> Entry {
-  claim result.person == person and result.is_right(rules, paper)
-
-  author = as_author(person, rules, paper)
-  decision = decide(person, rules, paper)
-  var remarks = List<Text>()
-  if decision == :signs {
-    if lead_places.get(person.id) is some(rank) {
-      remarks.push("Lead author {rank} of {lead_places.size}.")
-    }
-
-    printed = author.name.printed()
-    has_namesake = printed_counts[spelling.appearance_key(printed)] > 1
-    namesake = if has_namesake { ", and so is someone else" } else { "" }
-    remarks.push("Printed as \"{printed}\"{namesake}.")
-    if author.name.native is some(native) { remarks.push("The journal also gets \"{native}\".") }
-  }
-
-  actions = person.exceptions
-    .filter(exception => applies(exception, paper))
-    .map(exception => exception.action)
-  if actions.has(:opt_out) { remarks.push("Opted out.") }
-  if actions.has(:exclude) { remarks.push("Excluded by an exception.") }
-  if actions.has(:include) {
-    remarks.push(
-      if decision == :signs { "Included by an exception." } else { "That overrides an inclusion." }
-    )
-  }
-
-  remarks += marks.map(own => "Footnote: \"{own.footnote.words}\".")
-  remarks.push("By the rules: {explain_standing(person, rules, paper.day())}.")
-  Entry { person, author, homes: home_institutes(person, rules, paper), decision, remarks }
-}
-
-fn explain_standing(person: Person, rules: Rules, day: Day) -> Text {
-  service =
-    service_on(person, rules, day) else return "hasn't yet held a role that earns authorship"
-  served = "has served {service.days.with_noun("day", "days")}"
-  ended = "ended on {date_of(service.window.last)}"
-  grace = "the {rules.grace_days}-day grace period"
-  match standing_on(person, rules, day) {
-    :member => "{served}, and qualifies"
-    :unqualified => "{served}, and needs {rules.qualifying_days.with_commas()} to qualify"
-    :suspended => "{served}, but is on a leave that suspends authorship"
-    :left_suspended => "was suspended when their author's role {ended}, so has no grace period"
-    :in_grace => "service {ended}, and {grace} isn't over"
-    :lapsed => "service {ended}, and {grace} is over"
-    :no_service => panic("this person has service")
-  }
-}
-
 fn span(period: Period) -> Text {
   end = if period.last == latest_day { "onward" } else { "to {date_of(period.last)}" }
   "{date_of(period.first)} {end}"
 }
 
-fn date_of(day: Day) -> time.Date { time.Date.from_day_number(day) }
+// Each institute is told of the same memberships and leaves, whatever a person's exceptions and
+// footnotes are.
+pub proof fn exceptions_change_no_history(
+  person: Person,
+  rules: Rules,
+  paper: Paper,
+  remarks: Remarks,
+  other_remarks: Remarks,
+  institute: Text,
+) {
+  spec without_exceptions = Person { ..person, exceptions: [] }
+  claim if entry_for(person, rules, paper, remarks) returns entry
+      and entry_for(without_exceptions, rules, paper, other_remarks) returns plain {
+    entry.history(institute) == plain.history(institute)
+  }
+}
