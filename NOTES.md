@@ -28,7 +28,6 @@ None.
 ### Names and their order
 - Names sort letter by letter, ignoring case, accents, spaces, punctuation and marks such as ʿ: by family name, initials, given names, and then id. A particle is part of the family name.
 - Namesakes are printed alike, and their sheets say so. Native names go in the journal's file and the sheets, but not the LaTeX.
-- A change of given or family name drops the printed, sorted and native forms of the old one.
 - A name's cell with only spaces is blank. A zero-width space isn't taken for a space, and a tab inside a name is refused.
 
 ### Spellings
