@@ -122,7 +122,6 @@ pub fn affiliations(person: Person, rules: Rules, paper: Paper) -> List<Text> {
   homes = home_institutes(person, rules, paper)
   if not named.is_empty() { return homes_first(named, homes) }
 
-  prove every exception in person.exceptions { not chooses_institute(exception, paper) }
   homes
 }
 

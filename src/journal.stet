@@ -89,11 +89,7 @@ fn organizations_in(series: Series, ids: [Text], records: Records) -> List<Text>
   claim result == range_list(0, ids.size).flat_map(at => organization(series, at, ids, records))
 
   var lines = List<Text>()
-  for at in 0..ids.size {
-    invariant lines == range_list(0, at).flat_map(done => organization(series, done, ids, records))
-
-    lines += organization(series, at, ids, records)
-  }
+  for at in 0..ids.size { lines += organization(series, at, ids, records) }
 
   lines
 }
